@@ -1,6 +1,4 @@
-fn box(left: Coordinate, top: Coordinate, right: Coordinate, bottom: Coordinate) -> Outline {
-  Outline { left, top, right, bottom }
-}
+import ./helpers { box }
 
 test "outlines can be nested, apart, or meet at a corner" {
   expect clash(box(0, 0, 2, 2), box(1, 1, 1, 1)) is none

@@ -1,0 +1,109 @@
+// A puzzle with the outlines that have been drawn on it. All of the game's rules are kept here.
+import ./grid { Cell, Clash, Outline, clash, cross, share_an_edge }
+import ./puzzle { Puzzle }
+
+pub type Refusal = off_the_board | no_face | two_faces | clashes(how: Clash, doll: Int)
+
+// `outlines` has an entry for each face, which is none until her doll is drawn.
+pub type Board { pub readonly puzzle: Puzzle, pub readonly outlines: List<Outline?> }
+  claim @outlines.size == @puzzle.faces.size
+  // Outlines never cross or share an edge.
+  claim every i, one in @outlines {
+    every j, other in @outlines { i == j or keep_apart(one, other) }
+  }
+  // Each outline is on the board, with her own face in a corner.
+  claim every doll, drawn in @outlines {
+    if drawn is some(outline) {
+      @puzzle.has_room_for(outline) and outline.has_corner(@puzzle.faces[doll].cell)
+    }
+  }
+
+spec fn keep_apart(one: Outline?, other: Outline?) -> Bool {
+  a = one else return true
+  b = other else return true
+  not cross(a, b) and not share_an_edge(a, b)
+}
+
+pub fn Board.new(puzzle: Puzzle) -> Board {
+  claim result.puzzle == puzzle and every drawn in result.outlines { drawn is none }
+
+  Board { puzzle, outlines: List<Outline?>.filled(puzzle.faces.size, none) }
+}
+
+// Draws the outlines that the rules allow, and leaves out any that they don't.
+pub fn Board.of(puzzle: Puzzle, outlines: [Outline]) -> Board {
+  var board = Board(puzzle)
+  for outline in outlines {
+    _ = board.draw(outline) catch _ { continue }
+  }
+
+  board
+}
+
+pub fn Board.drawn(self) -> List<Outline> { @outlines.filter_map(outline => outline) }
+
+// Returns the doll whose face is in a corner of the outline.
+fn owner(puzzle: Puzzle, outline: Outline) -> Int {
+  claim succeeds == any doll in 0..puzzle.faces.size { is_only_face(puzzle, outline, doll) }
+  claim if succeeds {
+    0 <= result < puzzle.faces.size and is_only_face(puzzle, outline, result)
+  }
+
+  first = puzzle.faces.find_where(face => outline.has_corner(face.cell)) else fail Refusal.no_face
+  last = puzzle.faces.find_last_where(face => outline.has_corner(face.cell))
+  if last != first { fail Refusal.two_faces }
+  first
+}
+
+spec fn is_only_face(puzzle: Puzzle, outline: Outline, doll: Int) -> Bool {
+  every i, face in puzzle.faces { outline.has_corner(face.cell) == (i == doll) }
+}
+
+// An outline is allowed if it's on the board, has just one face in its corners, and keeps apart
+// from the other dolls' outlines.
+spec fn allows(board: Board, outline: Outline, doll: Int) -> Bool {
+  board.puzzle.has_room_for(outline)
+    and is_only_face(board.puzzle, outline, doll)
+    and every other, drawn in board.outlines { other == doll or keep_apart(outline, drawn) }
+}
+
+// Returns the doll who would get this outline, or fails with the reason that nobody can have it.
+pub fn Board.check(self, outline: Outline) -> Int {
+  claim succeeds == any doll in 0..@outlines.size { allows(self, outline, doll) }
+  claim if succeeds {
+    0 <= result < @outlines.size and allows(self, outline, result)
+  }
+
+  if not @puzzle.has_room_for(outline) { fail Refusal.off_the_board }
+  doll = owner(@puzzle, outline)
+  for other, drawn in @outlines {
+    if other != doll and drawn is some(theirs) and clash(outline, theirs) is some(how) {
+      fail Refusal.clashes(how, other)
+    }
+  }
+
+  doll
+}
+
+// Gives the outline to the doll whose face is in its corner, in place of any that she had.
+pub fn Board.draw(edit self, outline: Outline) -> Int {
+  claim succeeds == any doll in 0..@outlines.size { allows(old self, outline, doll) }
+  claim if fails { identical(self, old self) } else { @outlines[result] == outline }
+  claim if succeeds { only_changes(old self, self, result) }
+
+  doll = @check(outline)
+  @outlines[doll] = outline
+  doll
+}
+
+pub fn Board.erase(edit self, doll: Int) {
+  require 0 <= doll < @outlines.size
+  claim @outlines[doll] is none and only_changes(old self, self, doll)
+
+  @outlines[doll] = none
+}
+
+spec fn only_changes(before: Board, after: Board, doll: Int) -> Bool {
+  after.puzzle == before.puzzle
+    and every other, drawn in before.outlines { other == doll or after.outlines[other] == drawn }
+}

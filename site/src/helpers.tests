@@ -1,0 +1,26 @@
+import ./grid { Cell, Coordinate, Outline }
+import ./puzzle { Puzzle }
+
+pub fn at(column: Coordinate, row: Coordinate) -> Cell { Cell { column, row } }
+
+pub fn box(left: Coordinate, top: Coordinate, right: Coordinate, bottom: Coordinate) -> Outline {
+  Outline { left, top, right, bottom }
+}
+
+// Doll 0 holds dolls 1 and 3, and doll 1 holds doll 2.
+pub fn sample() -> Puzzle {
+  picture = """
+    (2) .   .   .  .  .   .
+     .  (1) .   .  .  .   .
+     .  .   (0) .  .  2   .
+     .  .   3   .  .  (0) .
+     .  .   .   2  .  1   .
+     .  .   .   .  .  .   1
+     0  .   .   .  .  .   .
+    """
+  puzzle.parse(picture) else panic("the sample is a puzzle")
+}
+
+pub fn sample_answer() -> List<Outline> {
+  [box(0, 0, 6, 5), box(1, 1, 3, 4), box(2, 2, 2, 3), box(5, 2, 5, 3)]
+}

@@ -1,0 +1,51 @@
+// A puzzle's clues, and the little text pictures that puzzles are written in.
+import ./grid { Cell, Coordinate, Outline, max_side }
+
+pub type Side = Int where 1 <= it <= max_side
+
+// A face sits in a corner of her doll, and counts the dolls that are directly inside it.
+pub data Face { cell: Cell, children: Int }
+
+// A plain number counts all the dolls that enclose its cell.
+pub data Number { cell: Cell, depth: Int }
+
+// The board is square. There's one doll for each face, so a doll is known by her face's index.
+pub data Puzzle { side: Side, faces: List<Face>, numbers: List<Number> }
+
+pub fn Puzzle.has_room_for(self, outline: Outline) -> Bool {
+  outline.right < @side and outline.bottom < @side
+}
+
+pub fn Puzzle.doll_at(self, cell: Cell) -> Int? { @faces.find_where(face => face.cell == cell) }
+
+// Lists the cells of a board, in reading order.
+pub fn cells(side: Side) -> List<Cell> {
+  var found = List<Cell>()
+  for row in 0..side {
+    for column in 0..side { found.push(Cell { column, row }) }
+  }
+
+  found
+}
+
+// Reads a square picture, in which "." is an empty cell, "2" is a number and "(2)" is a face.
+pub fn parse(picture: Str) -> Puzzle? {
+  rows = picture.lines()
+  side = try Side.of(rows.size)
+  var puzzle = Puzzle { side, faces: [], numbers: [] }
+  for row, line in rows {
+    marks = line.words().list()
+    if marks.size != side { return none }
+    for column, mark in marks {
+      cell = Cell { column: try Coordinate.of(column), row: try Coordinate.of(row) }
+      if mark.strip_prefix("(") is some(rest) {
+        children = try (try rest.strip_suffix(")")).parse_digits(10)
+        puzzle.faces.push(Face { cell, children })
+      } else if mark != "." {
+        puzzle.numbers.push(Number { cell, depth: try mark.parse_digits(10) })
+      }
+    }
+  }
+
+  puzzle
+}
