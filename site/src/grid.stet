@@ -78,7 +78,7 @@ pub fn clash(a: Outline, b: Outline) -> Clash? {
 // The rest of this file says what crossing and sharing an edge mean, one cell at a time. It's only
 // for claims, and shares no code with `clash`.
 
-spec fn encloses(outline: Outline, x: Int, y: Int) -> Bool {
+pub spec fn encloses(outline: Outline, x: Int, y: Int) -> Bool {
   outline.left <= x <= outline.right and outline.top <= y <= outline.bottom
 }
 
@@ -110,6 +110,20 @@ spec fn sticks_out_of(a: Outline, b: Outline) -> Bool {
 // Two outlines cross if they have a cell in common, and each has one that the other lacks.
 pub spec fn cross(a: Outline, b: Outline) -> Bool {
   overlap(a, b) and sticks_out_of(a, b) and sticks_out_of(b, a)
+}
+
+// Two outlines that keep the rules are either nested, or have no cell in common.
+pub proof fn nested_or_apart(a: Outline, b: Outline) {
+  claim cross(a, b) or share_an_edge(a, b) or nest_or_miss(a, b)
+
+  where_to_look(a, b)
+}
+
+pub spec fn nest_or_miss(a: Outline, b: Outline) -> Bool {
+  a.surrounds(b)
+    or b.surrounds(a)
+    or max(a.left, b.left) > min(a.right, b.right)
+    or max(a.top, b.top) > min(a.bottom, b.bottom)
 }
 
 // If two outlines cross or share an edge, it shows at a corner of one of them or of their overlap.
