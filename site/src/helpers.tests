@@ -11,7 +11,7 @@ pub fn box(left: Coordinate, top: Coordinate, right: Coordinate, bottom: Coordin
 pub fn sample() -> Puzzle {
   picture = """
     (2) .   .   .  .  .   .
-     .  (1) .   .  .  .   .
+     .  (1) .   .  .  1   .
      .  .   (0) .  .  2   .
      .  .   3   .  .  (0) .
      .  .   .   2  .  1   .

@@ -1,0 +1,53 @@
+// A slow search for all of a puzzle's answers, to check the solver against. It works from the rules
+// as they're written, and uses none of the solver's reasoning.
+import ./grid { Outline, clash }
+import ./puzzle { Puzzle, cells }
+
+pub fn all_answers(puzzle: Puzzle) -> List<List<Outline>> {
+  var answers = List<List<Outline>>()
+  outlines =
+    puzzle.faces.map(face => cells(puzzle.side).map(far => Outline.between(face.cell, far)))
+  search(puzzle, outlines, edit answers)
+  answers
+}
+
+// Tries each outline for the undecided doll who has the fewest, and keeps those of the others that
+// don't clash with it.
+fn search(puzzle: Puzzle, left: [List<Outline>], edit answers: List<List<Outline>>) {
+  if left.any(hers => hers.is_empty()) or not depths_can_match(puzzle, left) { return }
+  undecided = List.filled_by(left.size, doll => doll).filter(doll => left[doll].size > 1)
+  doll = undecided.min_by(it => left[it].size) else {
+    chosen = left.map(hers => hers[0])
+    if is_answer(puzzle, chosen) { answers.push(chosen) }
+    return
+  }
+
+  for outline in left[doll] {
+    next = List.filled_by(left.size, other => left[other].filter(it => {
+      if other == doll { it == outline } else { clash(it, outline) is none }
+    }))
+
+    search(puzzle, next, edit answers)
+  }
+}
+
+fn depths_can_match(puzzle: Puzzle, left: [List<Outline>]) -> Bool {
+  puzzle.numbers.all(number => {
+    sure = left.count(hers => hers.all(it => it.covers(number.cell)))
+    possible = left.count(hers => hers.any(it => it.covers(number.cell)))
+    sure <= number.depth <= possible
+  })
+}
+
+fn is_answer(puzzle: Puzzle, chosen: [Outline]) -> Bool {
+  var children = List.filled(chosen.size, 0)
+  for doll, own in chosen {
+    if chosen[..doll].any(other => clash(own, other) is not none) { return false }
+    holders = chosen.filter(other => other != own and other.contains(own))
+    smallest = holders.min_by(it => it.area()) else continue
+    children[chosen.find(smallest) else panic("it came from this list")] += 1
+  }
+
+  children == puzzle.faces.map(face => face.children)
+    and puzzle.numbers.all(number => chosen.count(it => it.covers(number.cell)) == number.depth)
+}

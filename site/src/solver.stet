@@ -1,0 +1,97 @@
+// Solves a puzzle as a person would, by ruling outlines out and never guessing. An outline is only
+// ruled out if it can't be in any answer, so a puzzle that's solved this way has no other answer.
+import ./board { Board }
+import ./grid { Outline, clash }
+import ./nesting
+import ./puzzle { Puzzle, cells }
+
+// A clue that can rule out an outline, given by its index in the puzzle.
+pub type Reason = number(Int) | doll(Int)
+
+// The fewest and the most outlines that could be around a cell.
+data Bounds { least: Int, most: Int }
+
+// The outlines that each doll could still have.
+pub type Options {
+  pub readonly outlines: List<List<Outline>>,
+  // For each number, what each doll could add to its depth, and then what they all could.
+  shares: List<List<Bounds>>,
+  totals: List<Bounds>,
+}
+
+pub fn Options.new(puzzle: Puzzle, take outlines: List<List<Outline>>) -> Options {
+  shares = puzzle.numbers.map(number => outlines.map(hers => Bounds {
+    least: if hers.all(outline => outline.covers(number.cell)) { 1 } else { 0 },
+    most: if hers.any(outline => outline.covers(number.cell)) { 1 } else { 0 },
+  }))
+
+  totals =
+    shares.map(row => Bounds { least: row.sum(it => it.least), most: row.sum(it => it.most) })
+  Options { outlines, shares, totals }
+}
+
+// Lists the outlines that a doll could have, going by the faces alone.
+pub fn candidates(puzzle: Puzzle, doll: Int) -> List<Outline> {
+  corner = puzzle.faces[doll].cell
+  outlines = cells(puzzle.side).map(cell => Outline.between(corner, cell))
+  outlines.filter(outline => suits_the_faces(puzzle, doll, outline))
+}
+
+// Every face inside an outline is the child of the doll herself or of another face inside it, so
+// their counts have to add up. No face can be on the rim, where there's no room for her outline.
+fn suits_the_faces(puzzle: Puzzle, doll: Int, outline: Outline) -> Bool {
+  var unfilled = puzzle.faces[doll].children
+  for other, face in puzzle.faces {
+    if other == doll or not outline.covers(face.cell) { continue }
+    if not outline.surrounds(Outline.between(face.cell, face.cell)) { return false }
+    unfilled += face.children - 1
+  }
+
+  unfilled == 0
+}
+
+pub fn reasons(puzzle: Puzzle) -> List<Reason> {
+  List.filled_by(puzzle.numbers.size, index => Reason.number(index))
+    + List.filled_by(puzzle.faces.size, index => Reason.doll(index))
+}
+
+// Whether this clue shows that the doll can't have this outline, whatever the others have.
+pub fn Options.rules_out(
+  self,
+  puzzle: Puzzle,
+  reason: Reason,
+  doll: Int,
+  outline: Outline,
+) -> Bool {
+  match reason {
+    :number(index) => {
+      number = puzzle.numbers[index]
+      from_others = number.depth - (if outline.covers(number.cell) { 1 } else { 0 })
+      (total, hers) = (@totals[index], @shares[index][doll])
+      not (total.least - hers.least <= from_others <= total.most - hers.most)
+    }
+    :doll(other) => other != doll and @outlines[other].all(it => clash(outline, it) is not none)
+  }
+}
+
+// Drops every outline that a clue rules out. Returns false if there were none.
+pub fn Options.narrow(edit self, puzzle: Puzzle) -> Bool {
+  clues = reasons(puzzle)
+  narrowed = List.filled_by(@outlines.size, doll => @outlines[doll].filter(outline => {
+    not clues.any(reason => @rules_out(puzzle, reason, doll, outline))
+  }))
+
+  if narrowed == @outlines { return false }
+  self = Options(puzzle, narrowed)
+  true
+}
+
+// Returns the puzzle's only answer. It's none if there are none or several, or if finding it would
+// take a guess.
+pub fn solve(puzzle: Puzzle) -> Board? {
+  var options = Options(puzzle, List.filled_by(puzzle.faces.size, doll => candidates(puzzle, doll)))
+  while options.narrow(puzzle) {}
+  if options.outlines.any(hers => hers.size != 1) { return none }
+  answer = Board.of(puzzle, options.outlines.map(hers => hers[0]))
+  if nesting.is_solved(answer) { answer } else { none }
+}
