@@ -111,6 +111,16 @@ pub fn children_of(board: Board, doll: Int) -> List<Int> {
   children
 }
 
+// Lists the drawn dolls with their outlines, so that each comes after all those that hold her.
+pub fn outermost_first(board: Board) -> List<(Int, Outline)> {
+  var drawn = List<(Int, Outline)>()
+  for doll, entry in board.outlines {
+    if entry is some(outline) { drawn.push((doll, outline)) }
+  }
+
+  drawn.sorted_by(((_, outline)) => -outline.area())
+}
+
 pub fn is_solved(board: Board) -> Bool {
   claim result
     == ((every drawn in board.outlines { drawn is not none })

@@ -49,3 +49,11 @@ pub fn parse(picture: Str) -> Puzzle? {
 
   puzzle
 }
+
+// A puzzle as it's offered to the player, with a title and perhaps some advice.
+pub data Level { title: Text, tip: Text, puzzle: Puzzle }
+
+// This is for pictures that are written in the source, so a bad one stops the build.
+pub fn Level.new(title: Str, picture: Str, tip: Str = "") -> Level {
+  Level { title, tip, puzzle: parse(picture) else panic("a level's picture isn't a puzzle") }
+}

@@ -1,0 +1,25 @@
+.body { fill: var(--paint); stroke: color-mix(in oklab, var(--paint) 65%, black); stroke-width: 1.5 }
+.trim { fill: var(--gold) }
+.skin { fill: #ffe9d2 }
+.hair { fill: var(--hair) }
+.cheek { fill: #f59a8e }
+.apron { fill: #fffaf0 }
+.line, .eyes, .mouth { fill: none; stroke: #3a2218; stroke-width: 1.9; stroke-linecap: round }
+.eyes { stroke-width: 4.6 }
+.mouth { stroke: #b8232b; stroke-width: 2.4 }
+.smile { fill: #b8232b }
+
+.count {
+  fill: #2c1a12;
+  font: 700 35px var(--font-figures);
+  text-anchor: middle;
+  dominant-baseline: central;
+}
+
+.token.content { animation: hop .45s ease-out }
+.token.crowded { animation: wobble .5s ease-in-out }
+.token.crowded .apron { fill: var(--wrong); stroke: white; stroke-width: 3 }
+.token.crowded .count { fill: white }
+
+@keyframes hop { 40% { translate: 0 -10px } }
+@keyframes wobble { 25% { rotate: -10deg } 70% { rotate: 8deg } }
