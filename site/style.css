@@ -19,7 +19,7 @@
   --lift: 0 0 0 1px light-dark(#e3d0ae, #46322a), 0 10px 26px -14px light-dark(#6b421e90, #000);
 }
 
-body { background: var(--cloth); color: var(--ink) }
+html, body { background: var(--cloth); color: var(--ink) }
 
 /* Each doll has her own paint and hair, on the board and in the tree. */
 .olga { --paint: #d0342c; --hair: #e3a532 }

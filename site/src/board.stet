@@ -40,6 +40,13 @@ pub fn Board.of(puzzle: Puzzle, outlines: [Outline]) -> Board {
   board
 }
 
+pub fn Board.dolls(self) -> List<Int> { List.filled_by(@outlines.size, doll => doll) }
+
+// Returns the corner of a drawn doll that's across from her face.
+pub fn Board.far_corner(self, doll: Int) -> Cell? {
+  (try @outlines[doll]).opposite_corner(@puzzle.faces[doll].cell)
+}
+
 pub fn Board.drawn(self) -> List<Outline> { @outlines.filter_map(outline => outline) }
 
 // Returns the doll whose face is in a corner of the outline.

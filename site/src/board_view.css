@@ -6,3 +6,9 @@
 }
 
 svg { display: block; width: 100%; overflow: visible; user-select: none }
+svg.playing { cursor: crosshair; touch-action: none }
+
+.draft { fill: var(--paint); fill-opacity: .16; stroke: var(--paint); stroke-width: 8 }
+.draft.faceless { --paint: var(--faint); stroke-dasharray: 16 12 }
+.draft.refused { --paint: var(--wrong); fill-opacity: .08; stroke-dasharray: 2 16; stroke-linecap: round }
+.handle circle { fill: var(--gold); stroke: var(--paint); stroke-width: 5 }

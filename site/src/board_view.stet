@@ -1,16 +1,75 @@
 // The board that the player draws on.
-import ./board { Board }
-import ./board_art { cell_size }
+import ./board { Board, Refusal }
+import ./board_art { AtCell, Frame, cell_size }
+import ./dolls
+import ./game { game }
+import ./grid { Cell, Coordinate, Outline }
+import ./pen { pen }
+import ./puzzle { Side }
 
-pub view BoardView(board: Board) {
-  extent = board.puzzle.side * cell_size
+pub view BoardView(game: game, pen: pen) {
+  live side = game.board.puzzle.side
 
   <div class="tray">
-    <svg id="board" viewBox="0 0 {extent} {extent}" role="img" aria-label="The board">
-      <board_art.Outlines board={board}/>
-      <board_art.GridLines side={board.puzzle.side}/>
-      <board_art.Numbers board={board}/>
-      <board_art.Faces board={board}/>
+    <svg
+      id="board"
+      class.playing={not game.is_solved}
+      viewBox="0 0 {@side * cell_size} {@side * cell_size}"
+      role="img"
+      aria-label="The board"
+      on.pointerdown={if event.button == 0 { pen.press_down(event.id, cell_under(event, @side)) }}
+      on.pointermove={pen.move_to(event.id, cell_under(event, @side))}
+      on.pointerup={pen.release(event.id)}
+      on.pointercancel={pen.lift()}
+    >
+      <board_art.Outlines board={game.board}/>
+      <board_art.GridLines side={@side}/>
+      if pen.draft is some(outline) { <Draft board={game.board} outline={outline}/> }
+      if not game.is_solved { <Handles board={game.board}/> }
+      <board_art.Numbers board={game.board}/>
+      <board_art.Faces board={game.board}/>
     </svg>
   </div>
+}
+
+// A drag that leaves the board stays on its edge.
+fn cell_under(event: PointerEvent, side: Side) -> Cell {
+  Cell { column: line_at(event.x, event.width, side), row: line_at(event.y, event.height, side) }
+}
+
+fn line_at(offset: F64, extent: F64, side: Side) -> Coordinate {
+  (offset / extent * F64(side)).floor().to_int_clamped(0, side - 1)
+}
+
+// The outline that's being drawn is in its doll's color, or shows that it would be refused.
+view Draft(board: Board, outline: Outline) {
+  match verdict(board, outline) {
+    :owned_by(doll) => <Frame
+      class="draft {dolls.character(doll).name}"
+      outline={outline}
+      inset={4}
+    />
+    :refused(:no_face) => <Frame class="draft faceless" outline={outline} inset={4}/>
+    :refused(_) => <Frame class="draft refused" outline={outline} inset={4}/>
+  }
+}
+
+type Verdict = owned_by(Int) | refused(Refusal)
+
+fn verdict(board: Board, outline: Outline) -> Verdict {
+  doll = board.check(outline) catch why { return :refused(why) }
+  :owned_by(doll)
+}
+
+// A bead in each doll's far corner shows where to take hold of her.
+view Handles(board: Board) {
+  for doll, face in board.puzzle.faces key doll {
+    corner = board.far_corner(doll) else continue
+    if corner == face.cell { continue }
+    x = if corner.column < face.cell.column { -39 } else { 39 }
+    y = if corner.row < face.cell.row { -39 } else { 39 }
+    <AtCell class="handle {dolls.character(doll).name}" cell={corner}>
+      <circle cx={x} cy={y} r="10"/>
+    </AtCell>
+  }
 }

@@ -49,6 +49,6 @@ pub const levels: List<Level> = [
        .  .  .  2  . (0) .
        .  0  .  .  .  . (1)
       """,
-    tip: "A plain 0 is outside every doll. For a doll that's just one cell, tap her face.",
+    tip: "A plain 0 is outside every doll. For a doll that's just one cell, tap her face twice.",
   ),
 ]

@@ -1,0 +1,73 @@
+// Turns drags and taps into outlines. An outline is drawn by one drag, or by tapping two corners.
+import ./game { game }
+import ./grid { Cell, Outline }
+
+data Press { pointer: Int, cell: Cell, has_moved: Bool = false }
+
+pub helper pen(game: game) {
+  // The outline that's being drawn runs from the anchor to the cursor.
+  pub var anchor: Cell? = none
+  pub var cursor = Cell { column: 0, row: 0 }
+  var press: Press? = none
+
+  pub live draft = @anchor.map(corner => Outline.between(corner, @cursor))
+  pub live is_dragging = @press?.has_moved else false
+
+  pub fn press_down(pointer: Int, cell: Cell) {
+    // A second finger is more likely to be a slip or a pinch than a corner.
+    if @press is some(held) and held.pointer != pointer { return lift() }
+    if game.is_solved { return }
+    @press = Press { pointer, cell }
+    @cursor = cell
+  }
+
+  pub fn move_to(pointer: Int, cell: Cell) {
+    if @press is some(held) {
+      if held.pointer != pointer { return }
+      if not held.has_moved and cell != held.cell {
+        @anchor = anchor_for(held.cell)
+        @press = Press { ..held, has_moved: true }
+      }
+    }
+
+    @cursor = cell
+  }
+
+  pub fn release(pointer: Int) {
+    held = @press else return
+    if held.pointer != pointer { return }
+    @press = none
+    if held.has_moved { finish() } else { tap() }
+  }
+
+  // Gives up the outline that's being drawn.
+  pub fn lift() {
+    @anchor = none
+    @press = none
+  }
+
+  fn tap() {
+    if @anchor is not none { return finish() }
+    if game.board.puzzle.doll_at(@cursor) is some(doll) and game.board.outlines[doll] is not none {
+      game.erase(doll)
+    } else {
+      @anchor = anchor_for(@cursor)
+    }
+  }
+
+  // Taking hold of a doll's far corner resizes her, so the outline starts from her face.
+  fn anchor_for(cell: Cell) -> Cell {
+    faces = game.board.puzzle.faces
+    doll = game.board.dolls().first_where(it => game.board.far_corner(it) == cell) else return cell
+    faces[doll].cell
+  }
+
+  fn finish() {
+    outline = @draft else return
+    lift()
+
+    // Ending where it began, on a cell with no face, is a change of mind and not a mistake.
+    if outline.area() == 1 and game.board.puzzle.doll_at(@cursor) is none { return }
+    game.draw(outline)
+  }
+}

@@ -1,0 +1,104 @@
+import test_tabs { css, open_blank_tab, open_tab }
+import ./player { drag, frame, outline, pixel, point, status, tap }
+
+with test_tabs
+
+test "a drag draws a doll, whichever of her corners it starts from" {
+  tab = open_tab("/")
+  drag(tab, (1, 1), (3, 2))
+  expect outline(tab, "vera") == (1, 1, 3, 2)
+  drag(tab, (4, 0), (0, 4))
+  expect outline(tab, "olga") == (0, 0, 4, 4)
+  expect status(tab) == "Solved! Every doll is in her place."
+  tap(tab, (1, 1))
+  expect outline(tab, "vera") == (1, 1, 3, 2)
+}
+
+test "two taps draw a doll, and a tap on her face rubs her out" {
+  tab = open_tab("/")
+  tap(tab, (1, 1))
+  expect status(tab) == "Now pick Vera's far corner, or her face for a doll of one cell."
+  point(tab, (2, 3))
+  expect frame(tab, ".draft.vera") == (1, 1, 2, 3)
+  tap(tab, (2, 3))
+  expect outline(tab, "vera") == (1, 1, 2, 3)
+  tap(tab, (1, 1))
+  expect outline(tab, "vera") is none
+  tap(tab, (1, 1))
+  tap(tab, (1, 1))
+  expect outline(tab, "vera") == (1, 1, 1, 1)
+}
+
+test "a stray tap is undone by another, or by starting a drag" {
+  tab = open_tab("/")
+  tap(tab, (3, 3))
+  expect status(tab) == "Now pick the opposite corner."
+  tap(tab, (3, 3))
+  expect tab.count(css(".draft")) == 0 and tab.count(css(".refusal")) == 0
+  tap(tab, (3, 3))
+  drag(tab, (1, 1), (2, 1))
+  expect outline(tab, "vera") == (1, 1, 2, 1)
+}
+
+test "a doll is resized by her far corner, and stops at the board's edge" {
+  tab = open_tab("/")
+  drag(tab, (1, 1), (2, 2))
+  drag(tab, (2, 2), (5, 3))
+  expect outline(tab, "vera") == (1, 1, 4, 3)
+}
+
+test "an outline that breaks a rule is refused, and the page says why" {
+  tab = open_tab("/")
+  drag(tab, (0, 0), (3, 3))
+  drag(tab, (1, 1), (4, 2))
+  expect status(tab) == "Outlines can't cross, and that one would cross Olga's."
+  drag(tab, (1, 1), (3, 2))
+  expect status(tab) == "That would share an edge with Olga. Leave a cell between them."
+  drag(tab, (2, 4), (4, 4))
+  expect status(tab) == "A doll needs a face in one of her corners."
+  drag(tab, (0, 0), (1, 1))
+  expect status(tab) == "A doll has just one face, and that outline has more in its corners."
+  expect outline(tab, "olga") == (0, 0, 3, 3) and outline(tab, "vera") is none
+  drag(tab, (1, 1), (2, 2))
+  expect tab.count(css(".refusal")) == 0
+}
+
+test "the clues show whether they're met" {
+  tab = open_tab("/")
+  drag(tab, (0, 0), (4, 4))
+  expect tab.texts(css(".depth.exact")) == ["1", "1"] and tab.texts(css(".depth.short")) == ["2"]
+  expect tab.count(css(".face.olga .waiting")) == 1
+  drag(tab, (1, 1), (2, 3))
+  expect tab.attribute(css(".depth.over"), "transform") == "translate(250 350)"
+  expect tab.count(css(".face .content")) == 2
+  expect status(tab) == "Every doll is drawn, but 2 numbers disagree."
+  drag(tab, (0, 0), (0, 4))
+  expect status(tab) == "That would share an edge with Vera. Leave a cell between them."
+  tap(tab, (0, 0))
+  drag(tab, (1, 1), (4, 4))
+  tap(tab, (0, 0))
+  tap(tab, (0, 0))
+  expect status(tab) == "Every doll is drawn, but 1 number and 1 face disagree."
+}
+
+test "a finger draws, unless it's interrupted or another lands" {
+  tab = open_blank_tab()
+  tab.add_touch_screen()
+  tab.visit("/")
+  (from, to) = (pixel(tab, (1, 1)), pixel(tab, (3, 2)))
+  for ending in ["canceled", "second finger", "lifted"] {
+    expect outline(tab, "vera") is none
+    tab.finger_down(css("#board"), from.0, from.1)
+    tab.finger_move(css("#board"), to.0, to.1)
+    expect tab.count(css(".draft")) == 1
+    if ending == "second finger" {
+      tab.finger_down(css("#board"), from.0, to.1, finger: 2)
+      tab.finger_up(finger: 2)
+    }
+
+    if ending == "canceled" { tab.cancel_touch() } else { tab.finger_up() }
+    expect tab.count(css(".draft")) == 0
+  }
+
+  expect outline(tab, "vera") == (1, 1, 3, 2)
+}

@@ -1,0 +1,43 @@
+// What a player does to the page and sees on it, for the page tests.
+import test_tabs { BrowserTab, css }
+
+pub type Place = (Int, Int)
+
+// Returns the middle of a cell, in pixels from the board's corner.
+pub fn pixel(tab: BrowserTab, place: Place) -> (F64, F64) {
+  side = tab.count(css(".grid-line")) + 1
+  cell = tab.bounding_box(css("#board")).width / F64(side)
+  ((F64(place.0) + 0.5) * cell, (F64(place.1) + 0.5) * cell)
+}
+
+pub fn point(tab: BrowserTab, place: Place) {
+  (x, y) = pixel(tab, place)
+  tab.point_at(css("#board"), x, y)
+}
+
+pub fn drag(tab: BrowserTab, from: Place, to: Place) {
+  point(tab, from)
+  tab.pointer_down()
+  point(tab, to)
+  tab.pointer_up()
+}
+
+pub fn tap(tab: BrowserTab, place: Place) { drag(tab, place, place) }
+
+pub fn status(tab: BrowserTab) -> Text { tab.texts(css("#status")).join("") }
+
+// Reads a rectangle back from the picture, as its left, top, right and bottom cells.
+pub fn frame(tab: BrowserTab, selector: Str) -> (Int, Int, Int, Int)? {
+  if tab.count(css(selector)) == 0 { return none }
+  (x, y) = (try measure(tab, selector, "x"), try measure(tab, selector, "y"))
+  (width, height) = (try measure(tab, selector, "width"), try measure(tab, selector, "height"))
+  (x / 100, y / 100, (x + width) / 100, (y + height) / 100)
+}
+
+pub fn outline(tab: BrowserTab, name: Str) -> (Int, Int, Int, Int)? {
+  frame(tab, ".outline.{name} .shell")
+}
+
+fn measure(tab: BrowserTab, selector: Str, attribute: Str) -> Int? {
+  (try tab.attribute(css(selector), attribute)).to_int()
+}

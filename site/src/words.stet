@@ -1,0 +1,32 @@
+// The sentences that the page says about a board.
+import ./board { Board, Refusal }
+import ./dolls { name }
+import ./nesting
+
+pub fn refusal(why: Refusal) -> Text {
+  match why {
+    :off_the_board => "A doll has to fit on the board."
+    :no_face => "A doll needs a face in one of her corners."
+    :two_faces => "A doll has just one face, and that outline has more in its corners."
+    :clashes(:crossing, doll) => "Outlines can't cross, and that one would cross {name(doll)}'s."
+    :clashes(:shared_edge, doll) =>
+      "That would share an edge with {name(doll)}. Leave a cell between them."
+  }
+}
+
+pub fn progress(board: Board) -> Text {
+  if nesting.is_solved(board) { return "Solved! Every doll is in her place." }
+  (drawn, total) = (board.drawn().size, board.outlines.size)
+  if drawn < total { return "{drawn} of {total} dolls drawn." }
+  "Every doll is drawn, but {disagreements(board)}."
+}
+
+fn disagreements(board: Board) -> Text {
+  numbers = board.puzzle.numbers.count(it => nesting.depth_at(board, it.cell) != it.depth)
+  faces = board.dolls().count(doll => dolls.mood(board, doll) != :content)
+  var parts = List<Text>()
+  if numbers > 0 { parts.push(numbers.with_noun("number", "numbers")) }
+  if faces > 0 { parts.push(faces.with_noun("face", "faces")) }
+  verb = if numbers + faces == 1 { "disagrees" } else { "disagree" }
+  "{parts.join(" and ")} {verb}"
+}
