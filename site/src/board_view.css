@@ -12,3 +12,7 @@ svg.playing { cursor: crosshair; touch-action: none }
 .draft.faceless { --paint: var(--faint); stroke-dasharray: 16 12 }
 .draft.refused { --paint: var(--wrong); fill-opacity: .08; stroke-dasharray: 2 16; stroke-linecap: round }
 .handle circle { fill: var(--gold); stroke: var(--paint); stroke-width: 5 }
+
+svg:focus { outline: none }
+.cursor { display: none; fill: none; stroke: var(--ink); stroke-width: 6 }
+svg:focus-visible .cursor { display: block }

@@ -6,17 +6,37 @@ import ./game { game }
 import ./grid { Cell, Coordinate, Outline }
 import ./pen { pen }
 import ./puzzle { Side }
+import ./words
 
 pub view BoardView(game: game, pen: pen) {
   live side = game.board.puzzle.side
+
+  fn press_key(event: KeyEvent) {
+    if event.ctrl or event.meta or event.alt { return }
+    match event.key {
+      "ArrowLeft" => pen.step(-1, 0)
+      "ArrowRight" => pen.step(1, 0)
+      "ArrowUp" => pen.step(0, -1)
+      "ArrowDown" => pen.step(0, 1)
+      " " | "Enter" => if not event.repeat { pen.tap() }
+      "Delete" | "Backspace" => if not event.repeat { pen.rub_out() }
+      "Escape" => pen.lift()
+      else => return
+    }
+
+    event.prevent_default()
+  }
 
   <div class="tray">
     <svg
       id="board"
       class.playing={not game.is_solved}
       viewBox="0 0 {@side * cell_size} {@side * cell_size}"
-      role="img"
-      aria-label="The board"
+      tabindex="0"
+      role="application"
+      aria-label="The board. Arrows move, Space picks a corner, and Delete rubs out a doll."
+      on.keydown={press_key(event)}
+      on.blur={pen.lift()}
       on.pointerdown={if event.button == 0 { pen.press_down(event.id, cell_under(event, @side)) }}
       on.pointermove={pen.move_to(event.id, cell_under(event, @side))}
       on.pointerup={pen.release(event.id)}
@@ -28,7 +48,9 @@ pub view BoardView(game: game, pen: pen) {
       if not game.is_solved { <Handles board={game.board}/> }
       <board_art.Numbers board={game.board}/>
       <board_art.Faces board={game.board}/>
+      <Frame class="cursor" outline={Outline.between(pen.cursor, pen.cursor)} inset={2}/>
     </svg>
+    <p id="cursor-words" aria-live="polite" class="sr-only">{words.cell(game.board, pen.cursor)}</p>
   </div>
 }
 

@@ -1,6 +1,7 @@
 // Turns drags and taps into outlines. An outline is drawn by one drag, or by tapping two corners.
 import ./game { game }
 import ./grid { Cell, Outline }
+import ./nesting
 
 data Press { pointer: Int, cell: Cell, has_moved: Bool = false }
 
@@ -46,7 +47,26 @@ pub helper pen(game: game) {
     @press = none
   }
 
-  fn tap() {
+  // Moves the cursor by a cell, as an arrow key does.
+  pub fn step(across: Int, down: Int) {
+    last = game.board.puzzle.side - 1
+    @cursor = Cell {
+      column: (@cursor.column + across).clamp(0, last),
+      row: (@cursor.row + down).clamp(0, last),
+    }
+  }
+
+  // Rubs out the innermost doll around the cursor.
+  pub fn rub_out() {
+    lift()
+    if game.is_solved { return }
+    drawn = nesting.outermost_first(game.board)
+    (doll, _) = drawn.last_where(((_, outline)) => outline.covers(@cursor)) else return
+    game.erase(doll)
+  }
+
+  pub fn tap() {
+    if game.is_solved { return }
     if @anchor is not none { return finish() }
     if game.board.puzzle.doll_at(@cursor) is some(doll) and game.board.outlines[doll] is not none {
       game.erase(doll)

@@ -1,5 +1,5 @@
 import test_tabs { css, open_blank_tab, open_tab }
-import ./player { drag, frame, outline, pixel, point, status, tap }
+import ./player { drag, frame, outline, pixel, point, press_keys, status, tap }
 
 with test_tabs
 
@@ -101,4 +101,36 @@ test "a finger draws, unless it's interrupted or another lands" {
   }
 
   expect outline(tab, "vera") == (1, 1, 3, 2)
+}
+
+test "the keyboard can solve a puzzle, and each cell is described" {
+  tab = open_tab("/")
+  tab.focus(css("#board"))
+  press_keys(tab, "up left right down space right right down")
+  expect tab.texts(css("#cursor-words")) == ["Row 3, column 4: number 2. Inside 0 dolls."]
+  press_keys(tab, "enter up left left")
+  expect tab.texts(css("#cursor-words")) == ["Row 2, column 2: Vera's face, 0. Inside 1 doll."]
+  press_keys(tab, "up left space down down down down down right right right right space")
+  expect status(tab) == "Solved! Every doll is in her place."
+  press_keys(tab, "delete")
+  expect outline(tab, "olga") == (0, 0, 4, 4)
+}
+
+test "Delete rubs out only the innermost doll" {
+  tab = open_tab("/")
+  drag(tab, (0, 0), (4, 4))
+  drag(tab, (1, 1), (2, 2))
+  tab.press("delete")
+  expect outline(tab, "vera") is none and outline(tab, "olga") == (0, 0, 4, 4)
+}
+
+test "Escape gives up a drag" {
+  tab = open_tab("/")
+  point(tab, (1, 1))
+  tab.pointer_down()
+  point(tab, (3, 2))
+  tab.press("escape")
+  point(tab, (3, 3))
+  tab.pointer_up()
+  expect outline(tab, "vera") is none and tab.count(css(".draft")) == 0
 }

@@ -41,3 +41,8 @@ pub fn outline(tab: BrowserTab, name: Str) -> (Int, Int, Int, Int)? {
 fn measure(tab: BrowserTab, selector: Str, attribute: Str) -> Int? {
   (try tab.attribute(css(selector), attribute)).to_int()
 }
+
+// Presses keys one after another, as in "right right space".
+pub fn press_keys(tab: BrowserTab, keys: Str) {
+  for key in keys.words() { tab.press(key) }
+}

@@ -1,6 +1,7 @@
 // The sentences that the page says about a board.
 import ./board { Board, Refusal }
 import ./dolls { name }
+import ./grid { Cell }
 import ./nesting
 
 pub fn refusal(why: Refusal) -> Text {
@@ -12,6 +13,20 @@ pub fn refusal(why: Refusal) -> Text {
     :clashes(:shared_edge, doll) =>
       "That would share an edge with {name(doll)}. Leave a cell between them."
   }
+}
+
+// Describes a cell for someone who can't see the board.
+pub fn cell(board: Board, place: Cell) -> Text {
+  clue = if board.puzzle.doll_at(place) is some(doll) {
+    "{name(doll)}'s face, {board.puzzle.faces[doll].children}"
+  } else if board.puzzle.numbers.first_where(it => it.cell == place) is some(number) {
+    "number {number.depth}"
+  } else {
+    "empty"
+  }
+
+  around = nesting.depth_at(board, place).with_noun("doll", "dolls")
+  "Row {place.row + 1}, column {place.column + 1}: {clue}. Inside {around}."
 }
 
 pub fn progress(board: Board) -> Text {
