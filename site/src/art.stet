@@ -33,3 +33,36 @@ pub view Token(mood: Mood, children: Int) {
     <text class="count" y="18">"{children}"</text>
   </g>
 }
+
+// A whole doll, 100 wide and 160 tall, who stands on the origin. Her two halves meet at y = -62.
+pub view Figure(mood: Mood) {
+  <g class="figure {mood.name}">
+    <path class="body" d="M-48-62C-54-34-46-12-33 0h66C46-12 54-34 48-62Z"/>
+    <path class="apron" d="M-31-62c-4 26 8 50 31 50s35-24 31-50Z"/>
+    <g transform="translate(0 -39) scale(.85)"><Flower/></g>
+    <g class="upper">
+      <path class="body" d="M-48-62C-45-84-35-94-35-125a35 35 0 0 1 70 0C35-94 45-84 48-62Z"/>
+      <path class="apron" d="M-31-62q3-20 14-30h34q11 10 14 30Z"/>
+      <path class="knot" d="M0-93q-19-2-24 15q18 2 24-15q6 17 24 15q-5-17-24-15Z"/>
+      <path class="seam" d="M-48-62h96"/>
+      <g transform="translate(0 -123) scale(1.25)"><Head mood={mood}/></g>
+    </g>
+  </g>
+}
+
+// The place of a doll who hasn't been found yet.
+pub view Silhouette() {
+  <path
+    class="silhouette"
+    d="M-33 0C-46-12-54-34-48-62C-45-84-35-94-35-125a35 35 0 0 1 70 0C35-94 45-84 48-62C54-34 46-12 33 0Z"
+  />
+}
+
+// A painted rose with two leaves, which reaches about 28 from the origin.
+pub view Flower() {
+  <path class="leaf" d="M0 8q-16 20-27 6q9-14 27-6q18-8 27 6q-11 14-27-6Z"/>
+  for turn in 0..6 {
+    <circle class="petal" cy="-11" r="7.5" transform="rotate({turn * 60})"/>
+  }
+  <circle class="trim" r="6.5"/>
+}

@@ -1,6 +1,7 @@
 // A puzzle's screen.
 import ./board_view { BoardView }
 import ./dolls
+import ./family_tree { FamilyTree }
 import ./game { game }
 import ./pen { pen }
 import ./puzzle { Level }
@@ -15,6 +16,10 @@ pub view Play(level: Level) {
       <h2>{level.title}</h2>
       <BoardView game={@session} pen={@drawing}/>
       <Status game={@session} pen={@drawing} tip={level.tip}/>
+    </section>
+    <section class="family" aria-labelledby="family-title">
+      <h2 id="family-title">"The family tree"</h2>
+      <div class="portrait"><FamilyTree board={@session.board}/></div>
     </section>
   </main>
 }

@@ -29,6 +29,13 @@ pub fn cell(board: Board, place: Cell) -> Text {
   "Row {place.row + 1}, column {place.column + 1}: {clue}. Inside {around}."
 }
 
+// Describes a doll's place in the family tree.
+pub fn member(board: Board, doll: Int) -> Text {
+  if board.outlines[doll] is none { return "{name(doll)} isn't drawn yet." }
+  children = nesting.children_of(board, doll).map(name)
+  "{name(doll)} holds {if children.is_empty() { "nobody" } else { children.join(", ") }}."
+}
+
 pub fn progress(board: Board) -> Text {
   if nesting.is_solved(board) { return "Solved! Every doll is in her place." }
   (drawn, total) = (board.drawn().size, board.outlines.size)

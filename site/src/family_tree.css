@@ -1,0 +1,15 @@
+svg { display: block; width: 100%; height: 100%; overflow: visible; user-select: none }
+.shelf { fill: light-dark(#c9995c, #7a5532) }
+.invitation { fill: var(--faint); font: italic 19px var(--font-heading); text-anchor: middle }
+
+.member { transition: translate .6s cubic-bezier(.3, 1.25, .5, 1) }
+.size { transition: scale .6s ease-out }
+.caption { fill: var(--ink); font: 600 14px var(--font-sans); text-anchor: middle }
+.caption tspan { fill: var(--faint) }
+.caption.crowded tspan { fill: light-dark(var(--wrong), #ff8f8f) }
+
+.branches { animation: grow .7s ease-in }
+.branch { fill: none; stroke: var(--paint); stroke-width: 3; stroke-linecap: round }
+.branch.wanted { stroke-dasharray: 1 7 }
+
+@keyframes grow { from { opacity: 0 } }

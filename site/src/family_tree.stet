@@ -1,0 +1,78 @@
+// The family tree, which grows beside the board.
+import ./art
+import ./board { Board }
+import ./dolls
+import ./nesting
+import ./tree_layout { Layout, Spot, doll_height, height, shelf_top, width }
+import ./words
+
+pub view FamilyTree(board: Board) {
+  live layout = Layout(board)
+
+  <svg viewBox="0 0 {width} {height}" role="list" aria-label="The family tree">
+    <Shelf/>
+    if @layout.nodes.is_empty() {
+      <text class="invitation" x={width / 2.0} y="220">"Everyone is still asleep."</text>
+      <text class="invitation" x={width / 2.0} y="248">
+        "Draw a doll, and she'll join the tree."
+      </text>
+    }
+    <Branches layout={@layout}/>
+    for doll in board.dolls() {
+      <Member board={board} doll={doll} spot={@layout.spot_of(doll)}/>
+    }
+  </svg>
+}
+
+view Shelf() {
+  <g class="shelf">
+    <rect y={shelf_top} width={width} height="10" rx="4"/>
+    <path d="M40 {shelf_top + 10.0}h26l-26 14ZM{width - 40.0} {shelf_top + 10.0}h-26l26 14Z"/>
+  </g>
+}
+
+// The lines from each doll to her children, and the empty places of those that she still lacks.
+view Branches(layout: Layout) {
+  <g class="branches" key={"{layout.nodes.size} {layout.columns} {layout.generations}"}>
+    for index, node in layout.nodes key index {
+      parent = node.parent else continue
+      spot = layout.spot(node)
+      <path
+        class="branch {dolls.character(parent).name}"
+        class.wanted={node.doll is none}
+        d={curve(layout.spot_of(parent), spot)}
+      />
+      if node.doll is none {
+        <g class="vacancy" transform="translate({spot.x} {spot.y}) scale({spot.scale})">
+          <art.Silhouette/>
+        </g>
+      }
+    }
+  </g>
+}
+
+// Runs from under the parent's caption to the top of the child's head.
+fn curve(parent: Spot, child: Spot) -> Text {
+  (from, to) = (parent.y + 22.0, child.y - child.scale * doll_height - 2.0)
+  "M{parent.x} {from}C{parent.x} {to} {child.x} {from} {child.x} {to}"
+}
+
+view Member(board: Board, doll: Int, spot: Spot) {
+  mood = dolls.mood(board, doll)
+
+  <g
+    class="member {dolls.character(doll).name}"
+    role="listitem"
+    aria-label={words.member(board, doll)}
+    style.translate="{spot.x}px {spot.y}px"
+  >
+    <g class="size" style.scale="{spot.scale}"><art.Figure mood={mood}/></g>
+    if mood != :asleep {
+      (held, wanted) = (nesting.children_of(board, doll).size, board.puzzle.faces[doll].children)
+      <text class="caption {mood.name}" y="16">
+        {dolls.name(doll)}
+        if held != wanted { <tspan>" {held}/{wanted}"</tspan> }
+      </text>
+    }
+  </g>
+}

@@ -1,0 +1,92 @@
+// Where each doll stands in the family tree's picture. Drawn dolls stand in rows by generation,
+// each above her children, and the rest sleep on a shelf underneath.
+import ./board { Board }
+import ./nesting
+
+pub const width = 480.0
+pub const height = 560.0
+pub const shelf_top = 536.0
+
+// A doll at full size is this wide and tall, and her name needs this much room below her.
+pub const doll_width = 100.0
+pub const doll_height = 160.0
+const caption_height = 34.0
+const sleepers_height = 84.0
+
+// The middle of a doll's base, and her size.
+pub data Spot { x: F64, y: F64, scale: F64 }
+
+// A place in the tree. It has no doll if it's for a child that her parent's face still asks for.
+pub data Node { doll: Int?, parent: Int?, generation: Int, column: F64 }
+
+pub data Layout { nodes: List<Node>, columns: Int, generations: Int, sleepers: List<Int> }
+
+pub fn Layout.new(board: Board) -> Layout {
+  sleepers = board.dolls().filter(doll => board.outlines[doll] is none)
+  var layout = Layout { nodes: [], columns: 0, generations: 0, sleepers }
+  for doll in left_to_right(board, board.dolls()) {
+    if nesting.parent_of(board, doll) is none { _ = layout.add_branch(board, doll, none, 0) }
+  }
+
+  layout
+}
+
+// Sisters stand in the order that they have on the board. This leaves out dolls that aren't drawn.
+fn left_to_right(board: Board, dolls: [Int]) -> List<Int> {
+  drawn = dolls.filter_map(doll => board.outlines[doll].map(it => (it.left, it.top, doll)))
+  drawn.sorted().map(it => it.2)
+}
+
+// Adds a doll and all that she holds, and returns her column.
+fn Layout.add_branch(edit self, board: Board, doll: Int, parent: Int?, generation: Int) -> F64 {
+  var below = List<F64>()
+  for child in left_to_right(board, nesting.children_of(board, doll)) {
+    below.push(@add_branch(board, child, doll, generation + 1))
+  }
+
+  while below.size < board.puzzle.faces[doll].children {
+    column = @new_column()
+    @add(Node { doll: none, parent: doll, generation: generation + 1, column })
+    below.push(column)
+  }
+
+  column = if below.is_empty() { @new_column() } else { (below[0] + below[below.size - 1]) / 2.0 }
+  @add(Node { doll, parent, generation, column })
+  column
+}
+
+fn Layout.new_column(edit self) -> F64 {
+  @columns += 1
+  F64(@columns) - 0.5
+}
+
+fn Layout.add(edit self, node: Node) {
+  @nodes.push(node)
+  @generations = max(@generations, node.generation + 1)
+}
+
+pub fn Layout.spot(self, node: Node) -> Spot {
+  room = if @sleepers.is_empty() { shelf_top } else { shelf_top - sleepers_height }
+  row_height = min(room / F64(@generations), 250.0)
+  column_width = min(width / F64(@columns), 150.0)
+  largest = min((row_height * 0.86 - caption_height) / doll_height, 1.5 * column_width / doll_width)
+
+  // Each generation is a little smaller than the one before, and a doll with no children under
+  // her has only her own column to stand in.
+  is_leaf = node.doll is none or not @nodes.any(other => other.parent == node.doll)
+  scale = largest * (1.0 - 0.09 * F64(node.generation))
+  top = (room - row_height * F64(@generations)) / 2.0
+  Spot {
+    x: width / 2.0 + (node.column - F64(@columns) / 2.0) * column_width,
+    y: top + row_height * F64(node.generation + 1) - caption_height,
+    scale: min(scale, (if is_leaf { 0.86 } else { 1.05 }) * column_width / doll_width),
+  }
+}
+
+pub fn Layout.spot_of(self, doll: Int) -> Spot {
+  if @nodes.first_where(node => node.doll == doll) is some(node) { return @spot(node) }
+  place = @sleepers.find(doll) else panic("a doll who isn't in the tree is asleep")
+  gap = min((width - 24.0) / F64(@sleepers.size), 56.0)
+  x = width / 2.0 + (F64(place) - F64(@sleepers.size - 1) / 2.0) * gap
+  Spot { x, y: shelf_top, scale: min(0.44, 0.92 * gap / doll_width) }
+}

@@ -1,0 +1,41 @@
+import ./generator { Recipe }
+import ./helpers { box, sample, sample_answer }
+import ./solver
+
+fn summary(board: Board) -> List<(Int?, Int?, Int, F64)> {
+  Layout(board).nodes.map(node => (node.doll, node.parent, node.generation, node.column))
+}
+
+test "a parent stands above the middle of her children" {
+  expect summary(Board.of(sample(), sample_answer()))
+    == [(2, 1, 2, 0.5), (1, 0, 1, 0.5), (3, 0, 1, 1.5), (0, none, 0, 1.0)]
+}
+
+test "a place is kept for each child that's missing" {
+  board = Board.of(sample(), [box(0, 0, 6, 5), box(2, 2, 2, 3)])
+  expect summary(board) == [(2, 0, 1, 0.5), (none, 0, 1, 1.5), (0, none, 0, 1.0)]
+  expect Layout(board).sleepers == [1, 3]
+}
+
+fn overlap(a: Spot, b: Spot) -> Bool {
+  (a.x - b.x).abs() < (a.scale + b.scale) * doll_width / 2.0
+    and a.y > b.y - b.scale * doll_height
+    and b.y > a.y - a.scale * doll_height
+}
+
+test "while a large family is drawn, nobody overlaps or leaves the picture" {
+  recipe = Recipe { side: 13, fewest_dolls: 10, most_dolls: 14, generations: 4, spare_numbers: 0 }
+  answer = solver.solve(generator.generate(recipe, each(0..6))) else panic("it can be solved")
+  var board = Board(answer.puzzle)
+  for outline in answer.drawn() {
+    _ = board.draw(outline)
+    layout = Layout(board)
+    spots =
+      layout.nodes.map(node => layout.spot(node)) + layout.sleepers.map(it => layout.spot_of(it))
+    for index, spot in spots {
+      expect spot.scale > 0.15 and spot.scale * doll_height <= spot.y <= height
+      expect (spot.x - width / 2.0).abs() + spot.scale * doll_width / 2.0 <= width / 2.0
+      expect not spots[..index].any(other => overlap(spot, other))
+    }
+  }
+}
