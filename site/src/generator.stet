@@ -19,7 +19,8 @@ pub data Recipe {
   spare_numbers: Int,
 }
 
-// The same recipe and seed always give the same puzzle.
+// The same recipe and seed always give the same puzzle. This tries families until one suits, so it
+// never returns if the recipe asks for more than its board can hold.
 pub fn generate(recipe: Recipe, seed: Int) -> Puzzle {
   claim solver.solve(result) is not none
 

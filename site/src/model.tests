@@ -1,14 +1,22 @@
 // A slow search for all of a puzzle's answers, to check the solver against. It works from the rules
-// as they're written, and uses none of the solver's reasoning.
+// as they're written, and calls none of the solver's code.
 import ./grid { Outline, clash }
-import ./puzzle { Puzzle, cells }
+import ./puzzle { Face, Puzzle, cells }
 
 pub fn all_answers(puzzle: Puzzle) -> List<List<Outline>> {
   var answers = List<List<Outline>>()
-  outlines =
-    puzzle.faces.map(face => cells(puzzle.side).map(far => Outline.between(face.cell, far)))
+  outlines = puzzle.faces.map(face => {
+    every_outline = cells(puzzle.side).map(far => Outline.between(face.cell, far))
+    every_outline.filter(outline => is_worth_trying(puzzle, face, outline))
+  })
   search(puzzle, outlines, edit answers)
   answers
+}
+
+// A doll with no children has no other face in her, and one with children has at least that many.
+fn is_worth_trying(puzzle: Puzzle, face: Face, outline: Outline) -> Bool {
+  others = puzzle.faces.count(it => outline.covers(it.cell)) - 1
+  if face.children == 0 { others == 0 } else { others >= face.children }
 }
 
 // Tries each outline for the undecided doll who has the fewest, and keeps those of the others that
