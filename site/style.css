@@ -15,6 +15,8 @@
   --gold: #f2bd45;
   --right: light-dark(#23753f, #7fd49a);
   --wrong: #d3172a;
+  --secondary: light-dark(#ecdcbd, #3a2a25);
+  --accent: light-dark(#ecdcbd, #3a2a25);
   --wash: 22%;
   --lift: 0 0 0 1px light-dark(#e3d0ae, #46322a), 0 10px 26px -14px light-dark(#6b421e90, #000);
 }
@@ -40,3 +42,7 @@ html, body { background: var(--cloth); color: var(--ink) }
 @media (prefers-reduced-motion: reduce) {
   *, ::before, ::after { animation: none !important; transition: none !important }
 }
+
+dialog { background: var(--paper); color: var(--ink) }
+dialog > header { display: flex; align-items: center; justify-content: space-between }
+dialog h2 { margin: 0; color: var(--lacquer); font: 700 1.4rem var(--font-heading) }

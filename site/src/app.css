@@ -1,3 +1,4 @@
-.page { max-width: 1180px; margin: 0 auto; padding: 0 clamp(10px, 3vw, 28px) 20px }
-header { display: flex; align-items: center; gap: 10px; padding: 14px 0 }
-h1 { margin: 0; color: var(--lacquer); font-size: clamp(1.2rem, 4.6vw, 1.8rem) }
+.page { max-width: 1240px; margin: 0 auto; padding: 0 clamp(10px, 3vw, 28px) 16px }
+header { display: flex; align-items: center; gap: 6px; padding: 12px 0 8px }
+.emblem { flex: none; height: clamp(28px, 7vw, 42px) }
+h1 { margin: 0 auto 0 4px; color: var(--lacquer); font-size: clamp(1rem, 4.3vw, 1.7rem); line-height: 1.1 }

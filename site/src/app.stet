@@ -1,9 +1,30 @@
-import ./lessons
+// The frame of the page, around whichever puzzle is open.
+import icons { Icon }
+import ./art
 import ./play { Play }
+import ./progress
+import ./shelf { ShelfDialog }
+
+var is_choosing = false
 
 view Page() {
   <div class="page">
-    <header><h1>"Dolls Inside Dolls"</h1></header>
-    <Play level={lessons.levels[0]}/>
+    <header>
+      <Emblem/>
+      <h1>"Dolls Inside Dolls"</h1>
+      <button aria-label="Puzzles" on.click={@is_choosing = true}>
+        <Icon name={icons.layout_grid}/><span class="wide-only">"Puzzles"</span>
+      </button>
+    </header>
+    <Play key={progress.current.code()} id={progress.current}/>
+    if @is_choosing { <ShelfDialog on.close={@is_choosing = false}/> }
   </div>
+}
+
+view Emblem() {
+  <svg class="emblem" viewBox="-52 -162 232 164" aria-hidden="true">
+    <g class="olga"><art.Figure mood={:content}/></g>
+    <g class="vera" transform="translate(88) scale(.68)"><art.Figure mood={:waiting}/></g>
+    <g class="nina" transform="translate(150) scale(.45)"><art.Figure mood={:asleep}/></g>
+  </svg>
 }

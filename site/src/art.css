@@ -27,5 +27,5 @@
 .knot { fill: var(--gold); stroke: #b9821a; stroke-width: 1 }
 .seam { stroke: color-mix(in oklab, var(--paint) 55%, black); stroke-width: 2 }
 .petal { fill: var(--petal, var(--paint)) }
-.leaf { fill: #4d9a4a }
+.leaf { fill: var(--leaf, #4d9a4a) }
 .silhouette { fill: var(--ink); fill-opacity: .04; stroke: var(--faint); stroke-width: 3; stroke-dasharray: 8 9; stroke-linecap: round }

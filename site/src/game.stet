@@ -4,7 +4,7 @@ import ./grid { Outline }
 import ./nesting
 import ./puzzle { Puzzle }
 
-pub helper game(puzzle: Puzzle) {
+pub helper game(puzzle: Puzzle, on.solve) {
   pub var board = Board(puzzle)
   pub live is_solved = nesting.is_solved(@board)
 
@@ -14,6 +14,7 @@ pub helper game(puzzle: Puzzle) {
   pub fn draw(outline: Outline) {
     @refusal = none
     _ = @board.draw(outline) catch why { @refusal = why }
+    if @is_solved { on.solve() }
   }
 
   pub fn erase(doll: Int) {

@@ -9,6 +9,7 @@ pub fn all_answers(puzzle: Puzzle) -> List<List<Outline>> {
     every_outline = cells(puzzle.side).map(far => Outline.between(face.cell, far))
     every_outline.filter(outline => is_worth_trying(puzzle, face, outline))
   })
+
   search(puzzle, outlines, edit answers)
   answers
 }

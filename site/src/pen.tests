@@ -1,5 +1,5 @@
 import test_tabs { css, open_blank_tab, open_tab }
-import ./player { drag, frame, outline, pixel, point, press_keys, status, tap }
+import ./player { drag, frame, middle, outline, point, press_keys, status, tap }
 
 with test_tabs
 
@@ -85,7 +85,7 @@ test "a finger draws, unless it's interrupted or another lands" {
   tab = open_blank_tab()
   tab.add_touch_screen()
   tab.visit("/")
-  (from, to) = (pixel(tab, (1, 1)), pixel(tab, (3, 2)))
+  (from, to) = (middle((1, 1)), middle((3, 2)))
   for ending in ["canceled", "second finger", "lifted"] {
     expect outline(tab, "vera") is none
     tab.finger_down(css("#board"), from.0, from.1)

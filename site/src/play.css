@@ -12,3 +12,5 @@ h2 { align-self: center; margin: 0; font: 700 1.3rem var(--font-heading); text-a
   .family { grid-template-rows: 44px 1fr }
   .portrait { contain: size }
 }
+
+.heading { display: grid; grid-template-columns: auto 1fr auto; align-items: center }

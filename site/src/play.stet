@@ -1,27 +1,55 @@
 // A puzzle's screen.
+import icons { Icon }
 import ./board_view { BoardView }
+import ./catalog { PuzzleId }
 import ./dolls
 import ./family_tree { FamilyTree }
 import ./game { game }
 import ./pen { pen }
-import ./puzzle { Level }
+import ./progress
 import ./words
 
-pub view Play(level: Level) {
-  live session = game(level.puzzle)
+pub view Play(id: PuzzleId) {
+  live level = id.level()
+  live session = game(@level.puzzle, on.solve: progress.mark_solved(id))
   live drawing = pen(@session)
 
   <main>
     <section class="play" aria-label="The puzzle">
-      <h2>{level.title}</h2>
+      <Heading id={id} title={@level.title}/>
       <BoardView game={@session} pen={@drawing}/>
-      <Status game={@session} pen={@drawing} tip={level.tip}/>
+      <Status game={@session} pen={@drawing} tip={@level.tip}/>
     </section>
     <section class="family" aria-labelledby="family-title">
       <h2 id="family-title">"The family tree"</h2>
       <div class="portrait"><FamilyTree board={@session.board}/></div>
     </section>
   </main>
+}
+
+view Heading(id: PuzzleId, title: Str) {
+  number = if id is :on_shelf(place) { place } else { 0 }
+
+  <div class="heading">
+    <button
+      class="ghost icon"
+      aria-label="Previous puzzle"
+      disabled={number <= 1}
+      on.click={progress.open(:on_shelf(number - 1))}
+    >
+      <Icon name={icons.chevron_left}/>
+    </button>
+    <h2 id="title">
+      if number > 0 { "{number}. " } {title}
+    </h2>
+    <button
+      class="ghost icon"
+      aria-label="Skip to the next puzzle"
+      on.click={progress.open(id.next(progress.new_seed()))}
+    >
+      <Icon name={icons.chevron_right}/>
+    </button>
+  </div>
 }
 
 view Status(game: game, pen: pen, tip: Str) {

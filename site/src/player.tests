@@ -3,15 +3,11 @@ import test_tabs { BrowserTab, css }
 
 pub type Place = (Int, Int)
 
-// Returns the middle of a cell, in pixels from the board's corner.
-pub fn pixel(tab: BrowserTab, place: Place) -> (F64, F64) {
-  side = tab.count(css(".grid-line")) + 1
-  cell = tab.bounding_box(css("#board")).width / F64(side)
-  ((F64(place.0) + 0.5) * cell, (F64(place.1) + 0.5) * cell)
-}
+// Returns the middle of a cell, in the units of the board's viewBox.
+pub fn middle(place: Place) -> (F64, F64) { (F64(place.0 * 100 + 50), F64(place.1 * 100 + 50)) }
 
 pub fn point(tab: BrowserTab, place: Place) {
-  (x, y) = pixel(tab, place)
+  (x, y) = middle(place)
   tab.point_at(css("#board"), x, y)
 }
 

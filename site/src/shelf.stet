@@ -1,0 +1,68 @@
+// The dialog for choosing a puzzle.
+import icons { Icon }
+import widgets/dialog
+import ./art
+import ./catalog { PuzzleId, Span }
+import ./dolls
+import ./progress
+
+pub view ShelfDialog(on.close) {
+  fn choose(id: PuzzleId) {
+    on.close()
+    progress.open(id)
+  }
+
+  <dialog.Dialog class="shelf" aria-label="Puzzles" on.close={on.close()}>
+    <header>
+      <h2>"Puzzles"</h2>
+      <button class="ghost icon" aria-label="Close" on.click={on.close()}>
+        <Icon name={icons.x}/>
+      </button>
+    </header>
+    <div class="workshop">
+      <button class="primary" on.click={choose(progress.today())}>
+        <Icon name={icons.calendar_days}/>"Today's family"
+      </button>
+      for span in Span.all {
+        <button on.click={choose(:fresh(span, progress.new_seed()))}>
+          <Icon name={icons.dices}/>"New {span.name}"
+        </button>
+      }
+    </div>
+    for chapter in catalog.chapters {
+      <h3>{chapter.title}</h3>
+      <div class="tiles">
+        for number in chapter.first..chapter.first + chapter.levels.size {
+          <Tile number={number} on.choose={choose(:on_shelf(number))}/>
+        }
+      </div>
+    }
+  </dialog.Dialog>
+}
+
+// A puzzle's doll is bare wood until it's solved.
+view Tile(number: Int, on.choose) {
+  id = PuzzleId.on_shelf(number)
+  level = catalog.shelf[number - 1]
+  is_solved = progress.is_solved(id)
+
+  <button
+    class="plain tile"
+    class.solved={is_solved}
+    aria-label="{number}. {level.title}{if is_solved { ", solved" } else { "" }}"
+    aria-current={if progress.current == id { "true" }}
+    on.click={on.choose()}
+  >
+    <svg
+      class={if is_solved { dolls.character(number - 1).name } else { "unpainted" }}
+      viewBox="-55 -163 110 166"
+      aria-hidden="true"
+    >
+      <art.Figure mood={if is_solved { :content } else { :asleep }}/>
+    </svg>
+    <span>
+      <b>"{number}. {level.title}"</b>
+      <small>"{level.puzzle.side}×{level.puzzle.side}, {level.puzzle.faces.size} dolls"</small>
+    </span>
+  </button>
+}
