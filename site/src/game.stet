@@ -1,24 +1,67 @@
-// One puzzle as it's being played.
+// One puzzle as it's being played. Every move is saved as it's made.
+import json { Json }
+import storage
+import extra/undo
 import ./board { Board, Refusal }
 import ./grid { Outline }
 import ./nesting
 import ./puzzle { Puzzle }
 
-pub helper game(puzzle: Puzzle, on.solve) {
-  pub var board = Board(puzzle)
+data Sketch { outlines: List<Outline> = [] }
+Sketch is Json
+
+pub helper game(code: Str, puzzle: Puzzle, on.solve) {
+  var history = undo.History<Sketch>.new()
+
+  // Once another tab has drawn on this puzzle, undoing here would wipe out its work.
+  live saved = storage.slot("sketch-{code}", Sketch {}, on.outside_change: @history.clear())
+
+  // What's saved is drawn again under the rules, so it needn't be trusted.
+  pub live board = Board.of(puzzle, @saved.value.outlines)
   pub live is_solved = nesting.is_solved(@board)
+  pub live is_blank = @board.drawn().is_empty()
+  pub live can_undo = @history.can_undo()
+  pub live can_redo = @history.can_redo()
 
   // Why the latest outline wasn't drawn. It's forgotten at the next move.
   pub var refusal: Refusal? = none
 
   pub fn draw(outline: Outline) {
-    @refusal = none
-    _ = @board.draw(outline) catch why { @refusal = why }
-    if @is_solved { on.solve() }
+    var next = copy @board
+    _ = next.draw(outline) catch why {
+      @refusal = why
+      return
+    }
+
+    move_to(next)
   }
 
   pub fn erase(doll: Int) {
+    var next = copy @board
+    next.erase(doll)
+    move_to(next)
+  }
+
+  pub fn start_over() { move_to(Board(puzzle)) }
+
+  pub fn step_back() {
+    var sketch = copy @saved.value
+    if @history.undo(edit sketch) { save(sketch) }
+  }
+
+  pub fn step_forward() {
+    var sketch = copy @saved.value
+    if @history.redo(edit sketch) { save(sketch) }
+  }
+
+  fn move_to(next: Board) {
+    if next != @board { @history.record(@saved.value) }
+    save(Sketch { outlines: next.drawn() })
+  }
+
+  fn save(sketch: Sketch) {
     @refusal = none
-    @board.erase(doll)
+    @saved.set(sketch)
+    if @is_solved { on.solve() }
   }
 }

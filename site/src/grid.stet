@@ -1,4 +1,5 @@
 // Cells, and the rectangular outlines that run along the lines between them.
+import json { Json }
 
 // The largest board has this many cells along a side.
 pub const max_side = 16
@@ -10,6 +11,8 @@ pub data Cell { column: Coordinate, row: Coordinate }
 // An outline, given by the outermost columns and rows that it encloses.
 pub data Outline { left: Coordinate, top: Coordinate, right: Coordinate, bottom: Coordinate }
   where left <= right and top <= bottom
+
+Outline is Json
 
 // The two ways in which a pair of outlines can break the rules.
 pub type Clash = crossing | shared_edge

@@ -1,5 +1,6 @@
 // A puzzle's screen.
 import icons { Icon }
+import widgets/shortcuts
 import ./board_view { BoardView }
 import ./catalog { PuzzleId }
 import ./dolls
@@ -7,18 +8,32 @@ import ./family_tree { FamilyTree }
 import ./game { game }
 import ./pen { pen }
 import ./progress
+import ./toolbar { Order, Toolbar }
 import ./words
 
 pub view Play(id: PuzzleId) {
   live level = id.level()
-  live session = game(@level.puzzle, on.solve: progress.mark_solved(id))
+  live session = game(id.code(), @level.puzzle, on.solve: progress.mark_solved(id))
   live drawing = pen(@session)
+  var listener = shortcuts.Listener()
 
-  <main>
+  fn carry_out(order: Order) {
+    @drawing.lift()
+    match order {
+      :undo => @session.step_back()
+      :redo => @session.step_forward()
+      :start_over => @session.start_over()
+    }
+  }
+
+  <main
+    on.keydown={if @listener.press(event, toolbar.commands) is some(order) { carry_out(order) }}
+  >
     <section class="play" aria-label="The puzzle">
       <Heading id={id} title={@level.title}/>
       <BoardView game={@session} pen={@drawing}/>
       <Status game={@session} pen={@drawing} tip={@level.tip}/>
+      <Toolbar game={@session} on.order={carry_out(value)}/>
     </section>
     <section class="family" aria-labelledby="family-title">
       <h2 id="family-title">"The family tree"</h2>

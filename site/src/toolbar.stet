@@ -1,0 +1,25 @@
+// The commands under the board, each of which has a button and a shortcut.
+import icons { Icon }
+import widgets/shortcuts
+import ./game { game }
+
+pub type Order = undo | redo | start_over
+
+pub const commands: List<shortcuts.Command<Order>> = [
+  shortcuts.Command { id: Order.undo, label: "Undo", keys: "mod+z" },
+  shortcuts.Command { id: Order.redo, label: "Redo", keys: "mod+shift+z" },
+]
+
+pub view Toolbar(game: game, on.order: Order) {
+  <div class="toolbar">
+    <button disabled={not game.can_undo} on.click={on.order(:undo)}>
+      <Icon name={icons.undo_2}/>"Undo"
+    </button>
+    <button disabled={not game.can_redo} on.click={on.order(:redo)}>
+      <Icon name={icons.redo_2}/>"Redo"
+    </button>
+    <button disabled={game.is_blank} on.click={on.order(:start_over)}>
+      <Icon name={icons.eraser}/>"Start over"
+    </button>
+  </div>
+}
