@@ -16,3 +16,9 @@ svg.playing { cursor: crosshair; touch-action: none }
 svg:focus { outline: none }
 .cursor { display: none; fill: none; stroke: var(--ink); stroke-width: 6 }
 svg:focus-visible .cursor { display: block }
+
+.spotlight circle { fill: none; stroke: var(--ink); stroke-width: 6 }
+.spotlight.reason circle { fill: #f2bd4540; stroke-dasharray: 14 11.1 }
+.spotlight.subject circle { fill: var(--gold); stroke: none; animation: beckon .9s ease-in-out infinite alternate }
+
+@keyframes beckon { from { scale: 1.1 } to { scale: 1.45; opacity: .6 } }

@@ -46,6 +46,7 @@ pub view BoardView(game: game, pen: pen) {
       <board_art.GridLines side={@side}/>
       if pen.draft is some(outline) { <Draft board={game.board} outline={outline}/> }
       if not game.is_solved { <Handles board={game.board}/> }
+      <Spotlights game={game}/>
       <board_art.Numbers board={game.board}/>
       <board_art.Faces board={game.board}/>
       <Frame class="cursor" outline={Outline.between(pen.cursor, pen.cursor)} inset={2}/>
@@ -81,6 +82,30 @@ type Verdict = owned_by(Int) | refused(Refusal)
 fn verdict(board: Board, outline: Outline) -> Verdict {
   doll = board.check(outline) catch why { return :refused(why) }
   :owned_by(doll)
+}
+
+// Rings the doll that a refusal or a hint names, and the clues that a hint rests on.
+view Spotlights(game: game) {
+  puzzle = game.board.puzzle
+
+  if game.refusal is some(why) {
+    if why is :clashes(_, doll) { <Spotlight kind="subject" cell={puzzle.faces[doll].cell}/> }
+  } else if game.hint is some(:mistake(doll)) {
+    <Spotlight kind="subject" cell={puzzle.faces[doll].cell}/>
+  } else if game.hint is some(:forced(doll, _, reasons)) {
+    <Spotlight kind="subject" cell={puzzle.faces[doll].cell}/>
+    for index, reason in reasons key index {
+      cell = match reason {
+        :number(number) => puzzle.numbers[number].cell
+        :doll(other) => puzzle.faces[other].cell
+      }
+      <Spotlight kind="reason" cell={cell}/>
+    }
+  }
+}
+
+view Spotlight(kind: Literal, cell: Cell) {
+  <AtCell class="spotlight {kind}" cell={cell}><circle r="48"/></AtCell>
 }
 
 // A bead in each doll's far corner shows where to take hold of her.

@@ -4,6 +4,7 @@ import storage
 import extra/undo
 import ./board { Board, Refusal }
 import ./grid { Outline }
+import ./hints
 import ./nesting
 import ./puzzle { Puzzle }
 
@@ -25,6 +26,22 @@ pub helper game(code: Str, puzzle: Puzzle, on.solve) {
 
   // Why the latest outline wasn't drawn. It's forgotten at the next move.
   pub var refusal: Refusal? = none
+
+  var wants_hint = false
+  pub live hint = if @wants_hint { hints.hint(@board) } else { none }
+
+  pub fn ask_for_hint() {
+    @refusal = none
+    @wants_hint = true
+  }
+
+  pub fn follow_hint() {
+    advice = @hint else return
+    match advice {
+      :mistake(doll) => erase(doll)
+      :forced(_, outline, _) => draw(outline)
+    }
+  }
 
   pub fn draw(outline: Outline) {
     var next = copy @board
@@ -61,6 +78,7 @@ pub helper game(code: Str, puzzle: Puzzle, on.solve) {
 
   fn save(sketch: Sketch) {
     @refusal = none
+    @wants_hint = false
     @saved.set(sketch)
     if @is_solved { on.solve() }
   }

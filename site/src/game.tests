@@ -66,3 +66,31 @@ test "a puzzle can be solved even if nothing can be saved" {
   drag(tab, (0, 0), (4, 4))
   expect status(tab) == "Solved! Every doll is in her place."
 }
+
+test "a hint rings its clues without giving the outline away, until it's asked to" {
+  tab = open_tab("/")
+  drag(tab, (0, 0), (4, 4))
+  tab.double_click("Hint")
+  expect status(tab)
+    == "Only one outline suits Vera. Start from her count and the ringed clues. Draw it for me"
+  expect tab.attribute(css(".spotlight.subject"), "transform") == "translate(150 150)"
+  expect tab.count(css(".spotlight.reason")) == 3 and outline(tab, "vera") is none
+  tab.click("Draw it for me")
+  expect outline(tab, "vera") == (1, 1, 3, 2) and tab.count(css(".spotlight")) == 0
+}
+
+test "a hint points out a wrong doll, and goes at the next move" {
+  tab = open_tab("/")
+  drag(tab, (1, 1), (2, 2))
+  tab.press("h")
+  expect status(tab) == "Vera's outline isn't the right one. Rub it out"
+  tab.click("Rub it out")
+  expect outline(tab, "vera") is none and tab.count(css(".spotlight")) == 0
+}
+
+test "a refusal rings the doll who's in the way" {
+  tab = open_tab("/")
+  drag(tab, (1, 1), (3, 3))
+  drag(tab, (0, 0), (3, 4))
+  expect tab.attribute(css(".spotlight"), "transform") == "translate(150 150)"
+}

@@ -23,6 +23,7 @@ pub view Play(id: PuzzleId) {
       :undo => @session.step_back()
       :redo => @session.step_forward()
       :start_over => @session.start_over()
+      :hint => @session.ask_for_hint()
     }
   }
 
@@ -77,6 +78,11 @@ view Status(game: game, pen: pen, tip: Str) {
       }
     } else if game.refusal is some(why) {
       <span class="refusal">{words.refusal(why)}</span>
+    } else if game.hint is some(hint) {
+      "{words.hint(hint)} "
+      <button class="link" on.click={game.follow_hint()}>
+        if hint is :mistake(_) { "Rub it out" } else { "Draw it for me" }
+      </button>
     } else if not tip.is_empty() and game.board.drawn().size < game.board.outlines.size {
       {tip}
     } else {

@@ -3,11 +3,12 @@ import icons { Icon }
 import widgets/shortcuts
 import ./game { game }
 
-pub type Order = undo | redo | start_over
+pub type Order = undo | redo | start_over | hint
 
 pub const commands: List<shortcuts.Command<Order>> = [
   shortcuts.Command { id: Order.undo, label: "Undo", keys: "mod+z" },
   shortcuts.Command { id: Order.redo, label: "Redo", keys: "mod+shift+z" },
+  shortcuts.Command { id: Order.hint, label: "Hint", keys: "h" },
 ]
 
 pub view Toolbar(game: game, on.order: Order) {
@@ -20,6 +21,9 @@ pub view Toolbar(game: game, on.order: Order) {
     </button>
     <button disabled={game.is_blank} on.click={on.order(:start_over)}>
       <Icon name={icons.eraser}/>"Start over"
+    </button>
+    <button disabled={game.is_solved} on.click={on.order(:hint)}>
+      <Icon name={icons.lightbulb}/>"Hint"
     </button>
   </div>
 }

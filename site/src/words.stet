@@ -2,6 +2,7 @@
 import ./board { Board, Refusal }
 import ./dolls { name }
 import ./grid { Cell }
+import ./hints { Hint }
 import ./nesting
 
 pub fn refusal(why: Refusal) -> Text {
@@ -12,6 +13,17 @@ pub fn refusal(why: Refusal) -> Text {
     :clashes(:crossing, doll) => "Outlines can't cross, and that one would cross {name(doll)}'s."
     :clashes(:shared_edge, doll) =>
       "That would share an edge with {name(doll)}. Leave a cell between them."
+  }
+}
+
+pub fn hint(advice: Hint) -> Text {
+  match advice {
+    :mistake(doll) => "{name(doll)}'s outline isn't the right one."
+    :forced(doll, _, []) => "Only one outline suits {name(doll)}. The faces alone will show it."
+    :forced(doll, _, reasons) => {
+      clues = if reasons.size == 1 { "clue" } else { "clues" }
+      "Only one outline suits {name(doll)}. Start from her count and the ringed {clues}."
+    }
   }
 }
 

@@ -1,0 +1,29 @@
+import ./catalog
+import ./helpers { box, sample, sample_answer }
+import ./nesting
+
+test "a wrong outline is pointed out, even if no clue objects to it yet" {
+  expect hint(Board.of(sample(), [box(0, 0, 6, 5), box(5, 3, 5, 4)])) == :mistake(3)
+}
+
+test "a hint names the clues that settle its doll" {
+  // With her mother drawn, Vera has to reach the 2, and stop short of the 1 below it.
+  board = Board.of(catalog.shelf[0].puzzle, [box(0, 0, 4, 4)])
+  :forced(doll, outline, reasons) =
+    (hint(board) else panic("there's a hint")) else panic("it's right")
+  expect doll == 1 and outline == box(1, 1, 3, 2)
+  expect Set.of(reasons) == Set.of([Reason.number(0), Reason.number(1), Reason.doll(0)])
+}
+
+test "a solved board has no hint" { expect hint(Board.of(sample(), sample_answer())) is none }
+
+test "hints alone solve every puzzle on the shelf, one doll at a time" {
+  var board = Board(catalog.shelf[each(0..24)].puzzle)
+  for _ in board.dolls() {
+    some(:forced(doll, outline, _)) = hint(board) else panic("there's a next step")
+    expect board.outlines[doll] is none
+    expect board.draw(outline) == doll
+  }
+
+  expect nesting.is_solved(board)
+}
