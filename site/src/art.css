@@ -29,3 +29,7 @@
 .petal { fill: var(--petal, var(--paint)) }
 .leaf { fill: var(--leaf, #4d9a4a) }
 .silhouette { fill: var(--ink); fill-opacity: .04; stroke: var(--faint); stroke-width: 3; stroke-dasharray: 8 9; stroke-linecap: round }
+
+.figure.opening .upper { transform-origin: -48px -62px; animation: open 1.1s ease-in-out }
+
+@keyframes open { 30%, 70% { translate: -4px -34px; rotate: -24deg } }

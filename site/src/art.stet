@@ -35,8 +35,8 @@ pub view Token(mood: Mood, children: Int) {
 }
 
 // A whole doll, 100 wide and 160 tall, who stands on the origin. Her two halves meet at y = -62.
-pub view Figure(mood: Mood) {
-  <g class="figure {mood.name}">
+pub view Figure(mood: Mood, is_opening: Bool = false) {
+  <g class="figure {mood.name}" class.opening={is_opening}>
     <path class="body" d="M-48-62C-54-34-46-12-33 0h66C46-12 54-34 48-62Z"/>
     <path class="apron" d="M-31-62c-4 26 8 50 31 50s35-24 31-50Z"/>
     <g transform="translate(0 -39) scale(.85)"><Flower/></g>

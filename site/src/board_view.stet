@@ -4,11 +4,13 @@ import ./board_art { AtCell, Frame, cell_size }
 import ./dolls
 import ./game { game }
 import ./grid { Cell, Coordinate, Outline }
+import ./lids { Lids }
+import ./opening { opening }
 import ./pen { pen }
 import ./puzzle { Side }
 import ./words
 
-pub view BoardView(game: game, pen: pen) {
+pub view BoardView(game: game, pen: pen, opening: opening) {
   live side = game.board.puzzle.side
 
   fn press_key(event: KeyEvent) {
@@ -49,6 +51,7 @@ pub view BoardView(game: game, pen: pen) {
       <Spotlights game={game}/>
       <board_art.Numbers board={game.board}/>
       <board_art.Faces board={game.board}/>
+      if opening.is_showing { <Lids board={game.board} shut={opening.shut}/> }
       <Frame class="cursor" outline={Outline.between(pen.cursor, pen.cursor)} inset={2}/>
     </svg>
     <p id="cursor-words" aria-live="polite" class="sr-only">{words.cell(game.board, pen.cursor)}</p>

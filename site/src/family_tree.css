@@ -13,3 +13,10 @@ svg { display: block; width: 100%; height: 100%; overflow: visible; user-select:
 .branch.wanted { stroke-dasharray: 1 7 }
 
 @keyframes grow { from { opacity: 0 } }
+
+/* A doll who's inside another waits for the lid to come off before she steps out. */
+.showing .member { transition: translate .7s .25s cubic-bezier(.3, 1.25, .5, 1), opacity .15s .25s }
+.showing .member.tucked { opacity: 0; transition: translate .5s ease-in, opacity .2s .4s }
+.showing .size { transition-delay: .25s }
+.branch { transition: opacity .5s .5s }
+.branch.tucked { opacity: 0; transition: opacity .2s }

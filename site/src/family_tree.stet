@@ -1,15 +1,21 @@
 // The family tree, which grows beside the board.
 import ./art
 import ./board { Board }
-import ./dolls
+import ./dolls { Mood }
 import ./nesting
+import ./opening { hiding_place, opening }
 import ./tree_layout { Layout, Spot, doll_height, height, shelf_top, width }
 import ./words
 
-pub view FamilyTree(board: Board) {
+pub view FamilyTree(board: Board, opening: opening) {
   live layout = Layout(board)
 
-  <svg viewBox="0 0 {width} {height}" role="list" aria-label="The family tree">
+  <svg
+    viewBox="0 0 {width} {height}"
+    class.showing={opening.is_showing}
+    role="list"
+    aria-label="The family tree"
+  >
     <Shelf/>
     if @layout.nodes.is_empty() {
       <text class="invitation" x={width / 2.0} y="220">"Everyone is still asleep."</text>
@@ -17,9 +23,9 @@ pub view FamilyTree(board: Board) {
         "Draw a doll, and she'll join the tree."
       </text>
     }
-    <Branches layout={@layout}/>
+    <Branches layout={@layout} shut={opening.shut}/>
     for doll in board.dolls() {
-      <Member board={board} doll={doll} spot={@layout.spot_of(doll)}/>
+      <Member board={board} doll={doll} layout={@layout} opening={opening}/>
     }
   </svg>
 }
@@ -32,7 +38,7 @@ view Shelf() {
 }
 
 // The lines from each doll to her children, and the empty places of those that she still lacks.
-view Branches(layout: Layout) {
+view Branches(layout: Layout, shut: [Int]) {
   <g class="branches" key={"{layout.nodes.size} {layout.columns} {layout.generations}"}>
     for index, node in layout.nodes key index {
       parent = node.parent else continue
@@ -40,6 +46,7 @@ view Branches(layout: Layout) {
       <path
         class="branch {dolls.character(parent).name}"
         class.wanted={node.doll is none}
+        class.tucked={shut.has(parent)}
         d={curve(layout.spot_of(parent), spot)}
       />
       if node.doll is none {
@@ -57,16 +64,21 @@ fn curve(parent: Spot, child: Spot) -> Text {
   "M{parent.x} {from}C{parent.x} {to} {child.x} {from} {child.x} {to}"
 }
 
-view Member(board: Board, doll: Int, spot: Spot) {
-  mood = dolls.mood(board, doll)
+view Member(board: Board, doll: Int, layout: Layout, opening: opening) {
+  mood = if opening.shut.has(doll) { Mood.waiting } else { dolls.mood(board, doll) }
+  cover = hiding_place(board, opening.shut, doll)
+  spot = if cover is some(holder) { layout.spot_of(holder).inside() } else { layout.spot_of(doll) }
 
   <g
     class="member {dolls.character(doll).name}"
+    class.tucked={cover is not none}
     role="listitem"
     aria-label={words.member(board, doll)}
     style.translate="{spot.x}px {spot.y}px"
   >
-    <g class="size" style.scale="{spot.scale}"><art.Figure mood={mood}/></g>
+    <g class="size" style.scale="{spot.scale}">
+      <art.Figure mood={mood} is_opening={opening.latest == doll}/>
+    </g>
     if mood != :asleep {
       (held, wanted) = (nesting.children_of(board, doll).size, board.puzzle.faces[doll].children)
       <text class="caption {mood.name}" y="16">

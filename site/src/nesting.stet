@@ -113,6 +113,14 @@ pub fn children_of(board: Board, doll: Int) -> List<Int> {
 
 // Lists the drawn dolls with their outlines, so that each comes after all those that hold her.
 pub fn outermost_first(board: Board) -> List<(Int, Outline)> {
+  claim every doll, entry in board.outlines {
+    if entry is some(outline) { result.has((doll, outline)) }
+  }
+
+  claim every later in 0..result.size {
+    every earlier in 0..later { not result[later].1.surrounds(result[earlier].1) }
+  }
+
   var drawn = List<(Int, Outline)>()
   for doll, entry in board.outlines {
     if entry is some(outline) { drawn.push((doll, outline)) }

@@ -3,9 +3,6 @@ section { display: grid; grid-template-rows: 44px auto auto 1fr; min-width: 0 }
 h2 { align-self: center; margin: 0; font: 700 1.3rem var(--font-heading); text-align: center }
 .family h2 { color: var(--faint); font-weight: 400; font-style: italic }
 
-#status { min-height: 3em; margin: 12px 0 0; font-size: 1rem; text-align: center; text-wrap: balance }
-.refusal { color: light-dark(var(--wrong), #ff8f8f); font-weight: 600 }
-
 /* Side by side, the board is as large as the window's height allows. */
 @media (min-width: 760px) {
   main { grid-template-columns: minmax(0, max(380px, 100dvh - 240px)) minmax(280px, 1fr) }

@@ -3,19 +3,25 @@ import icons { Icon }
 import widgets/shortcuts
 import ./board_view { BoardView }
 import ./catalog { PuzzleId }
-import ./dolls
 import ./family_tree { FamilyTree }
 import ./game { game }
+import ./opening { opening }
 import ./pen { pen }
 import ./progress
+import ./status { Status }
 import ./toolbar { Order, Toolbar }
-import ./words
 
 pub view Play(id: PuzzleId) {
   live level = id.level()
-  live session = game(id.code(), @level.puzzle, on.solve: progress.mark_solved(id))
+  live session = game(id.code(), @level.puzzle, on.solve: celebrate())
   live drawing = pen(@session)
+  live finale = opening(@session.board)
   var listener = shortcuts.Listener()
+
+  fn celebrate() {
+    progress.mark_solved(id)
+    @finale.start()
+  }
 
   fn carry_out(order: Order) {
     @drawing.lift()
@@ -24,6 +30,8 @@ pub view Play(id: PuzzleId) {
       :redo => @session.step_forward()
       :start_over => @session.start_over()
       :hint => @session.ask_for_hint()
+      :open_again => @finale.start()
+      :next_puzzle => progress.open(id.next(progress.new_seed()))
     }
   }
 
@@ -31,19 +39,19 @@ pub view Play(id: PuzzleId) {
     on.keydown={if @listener.press(event, toolbar.commands) is some(order) { carry_out(order) }}
   >
     <section class="play" aria-label="The puzzle">
-      <Heading id={id} title={@level.title}/>
-      <BoardView game={@session} pen={@drawing}/>
-      <Status game={@session} pen={@drawing} tip={@level.tip}/>
+      <Heading id={id} title={@level.title} on.skip={carry_out(:next_puzzle)}/>
+      <BoardView game={@session} pen={@drawing} opening={@finale}/>
+      <Status game={@session} pen={@drawing} opening={@finale} tip={@level.tip}/>
       <Toolbar game={@session} on.order={carry_out(value)}/>
     </section>
     <section class="family" aria-labelledby="family-title">
       <h2 id="family-title">"The family tree"</h2>
-      <div class="portrait"><FamilyTree board={@session.board}/></div>
+      <div class="portrait"><FamilyTree board={@session.board} opening={@finale}/></div>
     </section>
   </main>
 }
 
-view Heading(id: PuzzleId, title: Str) {
+view Heading(id: PuzzleId, title: Str, on.skip) {
   number = if id is :on_shelf(place) { place } else { 0 }
 
   <div class="heading">
@@ -58,35 +66,8 @@ view Heading(id: PuzzleId, title: Str) {
     <h2 id="title">
       if number > 0 { "{number}. " } {title}
     </h2>
-    <button
-      class="ghost icon"
-      aria-label="Skip to the next puzzle"
-      on.click={progress.open(id.next(progress.new_seed()))}
-    >
+    <button class="ghost icon" aria-label="Skip to the next puzzle" on.click={on.skip()}>
       <Icon name={icons.chevron_right}/>
     </button>
   </div>
-}
-
-view Status(game: game, pen: pen, tip: Str) {
-  <p id="status" role="status">
-    if pen.anchor is some(corner) and not pen.is_dragging {
-      if game.board.puzzle.doll_at(corner) is some(doll) {
-        "Now pick {dolls.name(doll)}'s far corner, or her face for a doll of one cell."
-      } else {
-        "Now pick the opposite corner."
-      }
-    } else if game.refusal is some(why) {
-      <span class="refusal">{words.refusal(why)}</span>
-    } else if game.hint is some(hint) {
-      "{words.hint(hint)} "
-      <button class="link" on.click={game.follow_hint()}>
-        if hint is :mistake(_) { "Rub it out" } else { "Draw it for me" }
-      </button>
-    } else if not tip.is_empty() and game.board.drawn().size < game.board.outlines.size {
-      {tip}
-    } else {
-      {words.progress(game.board)}
-    }
-  </p>
 }

@@ -1,9 +1,9 @@
-// The commands under the board, each of which has a button and a shortcut.
+// The commands under the board, and their shortcuts.
 import icons { Icon }
 import widgets/shortcuts
 import ./game { game }
 
-pub type Order = undo | redo | start_over | hint
+pub type Order = undo | redo | start_over | hint | open_again | next_puzzle
 
 pub const commands: List<shortcuts.Command<Order>> = [
   shortcuts.Command { id: Order.undo, label: "Undo", keys: "mod+z" },
@@ -13,17 +13,25 @@ pub const commands: List<shortcuts.Command<Order>> = [
 
 pub view Toolbar(game: game, on.order: Order) {
   <div class="toolbar">
-    <button disabled={not game.can_undo} on.click={on.order(:undo)}>
-      <Icon name={icons.undo_2}/>"Undo"
-    </button>
-    <button disabled={not game.can_redo} on.click={on.order(:redo)}>
-      <Icon name={icons.redo_2}/>"Redo"
-    </button>
+    if game.is_solved {
+      <button on.click={on.order(:open_again)}><Icon name={icons.sparkles}/>"Open again"</button>
+    } else {
+      <button disabled={not game.can_undo} on.click={on.order(:undo)}>
+        <Icon name={icons.undo_2}/>"Undo"
+      </button>
+      <button disabled={not game.can_redo} on.click={on.order(:redo)}>
+        <Icon name={icons.redo_2}/>"Redo"
+      </button>
+    }
     <button disabled={game.is_blank} on.click={on.order(:start_over)}>
       <Icon name={icons.eraser}/>"Start over"
     </button>
-    <button disabled={game.is_solved} on.click={on.order(:hint)}>
-      <Icon name={icons.lightbulb}/>"Hint"
-    </button>
+    if game.is_solved {
+      <button class="primary" on.click={on.order(:next_puzzle)}>
+        "Next puzzle"<Icon name={icons.arrow_right}/>
+      </button>
+    } else {
+      <button on.click={on.order(:hint)}><Icon name={icons.lightbulb}/>"Hint"</button>
+    }
   </div>
 }

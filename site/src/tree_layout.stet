@@ -10,11 +10,14 @@ pub const shelf_top = 536.0
 // A doll at full size is this wide and tall, and her name needs this much room below her.
 pub const doll_width = 100.0
 pub const doll_height = 160.0
-const caption_height = 34.0
+const caption_height = 26.0
 const sleepers_height = 84.0
 
 // The middle of a doll's base, and her size.
 pub data Spot { x: F64, y: F64, scale: F64 }
+
+// Returns the spot of a doll who's tucked inside the one that stands here.
+pub fn Spot.inside(self) -> Spot { Spot { x: @x, y: @y - 20.0 * @scale, scale: 0.55 * @scale } }
 
 // A place in the tree. It has no doll if it's for a child that her parent's face still asks for.
 pub data Node { doll: Int?, parent: Int?, generation: Int, column: F64 }
@@ -69,12 +72,14 @@ pub fn Layout.spot(self, node: Node) -> Spot {
   room = if @sleepers.is_empty() { shelf_top } else { shelf_top - sleepers_height }
   row_height = min(room / F64(@generations), 250.0)
   column_width = min(width / F64(@columns), 150.0)
-  largest = min((row_height * 0.86 - caption_height) / doll_height, 1.5 * column_width / doll_width)
+  branch_height = max(0.2 * row_height - 12.0, 8.0)
+  tallest = row_height - caption_height - branch_height
+  largest = min(tallest / doll_height, 1.5 * column_width / doll_width)
 
   // Each generation is a little smaller than the one before, and a doll with no children under
   // her has only her own column to stand in.
   is_leaf = node.doll is none or not @nodes.any(other => other.parent == node.doll)
-  scale = largest * (1.0 - 0.09 * F64(node.generation))
+  scale = largest * (1.0 - 0.08 * F64(node.generation))
   top = (room - row_height * F64(@generations)) / 2.0
   Spot {
     x: width / 2.0 + (node.column - F64(@columns) / 2.0) * column_width,

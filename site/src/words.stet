@@ -48,6 +48,13 @@ pub fn member(board: Board, doll: Int) -> Text {
   "{name(doll)} holds {if children.is_empty() { "nobody" } else { children.join(", ") }}."
 }
 
+pub fn opened(board: Board, doll: Int) -> Text {
+  var children = nesting.children_of(board, doll).map(name)
+  last = children.pop() else return "{name(doll)} opens, and there's nobody inside."
+  if children.is_empty() { return "{name(doll)} opens, and out comes {last}." }
+  "{name(doll)} opens, and out come {children.join(", ")} and {last}."
+}
+
 pub fn progress(board: Board) -> Text {
   if nesting.is_solved(board) { return "Solved! Every doll is in her place." }
   (drawn, total) = (board.drawn().size, board.outlines.size)

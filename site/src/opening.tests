@@ -1,0 +1,59 @@
+import test_tabs { BrowserTab, css, open_tab, wait }
+import ./player { drag, status }
+
+with test_tabs
+
+// In this puzzle Nina holds Olga, who holds Vera.
+fn solve_grandmother() -> BrowserTab {
+  tab = open_tab("/?puzzle=3")
+  drag(tab, (2, 2), (4, 3))
+  drag(tab, (0, 6), (6, 0))
+  drag(tab, (5, 1), (1, 4))
+  tab
+}
+
+fn shut_lids(tab: BrowserTab) -> List<Text> {
+  names: List<Text> = ["nina", "olga", "vera"]
+  names.filter(name => tab.count(css(".lid.{name}:not(.lifted)")) == 1)
+}
+
+fn out_in_the_tree(tab: BrowserTab) -> List<Text> {
+  tab.texts(css(".member:not(.tucked) .caption"))
+}
+
+test "solving shuts the dolls, and opens them from the outside in" {
+  tab = solve_grandmother()
+  wait(1500ms)
+  expect shut_lids(tab) == ["nina", "olga", "vera"] and out_in_the_tree(tab) == ["Nina"]
+  wait(1100ms)
+  expect status(tab) == "Nina opens, and out comes Olga."
+  expect shut_lids(tab) == ["olga", "vera"] and out_in_the_tree(tab) == ["Olga", "Nina"]
+  wait(1100ms)
+  expect status(tab) == "Olga opens, and out comes Vera."
+  expect shut_lids(tab) == ["vera"] and out_in_the_tree(tab) == ["Olga", "Vera", "Nina"]
+  wait(700ms)
+  expect status(tab) == "Vera opens, and there's nobody inside."
+  wait(1s)
+  expect status(tab) == "Solved! Every doll is in her place." and tab.count(css(".lid")) == 0
+}
+
+test "starting over in the middle stops the opening" {
+  tab = solve_grandmother()
+  wait(2500ms)
+  tab.click("Start over")
+  expect tab.count(css(".lid, .tucked")) == 0
+  wait(5s)
+  expect tab.count(css(".lid, .tucked")) == 0 and status(tab).starts_with("A face counts")
+}
+
+test "a solved puzzle opens again when it's asked to, and leads to the next" {
+  tab = solve_grandmother()
+  tab.reload()
+  wait(1500ms)
+  expect shut_lids(tab).is_empty()
+  tab.double_click("Open again")
+  wait(1500ms)
+  expect shut_lids(tab) == ["nina", "olga", "vera"]
+  tab.click("Next puzzle")
+  expect tab.is_visible("4. The neighbors") and tab.count(css(".lid")) == 0
+}

@@ -1,0 +1,31 @@
+// The line under the board, which says whatever matters most just now.
+import ./dolls
+import ./game { game }
+import ./opening { opening }
+import ./pen { pen }
+import ./words
+
+pub view Status(game: game, pen: pen, opening: opening, tip: Str) {
+  <p id="status" class.solved={game.is_solved} role="status">
+    if opening.latest is some(doll) {
+      {words.opened(game.board, doll)}
+    } else if pen.anchor is some(corner) and not pen.is_dragging {
+      if game.board.puzzle.doll_at(corner) is some(doll) {
+        "Now pick {dolls.name(doll)}'s far corner, or her face for a doll of one cell."
+      } else {
+        "Now pick the opposite corner."
+      }
+    } else if game.refusal is some(why) {
+      <span class="refusal">{words.refusal(why)}</span>
+    } else if game.hint is some(hint) {
+      "{words.hint(hint)} "
+      <button class="link" on.click={game.follow_hint()}>
+        if hint is :mistake(_) { "Rub it out" } else { "Draw it for me" }
+      </button>
+    } else if not tip.is_empty() and game.board.drawn().size < game.board.outlines.size {
+      {tip}
+    } else {
+      {words.progress(game.board)}
+    }
+  </p>
+}
