@@ -4,6 +4,7 @@ import ./art
 import ./play { Play }
 import ./progress
 import ./shelf { ShelfDialog }
+import ./sound
 
 var is_choosing = false
 
@@ -12,6 +13,14 @@ view Page() {
     <header>
       <Emblem/>
       <h1>"Dolls Inside Dolls"</h1>
+      <button
+        class="ghost icon"
+        aria-label="Sound"
+        aria-pressed={sound.is_on}
+        on.click={sound.toggle()}
+      >
+        <Icon name={if sound.is_on { icons.volume_2 } else { icons.volume_x }}/>
+      </button>
       <button aria-label="Puzzles" on.click={@is_choosing = true}>
         <Icon name={icons.layout_grid}/><span class="wide-only">"Puzzles"</span>
       </button>

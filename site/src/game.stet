@@ -7,6 +7,7 @@ import ./grid { Outline }
 import ./hints
 import ./nesting
 import ./puzzle { Puzzle }
+import ./sound
 
 data Sketch { outlines: List<Outline> = [] }
 Sketch is Json
@@ -45,11 +46,13 @@ pub helper game(code: Str, puzzle: Puzzle, on.solve) {
 
   pub fn draw(outline: Outline) {
     var next = copy @board
-    _ = next.draw(outline) catch why {
+    doll = next.draw(outline) catch why {
       @refusal = why
       return
     }
 
+    // The deeper a doll is, the higher her note.
+    sound.chime(2 * nesting.depth_at(next, puzzle.faces[doll].cell) - 2)
     move_to(next)
   }
 

@@ -1,6 +1,7 @@
 // When a puzzle is solved, its dolls close up, and then open one after another.
 import ./board { Board }
 import ./nesting
+import ./sound
 
 const pause_to_admire = 600ms
 const time_to_close = 1300ms
@@ -32,6 +33,7 @@ pub helper opening(board: Board) {
     while not @shut.is_empty() {
       doll = @shut.remove(0)
       @latest = doll
+      sound.chime(board.outlines.size - @shut.size - 1)
       is_mother = board.puzzle.faces[doll].children > 0
       await sleep(if is_mother { time_for_a_mother } else { time_for_a_child })
     }
