@@ -1,12 +1,15 @@
 // The frame of the page, around whichever puzzle is open.
 import icons { Icon }
 import ./art
+import ./help { HelpDialog }
 import ./play { Play }
 import ./progress
 import ./shelf { ShelfDialog }
 import ./sound
 
-var is_choosing = false
+type Popup = shelf | help
+
+var popup: Popup? = none
 
 view Page() {
   <div class="page">
@@ -21,12 +24,16 @@ view Page() {
       >
         <Icon name={if sound.is_on { icons.volume_2 } else { icons.volume_x }}/>
       </button>
-      <button aria-label="Puzzles" on.click={@is_choosing = true}>
+      <button aria-label="How to play" on.click={@popup = :help}>
+        <Icon name={icons.book_open}/><span class="wide-only">"How to play"</span>
+      </button>
+      <button aria-label="Puzzles" on.click={@popup = :shelf}>
         <Icon name={icons.layout_grid}/><span class="wide-only">"Puzzles"</span>
       </button>
     </header>
     <Play key={progress.current.code()} id={progress.current}/>
-    if @is_choosing { <ShelfDialog on.close={@is_choosing = false}/> }
+    if @popup == :shelf { <ShelfDialog on.close={@popup = none}/> }
+    if @popup == :help { <HelpDialog on.close={@popup = none}/> }
   </div>
 }
 

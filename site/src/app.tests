@@ -1,4 +1,5 @@
 import test_tabs { css, open_tab }
+import ./player { drag }
 
 with test_tabs
 
@@ -16,4 +17,24 @@ test "the sound stays off once it's been turned off" {
   tab.click("Sound")
   tab.reload()
   expect tab.attribute("Sound", "aria-pressed") == "false"
+}
+
+test "a ghostly finger shows the first move, until it's been made" {
+  tab = open_tab("/")
+  expect tab.count(css(".demo")) == 1
+  drag(tab, (1, 1), (2, 2))
+  expect tab.count(css(".demo")) == 0
+  tab.click("Skip to the next puzzle")
+  expect tab.count(css(".demo")) == 0
+}
+
+test "the help's example is solved, and its colors are those that its caption names" {
+  tab = open_tab("/")
+  tab.click("How to play")
+  expect tab.texts(css("dialog .depth.exact")) == ["3", "2", "2", "1", "1", "0"]
+  counts = ["olga", "vera", "nina", "zoya"].flat_map(name => tab.texts(css("dialog .face.{name}")))
+  expect counts == ["2", "1", "0", "0"]
+  expect player.frame(tab, "dialog .outline.zoya .shell") == (2, 2, 2, 3)
+  tab.press("escape")
+  expect tab.count(css("dialog")) == 0
 }

@@ -22,3 +22,12 @@ svg:focus-visible .cursor { display: block }
 .spotlight.subject circle { fill: var(--gold); stroke: none; animation: beckon .9s ease-in-out infinite alternate }
 
 @keyframes beckon { from { scale: 1.1 } to { scale: 1.45; opacity: .6 } }
+
+.demo { --span: 492px; --end: 450px; animation: demo-fade 3.6s infinite }
+.ghost-outline { fill: var(--paint); fill-opacity: .07; stroke: var(--paint); stroke-width: 5; stroke-dasharray: 14 10 }
+.ghost-outline { animation: demo-stretch 3.6s ease-in-out infinite }
+.demo circle { fill: var(--ink); opacity: .22; animation: demo-slide 3.6s ease-in-out infinite }
+
+@keyframes demo-fade { 0%, 90%, 100% { opacity: 0 } 15%, 75% { opacity: 1 } }
+@keyframes demo-stretch { 0%, 20% { width: 92px; height: 92px } 60% { width: var(--span); height: var(--span) } }
+@keyframes demo-slide { 0%, 20% { cx: 50px; cy: 50px } 60% { cx: var(--end); cy: var(--end) } }

@@ -10,7 +10,7 @@ import ./pen { pen }
 import ./puzzle { Side }
 import ./words
 
-pub view BoardView(game: game, pen: pen, opening: opening) {
+pub view BoardView(game: game, pen: pen, opening: opening, is_first_lesson: Bool) {
   live side = game.board.puzzle.side
 
   fn press_key(event: KeyEvent) {
@@ -47,6 +47,7 @@ pub view BoardView(game: game, pen: pen, opening: opening) {
       <board_art.Outlines board={game.board}/>
       <board_art.GridLines side={@side}/>
       if pen.draft is some(outline) { <Draft board={game.board} outline={outline}/> }
+      if is_first_lesson and game.is_blank and pen.draft is none { <Demo/> }
       if not game.is_solved { <Handles board={game.board}/> }
       <Spotlights game={game}/>
       <board_art.Numbers board={game.board}/>
@@ -65,6 +66,18 @@ fn cell_under(event: PointerEvent, side: Side) -> Cell {
 
 fn line_at(offset: F64, extent: F64, side: Side) -> Coordinate {
   (offset / extent * F64(side)).floor().to_int_clamped(0, side - 1)
+}
+
+// A ghostly finger shows a newcomer how to draw the first lesson's outer doll.
+view Demo() {
+  <g class="demo olga">
+    <Frame
+      class="ghost-outline"
+      outline={Outline { left: 0, top: 0, right: 4, bottom: 4 }}
+      inset={4}
+    />
+    <circle cx="450" cy="450" r="30"/>
+  </g>
 }
 
 // The outline that's being drawn is in its doll's color, or shows that it would be refused.

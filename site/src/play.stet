@@ -40,7 +40,12 @@ pub view Play(id: PuzzleId) {
   >
     <section class="play" aria-label="The puzzle">
       <Heading id={id} title={@level.title} on.skip={carry_out(:next_puzzle)}/>
-      <BoardView game={@session} pen={@drawing} opening={@finale}/>
+      <BoardView
+        game={@session}
+        pen={@drawing}
+        opening={@finale}
+        is_first_lesson={id == :on_shelf(1)}
+      />
       <Status game={@session} pen={@drawing} opening={@finale} tip={@level.tip}/>
       <Toolbar game={@session} on.order={carry_out(value)}/>
     </section>

@@ -1,0 +1,93 @@
+// The rules, beside a solved example.
+import icons { Icon }
+import widgets/dialog
+import widgets/shortcuts
+import ./board { Board }
+import ./board_art { cell_size }
+import ./puzzle
+import ./solver
+import ./toolbar
+
+fn example() -> Board {
+  picture = """
+    (2) .  .  .  .  .  .
+     . (1) .  .  . (0) .
+     .  . (0) .  .  .  .
+     .  .  3  .  .  2  .
+     .  .  .  2  .  1  .
+     .  .  .  .  .  .  1
+     .  .  0  .  .  .  .
+    """
+  clues = puzzle.parse(picture) else panic("the example is a puzzle")
+  solver.solve(clues) else panic("the example has one answer")
+}
+
+pub view HelpDialog(on.close) {
+  <dialog.Dialog class="help" aria-label="How to play" on.close={on.close()}>
+    <header>
+      <h2>"How to play"</h2>
+      <button class="ghost icon" aria-label="Close" on.click={on.close()}>
+        <Icon name={icons.x}/>
+      </button>
+    </header>
+    <div class="halves"><Example/><Rules/></div>
+    <div class="halves"><Gestures/><Keys/></div>
+  </dialog.Dialog>
+}
+
+view Example() {
+  board = example()
+  extent = board.puzzle.side * cell_size
+
+  <figure>
+    <svg viewBox="0 0 {extent} {extent}" role="img" aria-label="A solved puzzle">
+      <board_art.Outlines board={board}/>
+      <board_art.GridLines side={board.puzzle.side}/>
+      <board_art.Numbers board={board}/>
+      <board_art.Faces board={board}/>
+    </svg>
+    <figcaption>
+      "The red doll holds two: the blue and the gold. The green one is the blue doll's child."
+    </figcaption>
+  </figure>
+}
+
+view Rules() {
+  <div>
+    <p>"You're looking down on a family of nesting dolls. Draw each one's outline."</p>
+    <ol>
+      <li><b>"Every doll is a rectangle"</b>" with her face in one of its four corners."</li>
+      <li>
+        <b>"A face counts her children,"</b>
+        " the dolls directly inside her. Grandchildren don't count."
+      </li>
+      <li><b>"A plain number counts every doll"</b>" around its cell."</li>
+      <li>
+        <b>"Outlines never cross or share an edge."</b>" They may meet at the tip of a corner."
+      </li>
+    </ol>
+    <p>"Each puzzle has one answer, and you never need to guess."</p>
+  </div>
+}
+
+view Gestures() {
+  <div>
+    <h3>"Mouse or finger"</h3>
+    <ul>
+      <li>"Drag between opposite corners, or tap one and then the other."</li>
+      <li>"Tap a face twice for a doll of one cell."</li>
+      <li>"Drag a doll's gold bead to resize her."</li>
+      <li>"Tap a drawn doll's face to rub her out."</li>
+    </ul>
+  </div>
+}
+
+view Keys() {
+  <div>
+    <h3>"Keyboard"</h3>
+    <p>
+      "On the board, the arrows move, Space picks a corner, Escape lets go, and Delete rubs out."
+    </p>
+    <shortcuts.Sheet commands={toolbar.commands}/>
+  </div>
+}
