@@ -18,8 +18,8 @@ pub view FamilyTree(board: Board, opening: opening) {
   >
     <Shelf/>
     if @layout.nodes.is_empty() {
-      <text class="invitation" x={width / 2.0} y="220">"Everyone is still asleep."</text>
-      <text class="invitation" x={width / 2.0} y="248">
+      <text class="invitation" x={width / 2.0} y="150">"Everyone is still asleep."</text>
+      <text class="invitation" x={width / 2.0} y="178">
         "Draw a doll, and she'll join the tree."
       </text>
     }
@@ -81,7 +81,7 @@ view Member(board: Board, doll: Int, layout: Layout, opening: opening) {
     </g>
     if mood != :asleep {
       (held, wanted) = (nesting.children_of(board, doll).size, board.puzzle.faces[doll].children)
-      <text class="caption {mood.name}" y="16">
+      <text class="caption {mood.name}" y="16" font-size={layout.caption_size()}>
         {dolls.name(doll)}
         if held != wanted { <tspan>" {held}/{wanted}"</tspan> }
       </text>

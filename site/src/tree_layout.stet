@@ -20,7 +20,8 @@ pub data Spot { x: F64, y: F64, scale: F64 }
 pub fn Spot.inside(self) -> Spot { Spot { x: @x, y: @y - 20.0 * @scale, scale: 0.55 * @scale } }
 
 // A place in the tree. It has no doll if it's for a child that her parent's face still asks for.
-pub data Node { doll: Int?, parent: Int?, generation: Int, column: F64 }
+// It's broad if its branch takes up several columns, which leaves room for a larger doll.
+pub data Node { doll: Int?, parent: Int?, generation: Int, column: F64, is_broad: Bool = false }
 
 pub data Layout { nodes: List<Node>, columns: Int, generations: Int, sleepers: List<Int> }
 
@@ -42,6 +43,7 @@ fn left_to_right(board: Board, dolls: [Int]) -> List<Int> {
 
 // Adds a doll and all that she holds, and returns her column.
 fn Layout.add_branch(edit self, board: Board, doll: Int, parent: Int?, generation: Int) -> F64 {
+  columns_before = @columns
   var below = List<F64>()
   for child in left_to_right(board, nesting.children_of(board, doll)) {
     below.push(@add_branch(board, child, doll, generation + 1))
@@ -54,7 +56,7 @@ fn Layout.add_branch(edit self, board: Board, doll: Int, parent: Int?, generatio
   }
 
   column = if below.is_empty() { @new_column() } else { (below[0] + below[below.size - 1]) / 2.0 }
-  @add(Node { doll, parent, generation, column })
+  @add(Node { doll, parent, generation, column, is_broad: @columns - columns_before > 1 })
   column
 }
 
@@ -68,30 +70,33 @@ fn Layout.add(edit self, node: Node) {
   @generations = max(@generations, node.generation + 1)
 }
 
+fn Layout.column_width(self) -> F64 { min(width / F64(max(@columns, 1)), 150.0) }
+
+// Names get smaller in a wide tree, so that they don't run together.
+pub fn Layout.caption_size(self) -> F64 { min(@column_width() / 4.6, 14.0) }
+
 pub fn Layout.spot(self, node: Node) -> Spot {
   room = if @sleepers.is_empty() { shelf_top } else { shelf_top - sleepers_height }
   row_height = min(room / F64(@generations), 250.0)
-  column_width = min(width / F64(@columns), 150.0)
+  top = (room - row_height * F64(@generations)) / 2.0
   branch_height = max(0.2 * row_height - 12.0, 8.0)
   tallest = row_height - caption_height - branch_height
-  largest = min(tallest / doll_height, 1.5 * column_width / doll_width)
+  widest = @column_width() * (if node.is_broad { 1.4 } else { 0.94 })
 
-  // Each generation is a little smaller than the one before, and a doll with no children under
-  // her has only her own column to stand in.
-  is_leaf = node.doll is none or not @nodes.any(other => other.parent == node.doll)
-  scale = largest * (1.0 - 0.08 * F64(node.generation))
-  top = (room - row_height * F64(@generations)) / 2.0
+  // Each generation is a little smaller than the one before.
   Spot {
-    x: width / 2.0 + (node.column - F64(@columns) / 2.0) * column_width,
+    x: width / 2.0 + (node.column - F64(@columns) / 2.0) * @column_width(),
     y: top + row_height * F64(node.generation + 1) - caption_height,
-    scale: min(scale, (if is_leaf { 0.86 } else { 1.05 }) * column_width / doll_width),
+    scale: min(tallest / doll_height, widest / doll_width) * (1.0 - 0.08 * F64(node.generation)),
   }
 }
 
 pub fn Layout.spot_of(self, doll: Int) -> Spot {
   if @nodes.first_where(node => node.doll == doll) is some(node) { return @spot(node) }
   place = @sleepers.find(doll) else panic("a doll who isn't in the tree is asleep")
-  gap = min((width - 24.0) / F64(@sleepers.size), 56.0)
+
+  // Until there's a tree, the sleepers have the picture to themselves.
+  gap = min((width - 24.0) / F64(@sleepers.size), if @nodes.is_empty() { 170.0 } else { 50.0 })
   x = width / 2.0 + (F64(place) - F64(@sleepers.size - 1) / 2.0) * gap
-  Spot { x, y: shelf_top, scale: min(0.44, 0.92 * gap / doll_width) }
+  Spot { x, y: shelf_top, scale: 0.9 * gap / doll_width }
 }

@@ -1,5 +1,8 @@
+import ./catalog
 import ./generator { Recipe }
+import ./grid { Outline }
 import ./helpers { box, sample, sample_answer }
+import ./puzzle { Puzzle }
 import ./solver
 
 fn summary(board: Board) -> List<(Int?, Int?, Int, F64)> {
@@ -23,19 +26,29 @@ fn overlap(a: Spot, b: Spot) -> Bool {
     and b.y > a.y - a.scale * doll_height
 }
 
+fn expect_tidy(board: Board) {
+  layout = Layout(board)
+  spots = layout.nodes.map(it => layout.spot(it)) + layout.sleepers.map(it => layout.spot_of(it))
+  for index, spot in spots {
+    expect spot.scale > 0.15 and spot.scale * doll_height <= spot.y <= height
+    expect (spot.x - width / 2.0).abs() + spot.scale * doll_width / 2.0 <= width / 2.0
+    expect not spots[..index].any(other => overlap(spot, other))
+  }
+}
+
+fn expect_tidy_while_drawing(puzzle: Puzzle, outlines: [Outline]) {
+  for count in 0..=outlines.size { expect_tidy(Board.of(puzzle, outlines[..count])) }
+}
+
 test "while a large family is drawn, nobody overlaps or leaves the picture" {
   recipe = Recipe { side: 13, fewest_dolls: 10, most_dolls: 14, generations: 4, spare_numbers: 0 }
   answer = solver.solve(generator.generate(recipe, each(0..6))) else panic("it can be solved")
-  var board = Board(answer.puzzle)
-  for outline in answer.drawn() {
-    _ = board.draw(outline)
-    layout = Layout(board)
-    spots =
-      layout.nodes.map(node => layout.spot(node)) + layout.sleepers.map(it => layout.spot_of(it))
-    for index, spot in spots {
-      expect spot.scale > 0.15 and spot.scale * doll_height <= spot.y <= height
-      expect (spot.x - width / 2.0).abs() + spot.scale * doll_width / 2.0 <= width / 2.0
-      expect not spots[..index].any(other => overlap(spot, other))
-    }
-  }
+  expect_tidy_while_drawing(answer.puzzle, answer.drawn())
+}
+
+test "nor on the shelf, whether it's drawn from the inside out or all wrong" {
+  puzzle = catalog.shelf[each(0..24)].puzzle
+  answer = solver.solve(puzzle) else panic("it can be solved")
+  expect_tidy_while_drawing(puzzle, answer.drawn().sorted_by(it => it.area()))
+  expect_tidy_while_drawing(puzzle, puzzle.faces.map(face => Outline.between(face.cell, face.cell)))
 }
