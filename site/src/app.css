@@ -1,4 +1,3 @@
-.page { max-width: 1240px; margin: 0 auto; padding: 0 clamp(10px, 3vw, 28px) 16px }
 header { display: flex; align-items: center; gap: 6px; padding: 12px 0 8px }
 .emblem { flex: none; height: clamp(28px, 7vw, 42px) }
 h1 { margin: 0 auto 0 4px; color: var(--lacquer); font-size: clamp(1rem, 4.3vw, 1.7rem); line-height: 1.1 }

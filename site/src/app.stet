@@ -12,29 +12,32 @@ type Popup = shelf | help
 var popup: Popup? = none
 
 view Page() {
-  <div class="page">
-    <header>
-      <Emblem/>
-      <h1>"Dolls Inside Dolls"</h1>
-      <button
-        class="ghost icon"
-        aria-label="Sound"
-        aria-pressed={sound.is_on}
-        on.click={sound.toggle()}
-      >
-        <Icon name={if sound.is_on { icons.volume_2 } else { icons.volume_x }}/>
-      </button>
-      <button aria-label="How to play" on.click={@popup = :help}>
-        <Icon name={icons.book_open}/><span class="wide-only">"How to play"</span>
-      </button>
-      <button aria-label="Puzzles" on.click={@popup = :shelf}>
-        <Icon name={icons.layout_grid}/><span class="wide-only">"Puzzles"</span>
-      </button>
-    </header>
-    <Play key={progress.current.code()} id={progress.current}/>
+  <Play key={progress.current.code()} id={progress.current}>
+    <Masthead/>
     if @popup == :shelf { <ShelfDialog on.close={@popup = none}/> }
     if @popup == :help { <HelpDialog on.close={@popup = none}/> }
-  </div>
+  </Play>
+}
+
+view Masthead() {
+  <header>
+    <Emblem/>
+    <h1>"Dolls Inside Dolls"</h1>
+    <button
+      class="ghost icon"
+      aria-label="Sound"
+      aria-pressed={sound.is_on}
+      on.click={sound.toggle()}
+    >
+      <Icon name={if sound.is_on { icons.volume_2 } else { icons.volume_x }}/>
+    </button>
+    <button aria-label="How to play" on.click={@popup = :help}>
+      <Icon name={icons.book_open}/><span class="wide-only">"How to play"</span>
+    </button>
+    <button aria-label="Puzzles" on.click={@popup = :shelf}>
+      <Icon name={icons.layout_grid}/><span class="wide-only">"Puzzles"</span>
+    </button>
+  </header>
 }
 
 view Emblem() {

@@ -94,3 +94,16 @@ test "a refusal rings the doll who's in the way" {
   drag(tab, (0, 0), (3, 4))
   expect tab.attribute(css(".spotlight"), "transform") == "translate(150 150)"
 }
+
+test "the shortcuts work wherever the focus is" {
+  tab = open_tab("/?puzzle=2")
+  tab.press("h")
+  expect tab.is_visible("Draw it for me")
+  tab.click("Draw it for me")
+  tab.click("How to play")
+  tab.press("ctrl+z")
+  expect tab.count(css("#board .outline")) == 1
+  tab.click("Close")
+  tab.press("ctrl+z")
+  expect tab.count(css(".outline")) == 0
+}

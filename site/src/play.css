@@ -1,4 +1,5 @@
-main { display: grid; gap: 20px clamp(20px, 4vw, 48px) }
+.page { max-width: 1240px; margin: 0 auto; padding: 0 clamp(10px, 3vw, 28px) 16px }
+main { display: grid; gap: 20px clamp(20px, 4vw, 48px); outline: none }
 section { display: grid; grid-template-rows: 44px auto auto 1fr; min-width: 0 }
 h2 { align-self: center; margin: 0; font: 700 1.3rem var(--font-heading); text-align: center }
 .family h2 { color: var(--faint); font-weight: 400; font-style: italic }

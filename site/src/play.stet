@@ -11,7 +11,8 @@ import ./progress
 import ./status { Status }
 import ./toolbar { Order, Toolbar }
 
-pub view Play(id: PuzzleId) {
+// The masthead is passed as `children`, because only the outermost element hears every shortcut.
+pub view Play(id: PuzzleId, children: view()) {
   live level = id.level()
   live session = game(id.code(), @level.puzzle, on.solve: celebrate())
   live drawing = pen(@session)
@@ -35,25 +36,29 @@ pub view Play(id: PuzzleId) {
     }
   }
 
-  <main
+  <div
+    class="page"
     on.keydown={if @listener.press(event, toolbar.commands) is some(order) { carry_out(order) }}
   >
-    <section class="play" aria-label="The puzzle">
-      <Heading id={id} title={@level.title} on.skip={carry_out(:next_puzzle)}/>
-      <BoardView
-        game={@session}
-        pen={@drawing}
-        opening={@finale}
-        is_first_lesson={id == :on_shelf(1)}
-      />
-      <Status game={@session} pen={@drawing} opening={@finale} tip={@level.tip}/>
-      <Toolbar game={@session} on.order={carry_out(value)}/>
-    </section>
-    <section class="family" aria-labelledby="family-title">
-      <h2 id="family-title">"The family tree"</h2>
-      <div class="portrait"><FamilyTree board={@session.board} opening={@finale}/></div>
-    </section>
-  </main>
+    children()
+    <main tabindex="-1" autofocus>
+      <section class="play" aria-label="The puzzle">
+        <Heading id={id} title={@level.title} on.skip={carry_out(:next_puzzle)}/>
+        <BoardView
+          game={@session}
+          pen={@drawing}
+          opening={@finale}
+          is_first_lesson={id == :on_shelf(1)}
+        />
+        <Status game={@session} pen={@drawing} opening={@finale} tip={@level.tip}/>
+        <Toolbar game={@session} on.order={carry_out(value)}/>
+      </section>
+      <section class="family" aria-labelledby="family-title">
+        <h2 id="family-title">"The family tree"</h2>
+        <div class="portrait"><FamilyTree board={@session.board} opening={@finale}/></div>
+      </section>
+    </main>
+  </div>
 }
 
 view Heading(id: PuzzleId, title: Str, on.skip) {
