@@ -1,5 +1,5 @@
-import test_tabs { css, open_tab }
-import ./player { drag }
+import test_tabs { css, open_tab, wait }
+import ./player { drag, status }
 
 with test_tabs
 
@@ -37,4 +37,39 @@ test "the help's example is solved, and its colors are those that its caption na
   expect player.frame(tab, "dialog .outline.zoya .shell") == (2, 2, 2, 3)
   tab.press("escape")
   expect tab.count(css("dialog")) == 0
+}
+
+test "the largest puzzle can be played to its end" {
+  set_time_limit(120s)
+  tab = open_tab("/?puzzle=24")
+  for drawn in 0..11 {
+    expect status(tab) == "{drawn} of 11 dolls drawn."
+    tab.click("Hint")
+    tab.click("Draw it for me")
+  }
+
+  wait(3500ms)
+  expect status(tab) == "Nina opens, and out come Mila, Anya and Lida."
+  wait(10s)
+  expect status(tab) == "Solved! Every doll is in her place."
+  tab.click("Next puzzle")
+  expect tab.is_visible("A large family")
+}
+
+test "the page fits a small phone" {
+  tab = open_tab("/?puzzle=23")
+  tab.resize(340, 700)
+  expect not tab.overflows_horizontally(css("html"))
+  for dialog in ["Puzzles", "How to play"] {
+    tab.click(dialog)
+    expect not tab.overflows_horizontally(css("dialog"))
+    tab.click("Close")
+  }
+}
+
+test "random clicks and keys never break the page" {
+  set_time_limit(120s)
+  tab = open_tab("/?puzzle=2")
+  tab.run_random_steps(80)
+  expect tab.count(css("#board")) == 1
 }

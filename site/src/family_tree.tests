@@ -17,3 +17,32 @@ test "the tree follows the board" {
   tap(tab, (0, 0))
   expect label(tab, "vera") == "Vera holds nobody." and tab.count(css(".branch")) == 0
 }
+
+fn base(tab: BrowserTab, name: Str) -> F64 {
+  caption = tab.bounding_box(css(".member.{name} .caption"))
+  caption.y + caption.height
+}
+
+test "a doll moves to the smallest outline around her, and stands a row below it" {
+  // In this puzzle Nina holds Olga, who holds Vera.
+  tab = open_tab("/?puzzle=3")
+  tab.set_reduced_motion(true)
+  drag(tab, (2, 2), (4, 3))
+  drag(tab, (0, 6), (6, 0))
+  expect label(tab, "nina") == "Nina holds Vera."
+  drag(tab, (5, 1), (1, 5))
+  expect label(tab, "nina") == "Nina holds Olga." and label(tab, "olga") == "Olga holds Vera."
+  expect base(tab, "nina") < base(tab, "olga") < base(tab, "vera")
+  expect tab.count(css(".branch.nina")) == 1 and tab.count(css(".branch.olga")) == 1
+}
+
+test "a doll with too many children says so, on the board and in the tree" {
+  tab = open_tab("/?puzzle=3")
+  drag(tab, (0, 6), (6, 0))
+  drag(tab, (2, 2), (2, 3))
+  drag(tab, (5, 1), (5, 2))
+  expect tab.texts(css(".caption")) == ["Olga 0/1", "Vera", "Nina 2/1"]
+  expect label(tab, "nina") == "Nina holds Olga, Vera."
+  expect tab.texts(css(".face .crowded")) == ["1"] and tab.count(css(".face.nina .crowded")) == 1
+  expect player.status(tab) == "Every doll is drawn, but 2 numbers and 2 faces disagree."
+}
