@@ -25,8 +25,10 @@ pub helper game(code: Str, puzzle: Puzzle, on.solve) {
   pub live can_undo = @history.can_undo()
   pub live can_redo = @history.can_redo()
 
-  // Why the latest outline wasn't drawn. It's forgotten at the next move.
+  // Why the latest outline wasn't drawn. It's forgotten when the next one is begun.
   pub var refusal: Refusal? = none
+
+  pub fn forget_refusal() { @refusal = none }
 
   var wants_hint = false
   pub live hint = if @wants_hint { hints.hint(@board) } else { none }

@@ -88,11 +88,13 @@ test "a hint points out a wrong doll, and goes at the next move" {
   expect outline(tab, "vera") is none and tab.count(css(".spotlight")) == 0
 }
 
-test "a refusal rings the doll who's in the way" {
+test "a refusal rings the doll who's in the way, until the next outline is begun" {
   tab = open_tab("/")
   drag(tab, (1, 1), (3, 3))
   drag(tab, (0, 0), (3, 4))
   expect tab.attribute(css(".spotlight"), "transform") == "translate(150 150)"
+  tap(tab, (0, 0))
+  expect tab.count(css(".spotlight")) == 0
 }
 
 test "the shortcuts work wherever the focus is" {

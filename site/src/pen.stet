@@ -26,7 +26,7 @@ pub helper pen(game: game) {
     if @press is some(held) {
       if held.pointer != pointer { return }
       if not held.has_moved and cell != held.cell {
-        @anchor = anchor_for(held.cell)
+        begin_at(held.cell)
         @press = Press { ..held, has_moved: true }
       }
     }
@@ -71,15 +71,15 @@ pub helper pen(game: game) {
     if game.board.puzzle.doll_at(@cursor) is some(doll) and game.board.outlines[doll] is not none {
       game.erase(doll)
     } else {
-      @anchor = anchor_for(@cursor)
+      begin_at(@cursor)
     }
   }
 
   // Taking hold of a doll's far corner resizes her, so the outline starts from her face.
-  fn anchor_for(cell: Cell) -> Cell {
-    faces = game.board.puzzle.faces
-    doll = game.board.dolls().first_where(it => game.board.far_corner(it) == cell) else return cell
-    faces[doll].cell
+  fn begin_at(cell: Cell) {
+    game.forget_refusal()
+    held = game.board.dolls().first_where(doll => game.board.far_corner(doll) == cell)
+    @anchor = if held is some(doll) { game.board.puzzle.faces[doll].cell } else { cell }
   }
 
   fn finish() {
