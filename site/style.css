@@ -15,8 +15,8 @@
   --gold: #f2bd45;
   --right: light-dark(#23753f, #7fd49a);
   --wrong: #d3172a;
-  --secondary: light-dark(#efe1c6, #3a2a25);
-  --accent: light-dark(#efe1c6, #3a2a25);
+  --secondary: light-dark(#fffaf0, #3a2a25);
+  --accent: light-dark(#fcf3e0, #3a2a25);
   --wash: 22%;
   --lift: 0 0 0 1px light-dark(#e3d0ae, #46322a), 0 10px 26px -14px light-dark(#6b421e90, #000);
 }

@@ -32,4 +32,4 @@
 
 .figure.opening .upper { transform-origin: -48px -62px; animation: open 1.1s ease-in-out }
 
-@keyframes open { 30%, 70% { translate: -4px -34px; rotate: -24deg } }
+@keyframes open { 30%, 70% { translate: -2px -16px; rotate: -22deg } }

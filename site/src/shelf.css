@@ -1,6 +1,7 @@
 .shelf { width: min(860px, 100vw - 20px); max-width: none }
 h3 { margin: 18px 0 6px; color: var(--faint); font: italic 1.05rem var(--font-heading) }
 .workshop { display: grid; grid-template-columns: repeat(auto-fit, minmax(140px, 1fr)); gap: 8px }
+.workshop button:not(.primary) { box-shadow: inset 0 0 0 1px var(--faint) }
 .tiles { display: grid; grid-template-columns: repeat(auto-fill, minmax(min(180px, 46%), 1fr)); gap: 6px }
 
 .tile { display: flex; align-items: center; justify-content: start; gap: 10px; padding: 6px 8px; border-radius: 12px; text-align: start }
