@@ -38,6 +38,8 @@ pub fn Outline.covers(self, cell: Cell) -> Bool {
 }
 
 pub fn Outline.has_corner(self, cell: Cell) -> Bool {
+  claim result == turns_at(self, cell.column, cell.row)
+
   (cell.column == @left or cell.column == @right) and (cell.row == @top or cell.row == @bottom)
 }
 
@@ -78,8 +80,8 @@ pub fn clash(a: Outline, b: Outline) -> Clash? {
   :crossing
 }
 
-// The rest of this file says what crossing and sharing an edge mean, one cell at a time. It's only
-// for claims, and shares no code with `clash`.
+// The rest of this file says what corners, crossings and shared edges are, one cell at a time. It's
+// only for claims, and shares no code with the functions that it checks.
 
 pub spec fn encloses(outline: Outline, x: Int, y: Int) -> Bool {
   outline.left <= x <= outline.right and outline.top <= y <= outline.bottom
@@ -92,6 +94,13 @@ spec fn runs_left_of(outline: Outline, x: Int, y: Int) -> Bool {
 
 spec fn runs_above(outline: Outline, x: Int, y: Int) -> Bool {
   encloses(outline, x, y - 1) != encloses(outline, x, y)
+}
+
+// A corner is an enclosed cell that has the outline both beside it and above or below it.
+spec fn turns_at(outline: Outline, x: Int, y: Int) -> Bool {
+  encloses(outline, x, y)
+    and (runs_left_of(outline, x, y) or runs_left_of(outline, x + 1, y))
+    and (runs_above(outline, x, y) or runs_above(outline, x, y + 1))
 }
 
 spec fn meet_at(a: Outline, b: Outline, x: Int, y: Int) -> Bool {
