@@ -23,6 +23,13 @@ fn base(tab: BrowserTab, name: Str) -> F64 {
   caption.y + caption.height
 }
 
+// Whether the parent's one branch starts just under her name, and ends just over her child's head.
+fn joins(tab: BrowserTab, parent: Str, child: Str) -> Bool {
+  branch = tab.bounding_boxes(css(".branch.{parent}"))[0]
+  head = tab.bounding_box(css(".member.{child} .figure")).y
+  (branch.y - base(tab, parent)).abs() < 10.0 and (branch.y + branch.height - head).abs() < 10.0
+}
+
 test "a doll moves to the smallest outline around her, and stands a row below it" {
   // In this puzzle Nina holds Olga, who holds Vera.
   tab = open_tab("/?puzzle=3")
@@ -33,7 +40,7 @@ test "a doll moves to the smallest outline around her, and stands a row below it
   drag(tab, (5, 1), (1, 5))
   expect label(tab, "nina") == "Nina holds Olga." and label(tab, "olga") == "Olga holds Vera."
   expect base(tab, "nina") < base(tab, "olga") < base(tab, "vera")
-  expect tab.count(css(".branch.nina")) == 1 and tab.count(css(".branch.olga")) == 1
+  expect joins(tab, "nina", "olga") and joins(tab, "olga", "vera")
 }
 
 test "a doll with too many children says so, on the board and in the tree" {

@@ -75,6 +75,10 @@ test "a hint rings its clues without giving the outline away, until it's asked t
     == "Only one outline suits Vera. Start from her count and the ringed clues. Draw it for me"
   expect tab.attribute(css(".spotlight.subject"), "transform") == "translate(150 150)"
   expect tab.count(css(".spotlight.reason")) == 3 and outline(tab, "vera") is none
+  for place in ["50 50", "350 250", "250 350"] {
+    expect tab.count(css(".spotlight.reason[transform='translate({place})']")) == 1
+  }
+
   tab.click("Draw it for me")
   expect outline(tab, "vera") == (1, 1, 3, 2) and tab.count(css(".spotlight")) == 0
 }

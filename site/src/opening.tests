@@ -25,6 +25,7 @@ test "solving shuts the dolls, and opens them from the outside in" {
   tab = solve_grandmother()
   wait(1500ms)
   expect shut_lids(tab) == ["nina", "olga", "vera"] and out_in_the_tree(tab) == ["Nina"]
+  expect tab.count(css(".lid.vera + .lid.olga + .lid.nina")) == 1  // The outermost is on top.
   wait(1100ms)
   expect status(tab) == "Nina opens, and out comes Olga."
   expect shut_lids(tab) == ["olga", "vera"] and out_in_the_tree(tab) == ["Olga", "Nina"]

@@ -134,3 +134,29 @@ test "Escape gives up a drag" {
   tab.pointer_up()
   expect outline(tab, "vera") is none and tab.count(css(".draft")) == 0
 }
+
+test "an outline shows that it will be refused before it's let go" {
+  tab = open_tab("/")
+  drag(tab, (0, 0), (3, 3))
+  tap(tab, (1, 1))
+  point(tab, (4, 2))
+  expect frame(tab, ".draft.refused") == (1, 1, 4, 2)
+  point(tab, (2, 2))
+  expect frame(tab, ".draft.vera") == (1, 1, 2, 2)
+}
+
+test "a doll's bead is on the outside of her far corner" {
+  tab = open_tab("/")
+  drag(tab, (1, 1), (0, 3))
+  expect tab.attribute(css(".handle"), "transform") == "translate(50 350)"
+  expect tab.attribute(css(".handle circle"), "cx") == "-39"
+  expect tab.attribute(css(".handle circle"), "cy") == "39"
+}
+
+test "a right click doesn't begin an outline" {
+  tab = open_tab("/")
+  tab.right_click(css("#board"))
+  expect tab.count(css(".draft")) == 0
+  tab.click(css("#board"))
+  expect tab.count(css(".draft")) == 1
+}
