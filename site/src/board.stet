@@ -11,10 +11,10 @@ pub type Board { pub readonly puzzle: Puzzle, pub readonly outlines: List<Outlin
   claim every i, one in @outlines {
     every j, other in @outlines { i == j or keep_apart(one, other) }
   }
-  // Each outline is on the board, with her own face in a corner.
+  // Each outline is on the board, with her own face in a corner, and nobody else's.
   claim every doll, drawn in @outlines {
     if drawn is some(outline) {
-      @puzzle.has_room_for(outline) and outline.has_corner(@puzzle.faces[doll].cell)
+      @puzzle.has_room_for(outline) and is_only_face(@puzzle, outline, doll)
     }
   }
 
@@ -32,22 +32,64 @@ pub fn Board.new(puzzle: Puzzle) -> Board {
 
 // Draws the outlines that the rules allow, and leaves out any that they don't.
 pub fn Board.of(puzzle: Puzzle, outlines: [Outline]) -> Board {
+  claim result.puzzle == puzzle
+  claim every drawn in result.outlines {
+    if drawn is some(outline) { outlines.has(outline) }
+  }
+
+  // Outlines that came from one board all go back to their own dolls, in whatever order they come.
+  claim every source: Board {
+    if source.puzzle == puzzle and all_come_from(source, outlines) {
+      has_just(result, source, outlines)
+    }
+  }
+
   var board = Board(puzzle)
-  for outline in outlines {
+  for at, outline in outlines {
+    invariant board.puzzle == puzzle
+    invariant every source: Board {
+      if source.puzzle == puzzle and all_come_from(source, outlines) {
+        has_just(board, source, outlines[..at])
+      }
+    }
+
     _ = board.draw(outline) catch _ { continue }
   }
 
   board
 }
 
-pub fn Board.dolls(self) -> List<Int> { List.filled_by(@outlines.size, doll => doll) }
+spec fn all_come_from(source: Board, outlines: [Outline]) -> Bool {
+  every outline in outlines { source.outlines.has(outline) }
+}
+
+// Whether a board has those of the source's outlines that are in the list, and no others.
+spec fn has_just(board: Board, source: Board, outlines: [Outline]) -> Bool {
+  every doll, drawn in source.outlines {
+    board.outlines.get(doll)
+      == some(if drawn is some(outline) and outlines.has(outline) { drawn } else { none })
+  }
+}
+
+// The page keeps only a board's outlines, and draws them again after every move.
+pub proof fn comes_back(board: Board) { claim Board.of(board.puzzle, board.drawn()) == board }
+
+pub fn Board.dolls(self) -> List<Int> {
+  claim result == range_list(0, @outlines.size)
+
+  List.filled_by(@outlines.size, doll => doll)
+}
 
 // Returns the corner of a drawn doll that's across from her face.
 pub fn Board.far_corner(self, doll: Int) -> Cell? {
   (try @outlines[doll]).opposite_corner(@puzzle.faces[doll].cell)
 }
 
-pub fn Board.drawn(self) -> List<Outline> { @outlines.filter_map(outline => outline) }
+pub fn Board.drawn(self) -> List<Outline> {
+  claim every outline: Outline { result.has(outline) == @outlines.has(outline) }
+
+  @outlines.filter_map(outline => outline)
+}
 
 // Returns the doll whose face is in a corner of the outline.
 fn owner(puzzle: Puzzle, outline: Outline) -> Int {

@@ -12,14 +12,24 @@ import ./sound
 data Sketch { outlines: List<Outline> = [] }
 Sketch is Json
 
+fn Sketch.of(board: Board) -> Sketch { Sketch { outlines: board.drawn() } }
+
+// What's saved is drawn again under the rules, so it needn't be trusted.
+fn Sketch.on(self, puzzle: Puzzle) -> Board { Board.of(puzzle, @outlines) }
+
+// The board that a move makes is the one that the player sees next, and after a reload.
+pub proof fn is_kept(board: Board) {
+  claim Sketch.of(board).on(board.puzzle) == board
+  claim json.try_decode<Sketch>(json.encode(Sketch.of(board))) == Sketch.of(board)
+}
+
 pub helper game(code: Str, puzzle: Puzzle, on.solve) {
   var history = undo.History<Sketch>.new()
 
   // Once another tab has drawn on this puzzle, undoing here would wipe out its work.
   live saved = storage.slot("sketch-{code}", Sketch {}, on.outside_change: @history.clear())
 
-  // What's saved is drawn again under the rules, so it needn't be trusted.
-  pub live board = Board.of(puzzle, @saved.value.outlines)
+  pub live board = @saved.value.on(puzzle)
   pub live is_solved = nesting.is_solved(@board)
   pub live is_blank = @board.drawn().is_empty()
   pub live can_undo = @history.can_undo()
@@ -77,8 +87,10 @@ pub helper game(code: Str, puzzle: Puzzle, on.solve) {
   }
 
   fn move_to(next: Board) {
+    tested claim @board == next
+
     if next != @board { @history.record(@saved.value) }
-    save(Sketch { outlines: next.drawn() })
+    save(Sketch.of(next))
   }
 
   fn save(sketch: Sketch) {
