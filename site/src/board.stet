@@ -116,12 +116,30 @@ spec fn allows(board: Board, outline: Outline, doll: Int) -> Bool {
     and every other, drawn in board.outlines { other == doll or keep_apart(outline, drawn) }
 }
 
+spec fn is_true_of(board: Board, outline: Outline, why: Refusal) -> Bool {
+  spec faces = board.puzzle.faces
+  match why {
+    :off_the_board => not board.puzzle.has_room_for(outline)
+    :no_face => every face in faces { not outline.has_corner(face.cell) }
+    :two_faces => any i, one in faces {
+      any j, other in faces {
+        i != j and outline.has_corner(one.cell) and outline.has_corner(other.cell)
+      }
+    }
+    :clashes(how, doll) => board.outlines.get(doll) is some(some(theirs))
+      and not outline.has_corner(faces[doll].cell)
+      and if how == :crossing { cross(outline, theirs) } else { share_an_edge(outline, theirs) }
+  }
+}
+
 // Returns the doll who would get this outline, or fails with the reason that nobody can have it.
 pub fn Board.check(self, outline: Outline) -> Int {
   claim succeeds == any doll in 0..@outlines.size { allows(self, outline, doll) }
   claim if succeeds {
     0 <= result < @outlines.size and allows(self, outline, result)
   }
+
+  claim if fails why { is_true_of(self, outline, why) }
 
   if not @puzzle.has_room_for(outline) { fail Refusal.off_the_board }
   doll = owner(@puzzle, outline)
@@ -139,6 +157,7 @@ pub fn Board.draw(edit self, outline: Outline) -> Int {
   claim succeeds == any doll in 0..@outlines.size { allows(old self, outline, doll) }
   claim if fails { identical(self, old self) } else { @outlines[result] == outline }
   claim if succeeds { only_changes(old self, self, result) }
+  claim if fails why { is_true_of(self, outline, why) }
 
   doll = @check(outline)
   @outlines[doll] = outline

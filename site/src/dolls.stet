@@ -28,6 +28,13 @@ pub type Mood = asleep | waiting | content | crowded
 
 // A doll sleeps until she's drawn, and is content when she holds as many dolls as her face says.
 pub fn mood(board: Board, doll: Int) -> Mood {
+  require 0 <= doll < board.outlines.size
+  spec spare = board.puzzle.faces[doll].children - nesting.child_count(board, doll)
+  claim (result == :asleep) == (board.outlines[doll] is none)
+  claim if result != :asleep {
+    (result == :content) == (spare == 0) and (result == :crowded) == (spare < 0)
+  }
+
   if board.outlines[doll] is none { return :asleep }
   match nesting.tally(nesting.children_of(board, doll).size, board.puzzle.faces[doll].children) {
     :short => :waiting

@@ -7,6 +7,8 @@ import ./grid { Cell, Outline, encloses, nest_or_miss, nested_or_apart }
 pub type Tally = short | exact | over
 
 pub fn tally(count: Int, clue: Int) -> Tally {
+  claim (result == :exact) == (count == clue) and (result == :over) == (count > clue)
+
   if count < clue { :short } else if count == clue { :exact } else { :over }
 }
 
@@ -113,20 +115,33 @@ pub fn children_of(board: Board, doll: Int) -> List<Int> {
 
 // Lists the drawn dolls with their outlines, so that each comes after all those that hold her.
 pub fn outermost_first(board: Board) -> List<(Int, Outline)> {
-  claim every doll, entry in board.outlines {
-    if entry is some(outline) { result.has((doll, outline)) }
+  claim every doll: Int, outline: Outline {
+    result.has((doll, outline)) == (board.outlines.get(doll) == some(some(outline)))
   }
 
   claim every later in 0..result.size {
-    every earlier in 0..later { not result[later].1.surrounds(result[earlier].1) }
+    every earlier in 0..later {
+      result[later].0 != result[earlier].0 and not holds(board, result[later].0, result[earlier].0)
+    }
   }
 
+  proof all_nested_or_apart(board)
   var drawn = List<(Int, Outline)>()
   for doll, entry in board.outlines {
+    invariant drawn.all_distinct(it => it.0)
+    invariant every it in drawn { it.0 < doll and board.outlines.get(it.0) == some(some(it.1)) }
+
     if entry is some(outline) { drawn.push((doll, outline)) }
   }
 
-  drawn.sorted_by(((_, outline)) => -outline.area())
+  in_order = drawn.sorted_by(((_, outline)) => -outline.area())
+  prove in_order.all_distinct(it => it.0)
+  prove every it in in_order { board.outlines.get(it.0) == some(some(it.1)) }
+  prove every later in 0..in_order.size {
+    every earlier in 0..later { not in_order[later].1.surrounds(in_order[earlier].1) }
+  }
+
+  in_order
 }
 
 pub fn is_solved(board: Board) -> Bool {
@@ -145,6 +160,6 @@ pub fn is_solved(board: Board) -> Bool {
   board.puzzle.numbers.all(number => depth_at(board, number.cell) == number.depth)
 }
 
-spec fn child_count(board: Board, doll: Int) -> Int {
+pub spec fn child_count(board: Board, doll: Int) -> Int {
   range_list(0, board.outlines.size).count(child => is_smallest_holder(board, doll, child))
 }

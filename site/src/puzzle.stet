@@ -1,5 +1,5 @@
 // A puzzle's clues, and the little text pictures that puzzles are written in.
-import ./grid { Cell, Coordinate, Outline, max_side }
+import ./grid { Cell, Coordinate, Outline, encloses, max_side }
 
 pub type Side = Int where 1 <= it <= max_side
 
@@ -13,6 +13,11 @@ pub data Number { cell: Cell, depth: Int }
 pub data Puzzle { side: Side, faces: List<Face>, numbers: List<Number> }
 
 pub fn Puzzle.has_room_for(self, outline: Outline) -> Bool {
+  claim result == every x: Int, y: Int {
+    if encloses(outline, x, y) { 0 <= x < @side and 0 <= y < @side }
+  }
+
+  prove encloses(outline, outline.right, outline.bottom)
   outline.right < @side and outline.bottom < @side
 }
 
@@ -20,9 +25,20 @@ pub fn Puzzle.doll_at(self, cell: Cell) -> Int? { @faces.find_where(face => face
 
 // Lists the cells of a board, in reading order.
 pub fn cells(side: Side) -> List<Cell> {
+  claim every cell: Cell { result.has(cell) == (cell.column < side and cell.row < side) }
+
   var found = List<Cell>()
   for row in 0..side {
-    for column in 0..side { found.push(Cell { column, row }) }
+    invariant every cell: Cell { found.has(cell) == (cell.column < side and cell.row < row) }
+
+    for column in 0..side {
+      invariant every cell: Cell {
+        found.has(cell)
+          == (cell.column < side and (cell.row < row or (cell.row == row and cell.column < column)))
+      }
+
+      found.push(Cell { column, row })
+    }
   }
 
   found
