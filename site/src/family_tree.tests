@@ -1,5 +1,8 @@
 import test_tabs { BrowserTab, css, open_tab }
+import ./catalog
+import ./dolls { Character }
 import ./player { drag, tap }
+import ./solver
 
 with test_tabs
 
@@ -52,4 +55,49 @@ test "a doll with too many children says so, on the board and in the tree" {
   expect label(tab, "nina") == "Nina holds Olga, Vera."
   expect tab.texts(css(".face .crowded")) == ["1"] and tab.count(css(".face.nina .crowded")) == 1
   expect player.status(tab) == "Every doll is drawn, but 2 numbers and 2 faces disagree."
+}
+
+data Standing { name: Text, x: F64, y: F64 }
+
+fn numbers_in(text: Str) -> List<F64> {
+  spaced = text.replace("M", " ").replace("C", " ").replace("px", " ").replace(";", " ")
+  spaced.words().list().filter_map(word => word.to_float())
+}
+
+fn standings(tab: BrowserTab) -> List<Standing> {
+  Character.all.filter(it => tab.count(css(".member.{it.name} .caption")) == 1).map(it => {
+    place = numbers_in(tab.attribute(css(".member.{it.name}"), "style") else "")
+    Standing { name: it.title, x: place[0], y: place[1] }
+  })
+}
+
+// Follows each line up to the nearest doll above its start, and down to the nearest below its end.
+fn drawn_branches(tab: BrowserTab) -> List<Text> {
+  everyone = standings(tab)
+  List.filled_by(tab.count(css(".branch")), index => {
+    path = numbers_in(tab.attribute(css(".branch:nth-of-type({index + 1})"), "d") else "")
+    parent = everyone.filter(it => it.x == path[0] and it.y < path[1]).max_by(it => it.y)
+    child = everyone.filter(it => it.x == path[6] and it.y > path[7]).min_by(it => it.y)
+    "{parent?.name else "nobody"} > {child?.name else "nobody"}"
+  })
+}
+
+test "in five generations, each line runs from a doll to her own child" {
+  tab = open_tab("/?puzzle=24")
+  answer = solver.solve(catalog.shelf[23].puzzle) else panic("it can be solved")
+  player.store(tab, "24", answer.drawn())
+  expect drawn_branches(tab).sorted() == [
+    "Dasha > Katya",
+    "Lida > Dasha",
+    "Nina > Anya",
+    "Nina > Lida",
+    "Nina > Mila",
+    "Olga > Nina",
+    "Vera > Raya",
+    "Vera > Sonya",
+    "Vera > Zoya",
+  ]
+
+  in_reading_order = standings(tab).sorted_by(it => (it.y, it.x)).map(it => it.name)
+  expect in_reading_order.join(" ") == "Vera Olga Zoya Raya Sonya Nina Mila Lida Anya Dasha Katya"
 }

@@ -24,7 +24,7 @@ spec fn is_around(drawn: Outline?, cell: Cell) -> Bool {
 }
 
 // Whether both dolls are drawn, and the first one's outline contains the second's.
-spec fn holds(board: Board, outer: Int, inner: Int) -> Bool {
+pub spec fn holds(board: Board, outer: Int, inner: Int) -> Bool {
   outer != inner
     and board.outlines.get(outer) is some(some(around))
     and board.outlines.get(inner) is some(some(within))
@@ -35,7 +35,7 @@ spec fn area_of(board: Board, doll: Int) -> Int {
   if board.outlines.get(doll) is some(some(outline)) { outline.area() } else { 0 }
 }
 
-spec fn is_smallest_holder(board: Board, parent: Int, doll: Int) -> Bool {
+pub spec fn is_smallest_holder(board: Board, parent: Int, doll: Int) -> Bool {
   holds(board, parent, doll) and every other in 0..board.outlines.size {
     if other != parent and holds(board, other, doll) {
       area_of(board, parent) < area_of(board, other)
@@ -46,6 +46,8 @@ spec fn is_smallest_holder(board: Board, parent: Int, doll: Int) -> Bool {
 // Returns the doll with the smallest outline that contains this doll's, if there's any.
 pub fn parent_of(board: Board, doll: Int) -> Int? {
   require 0 <= doll < board.outlines.size
+  claim never panics
+  claim terminates
   claim (result is none) == every other in 0..board.outlines.size { not holds(board, other, doll) }
   claim if result is some(parent) { is_smallest_holder(board, parent, doll) }
 
@@ -86,7 +88,7 @@ pub fn parent_of(board: Board, doll: Int) -> Int? {
   parent
 }
 
-proof fn all_nested_or_apart(board: Board) {
+pub proof fn all_nested_or_apart(board: Board) {
   claim every i, one in board.outlines {
     every j, other in board.outlines {
       if i != j and one is some(a) and other is some(b) { nest_or_miss(a, b) }

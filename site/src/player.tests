@@ -1,5 +1,7 @@
 // What a player does to the page and sees on it, for the page tests.
+import json
 import test_tabs { BrowserTab, css }
+import ./grid { Outline }
 
 pub type Place = (Int, Int)
 
@@ -19,6 +21,11 @@ pub fn drag(tab: BrowserTab, from: Place, to: Place) {
 }
 
 pub fn tap(tab: BrowserTab, place: Place) { drag(tab, place, place) }
+
+// Puts outlines on a puzzle as another tab would, which is quicker than drawing them.
+pub fn store(tab: BrowserTab, code: Str, outlines: List<Outline>) {
+  tab.store(:local, "sketch-{code}", "\{\"outlines\":{json.encode(outlines)}}")
+}
 
 pub fn status(tab: BrowserTab) -> Text { tab.texts(css("#status")).join("") }
 

@@ -1,7 +1,9 @@
 // Where each doll stands in the family tree's picture. Drawn dolls stand in rows by generation,
 // each above her children, and the rest sleep on a shelf underneath.
 import ./board { Board }
-import ./nesting
+import ./nesting { holds, is_smallest_holder }
+
+part proofs/tree_layout
 
 pub const width = 480.0
 pub const height = 560.0
@@ -26,30 +28,100 @@ pub data Node { doll: Int?, parent: Int?, generation: Int, column: F64, is_broad
 pub data Layout { nodes: List<Node>, columns: Int, generations: Int, sleepers: List<Int> }
 
 pub fn Layout.new(board: Board) -> Layout {
+  // Each drawn doll is in the tree once, and each of the others is asleep.
+  claim every doll: Int { places_of(result.nodes, doll) == Int(is_drawn(board, doll)) }
+  claim result.sleepers
+    == range_list(0, board.outlines.size).filter(doll => not is_drawn(board, doll))
+  claim are_in_place(board, result.nodes)
+
   sleepers = board.dolls().filter(doll => board.outlines[doll] is none)
   var layout = Layout { nodes: [], columns: 0, generations: 0, sleepers }
-  for doll in left_to_right(board, board.dolls()) {
-    if nesting.parent_of(board, doll) is none { _ = layout.add_branch(board, doll, none, 0) }
+  heads = sisters(board, none)
+  proof branches_divide(board, none, heads)
+  for at, doll in heads {
+    invariant are_in_place(board, layout.nodes)
+      and adds_branches(board, [], layout.nodes, heads[..at])
+
+    _ = layout.add_branch(board, doll, none, 0)
   }
 
   layout
 }
 
-// Sisters stand in the order that they have on the board. This leaves out dolls that aren't drawn.
-fn left_to_right(board: Board, dolls: [Int]) -> List<Int> {
-  drawn = dolls.filter_map(doll => board.outlines[doll].map(it => (it.left, it.top, doll)))
-  drawn.sorted().map(it => it.2)
+spec fn is_drawn(board: Board, doll: Int) -> Bool { board.outlines.get(doll) is some(some(_)) }
+
+spec fn places_of(nodes: [Node], doll: Int) -> Int { nodes.count(node => node.doll == doll) }
+
+spec fn are_in_place(board: Board, nodes: [Node]) -> Bool {
+  every node in nodes { is_in_place(board, node) }
+}
+
+// A doll hangs from the smallest outline that contains her, with a row above her for each that
+// does. An empty place hangs one row below a doll who has too few children.
+spec fn is_in_place(board: Board, node: Node) -> Bool {
+  opaque
+  if node.doll is some(doll) {
+    is_parent(board, node.parent, doll) and node.generation == holder_count(board, doll)
+  } else {
+    node.parent is some(parent)
+      and is_drawn(board, parent)
+      and nesting.child_count(board, parent) < board.puzzle.faces[parent].children
+      and node.generation == holder_count(board, parent) + 1
+  }
+}
+
+spec fn is_parent(board: Board, parent: Int?, doll: Int) -> Bool {
+  if parent is some(holder) { return is_smallest_holder(board, holder, doll) }
+  is_drawn(board, doll) and every other in 0..board.outlines.size { not holds(board, other, doll) }
+}
+
+spec fn holder_count(board: Board, doll: Int) -> Int {
+  range_list(0, board.outlines.size).count(other => holds(board, other, doll))
+}
+
+// Lists a doll's children, or the outermost dolls, in the order that they have on the board.
+fn sisters(board: Board, parent: Int?) -> List<Int> {
+  claim result.all_distinct(doll => doll)
+  claim every doll: Int { result.has(doll) == is_parent(board, parent, doll) }
+  claim if parent is some(mother) { result.size == nesting.child_count(board, mother) }
+
+  var dolls = List<Int>()
+  for doll, drawn in board.outlines {
+    invariant dolls == range_list(0, doll).filter(it => is_parent(board, parent, it))
+    invariant dolls.all_distinct(it => it) and every it in dolls { it < doll }
+
+    if drawn is not none and nesting.parent_of(board, doll) == parent { dolls.push(doll) }
+  }
+
+  dolls.sorted_by(doll => (board.outlines[doll]?.left else 0, board.outlines[doll]?.top else 0))
 }
 
 // Adds a doll and all that she holds, and returns her column.
 fn Layout.add_branch(edit self, board: Board, doll: Int, parent: Int?, generation: Int) -> F64 {
+  proved require is_parent(board, parent, doll) and generation == holder_count(board, doll)
+  proved require are_in_place(board, @nodes)
+  claim are_in_place(board, @nodes) and @sleepers == old @sleepers
+  claim every other: Int {
+    places_of(@nodes, other) == places_of(old @nodes, other) + Int(is_in_branch(board, doll, other))
+  }
+
   columns_before = @columns
   var below = List<F64>()
-  for child in left_to_right(board, nesting.children_of(board, doll)) {
+  children = sisters(board, doll)
+  proof branches_divide(board, doll, children)
+  for at, child in children {
+    invariant @sleepers == old @sleepers and below.size == at
+    invariant are_in_place(board, @nodes)
+      and adds_branches(board, old @nodes, @nodes, children[..at])
+
+    proof is_a_row_below(board, doll, child)
     below.push(@add_branch(board, child, doll, generation + 1))
   }
 
   while below.size < board.puzzle.faces[doll].children {
+    invariant @sleepers == old @sleepers and below.size >= children.size
+    invariant are_in_place(board, @nodes) and adds_branches(board, old @nodes, @nodes, children)
+
     column = @new_column()
     @add(Node { doll: none, parent: doll, generation: generation + 1, column })
     below.push(column)

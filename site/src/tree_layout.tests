@@ -52,3 +52,27 @@ test "nor on the shelf, whether it's drawn from the inside out or all wrong" {
   expect_tidy_while_drawing(puzzle, answer.drawn().sorted_by(it => it.area()))
   expect_tidy_while_drawing(puzzle, puzzle.faces.map(face => Outline.between(face.cell, face.cell)))
 }
+
+const empress = solver.solve(catalog.shelf[23].puzzle) else panic("it can be solved")
+
+test "whichever dolls are drawn, each has a place for every child that her face asks for" (
+  is_drawn: [Bool; 11],
+) {
+  var board = empress
+  for doll in board.dolls() {
+    if not is_drawn[doll] { board.erase(doll) }
+  }
+
+  layout = Layout(board)
+  for doll, face in board.puzzle.faces {
+    wanted = if is_drawn[doll] {
+      max(face.children, nesting.children_of(board, doll).size)
+    } else {
+      0
+    }
+
+    expect layout.nodes.count(node => node.parent == doll) == wanted
+  }
+
+  expect_tidy(board)
+}
