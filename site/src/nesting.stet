@@ -19,7 +19,7 @@ pub fn depth_at(board: Board, cell: Cell) -> Int {
   board.outlines.count(drawn => drawn is some(outline) and outline.covers(cell))
 }
 
-spec fn is_around(drawn: Outline?, cell: Cell) -> Bool {
+pub spec fn is_around(drawn: Outline?, cell: Cell) -> Bool {
   drawn is some(outline) and encloses(outline, cell.column, cell.row)
 }
 
@@ -147,12 +147,7 @@ pub fn outermost_first(board: Board) -> List<(Int, Outline)> {
 }
 
 pub fn is_solved(board: Board) -> Bool {
-  claim result
-    == ((every drawn in board.outlines { drawn is not none })
-      and (every number in board.puzzle.numbers {
-        number.depth == board.outlines.count(drawn => is_around(drawn, number.cell))
-      })
-      and (every doll, face in board.puzzle.faces { face.children == child_count(board, doll) }))
+  claim result == meets_the_clues(board)
 
   if board.outlines.any(drawn => drawn is none) { return false }
   for doll, face in board.puzzle.faces {
@@ -160,6 +155,15 @@ pub fn is_solved(board: Board) -> Bool {
   }
 
   board.puzzle.numbers.all(number => depth_at(board, number.cell) == number.depth)
+}
+
+// Every doll is drawn, and every number and face is exact.
+pub spec fn meets_the_clues(board: Board) -> Bool {
+  (every drawn in board.outlines { drawn is not none })
+    and (every number in board.puzzle.numbers {
+      number.depth == board.outlines.count(drawn => is_around(drawn, number.cell))
+    })
+    and (every doll, face in board.puzzle.faces { face.children == child_count(board, doll) })
 }
 
 pub spec fn child_count(board: Board, doll: Int) -> Int {

@@ -2,8 +2,14 @@
 // ruled out if it can't be in any answer, so a puzzle that's solved this way has no other answer.
 import ./board { Board }
 import ./grid { Outline, clash }
-import ./nesting
+import ./nesting { holds, is_smallest_holder }
 import ./puzzle { Puzzle, cells }
+
+part proofs/solver
+
+pub spec fn is_answer(board: Board, puzzle: Puzzle) -> Bool {
+  board.puzzle == puzzle and nesting.meets_the_clues(board)
+}
 
 // A clue that can rule out an outline, given by its index in the puzzle.
 pub type Reason = number(Int) | doll(Int)
@@ -32,16 +38,39 @@ pub fn Options.new(puzzle: Puzzle, take outlines: List<List<Outline>>) -> Option
 
 // Lists the outlines that a doll could have, going by the faces alone.
 pub fn candidates(puzzle: Puzzle, doll: Int) -> List<Outline> {
+  require 0 <= doll < puzzle.faces.size
+  claim every answer: Board {
+    if is_answer(answer, puzzle) and answer.outlines[doll] is some(hers) { result.has(hers) }
+  }
+
   corner = puzzle.faces[doll].cell
   outlines = cells(puzzle.side).map(cell => Outline.between(corner, cell))
+  prove every answer: Board {
+    if is_answer(answer, puzzle) and answer.outlines[doll] is some(hers) {
+      outlines.has(hers) and is_balanced(puzzle, doll, hers)
+    }
+  } by {
+    faces_add_up(answer, doll)
+    prove answer.outlines[doll] is some(hers)
+      and Outline.between(corner, hers.opposite_corner(corner)) == hers
+      and cells(puzzle.side).has(hers.opposite_corner(corner))
+  }
+
   outlines.filter(outline => suits_the_faces(puzzle, doll, outline))
 }
 
 // Every face inside an outline is the child of the doll herself or of another face inside it, so
 // their counts have to add up. No face can be on the rim, where there's no room for her outline.
 fn suits_the_faces(puzzle: Puzzle, doll: Int, outline: Outline) -> Bool {
+  require 0 <= doll < puzzle.faces.size
+  claim result == is_balanced(puzzle, doll, outline)
+
   var unfilled = puzzle.faces[doll].children
   for other, face in puzzle.faces {
+    invariant unfilled
+      == puzzle.faces[doll].children
+        + range_list(0, other).sum(it => room_added(puzzle, doll, outline, it))
+
     if other == doll or not outline.covers(face.cell) { continue }
     if not outline.surrounds(Outline.between(face.cell, face.cell)) { return false }
     unfilled += face.children - 1
