@@ -4,6 +4,7 @@ import ./collection
 import ./generator { Recipe, generate }
 import ./lessons
 import ./puzzle { Level }
+import ./solver
 
 // `first` is the number of a chapter's first puzzle. The shelf is numbered from 1.
 pub data Chapter { key title: Text, first: Int, levels: List<Level> }
@@ -57,6 +58,9 @@ pub fn from_code(code: Str) -> PuzzleId? {
 }
 
 pub fn PuzzleId.level(self) -> Level {
+  // The shelf's puzzles are few, so a test gives each of them to the solver.
+  claim self is :on_shelf(_) or solver.has_one_answer(result.puzzle)
+
   match self {
     :on_shelf(number) => shelf[number - 1]
     :daily(date) => made("The family of {date}", :medium, date.day_number())

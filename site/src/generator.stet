@@ -23,6 +23,7 @@ pub data Recipe {
 // never returns if the recipe asks for more than its board can hold.
 pub fn generate(recipe: Recipe, seed: Int) -> Puzzle {
   claim solver.solve(result) is not none
+  claim solver.has_one_answer(result)
 
   var rng = random.new(seed)
   loop {

@@ -29,6 +29,8 @@ fn next_step(board: Board) -> Hint? {
   }))
 
   loop {
+    invariant options.is_for(board.puzzle) and options.outlines.size == board.outlines.size
+
     before = copy options
     has_narrowed = options.narrow(board.puzzle)
     steps = asleep.filter(doll => options.outlines[doll].size == 1).map(doll => {
@@ -46,6 +48,8 @@ fn next_step(board: Board) -> Hint? {
 
 // Picks a few clues that between them rule out all the doll's other outlines.
 fn reasons_for(board: Board, options: Options, doll: Int, outline: Outline) -> List<Reason> {
+  proved require options.is_for(board.puzzle) and 0 <= doll < options.outlines.size
+
   puzzle = board.puzzle
   var rivals = solver.candidates(puzzle, doll).filter(it => it != outline)
   var unused = solver.reasons(puzzle), chosen = List<Reason>()

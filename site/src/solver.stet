@@ -1,7 +1,7 @@
 // Solves a puzzle as a person would, by ruling outlines out and never guessing. An outline is only
 // ruled out if it can't be in any answer, so a puzzle that's solved this way has no other answer.
 import ./board { Board }
-import ./grid { Outline, clash }
+import ./grid { Cell, Outline, clash }
 import ./nesting { holds, is_smallest_holder }
 import ./puzzle { Puzzle, cells }
 
@@ -9,6 +9,21 @@ part proofs/solver
 
 pub spec fn is_answer(board: Board, puzzle: Puzzle) -> Bool {
   board.puzzle == puzzle and nesting.meets_the_clues(board)
+}
+
+// Whether this board is an answer to the puzzle, and no other board is.
+pub spec fn is_only_answer(board: Board, puzzle: Puzzle) -> Bool {
+  every other: Board { is_answer(other, puzzle) == (other == board) }
+}
+
+pub spec fn has_one_answer(puzzle: Puzzle) -> Bool {
+  any answer: Board { is_only_answer(answer, puzzle) }
+}
+
+// Whether each doll's outline on this board is among her options.
+pub spec fn allow(options: [List<Outline>], board: Board) -> Bool {
+  options.size == board.outlines.size
+    and every doll, drawn in board.outlines { drawn is some(hers) and options[doll].has(hers) }
 }
 
 // A clue that can rule out an outline, given by its index in the puzzle.
@@ -26,6 +41,8 @@ pub type Options {
 }
 
 pub fn Options.new(puzzle: Puzzle, take outlines: List<List<Outline>>) -> Options {
+  claim result.outlines == old outlines and result.is_for(puzzle)
+
   shares = puzzle.numbers.map(number => outlines.map(hers => Bounds {
     least: if hers.all(outline => outline.covers(number.cell)) { 1 } else { 0 },
     most: if hers.any(outline => outline.covers(number.cell)) { 1 } else { 0 },
@@ -34,6 +51,30 @@ pub fn Options.new(puzzle: Puzzle, take outlines: List<List<Outline>>) -> Option
   totals =
     shares.map(row => Bounds { least: row.sum(it => it.least), most: row.sum(it => it.most) })
   Options { outlines, shares, totals }
+}
+
+// Whether the shares and totals are those of this puzzle's numbers.
+pub spec fn Options.is_for(self, puzzle: Puzzle) -> Bool {
+  opaque
+  @shares.size == puzzle.numbers.size
+    and @totals.size == puzzle.numbers.size
+    and every index, number in puzzle.numbers {
+      @totals[index].least == @outlines.sum(hers => must_cover(hers, number.cell))
+        and @totals[index].most == @outlines.sum(hers => may_cover(hers, number.cell))
+        and @shares[index].size == @outlines.size
+        and every doll, hers in @outlines {
+          @shares[index][doll].least == must_cover(hers, number.cell)
+            and @shares[index][doll].most == may_cover(hers, number.cell)
+        }
+    }
+}
+
+spec fn must_cover(hers: [Outline], cell: Cell) -> Int {
+  Int(every it in hers { it.covers(cell) })
+}
+
+spec fn may_cover(hers: [Outline], cell: Cell) -> Int {
+  Int(any it in hers { it.covers(cell) })
 }
 
 // Lists the outlines that a doll could have, going by the faces alone.
@@ -92,6 +133,9 @@ pub fn Options.rules_out(
   doll: Int,
   outline: Outline,
 ) -> Bool {
+  proved require @is_for(puzzle) and 0 <= doll < @outlines.size
+  claim result == excludes(@outlines, puzzle, reason, doll, outline)
+
   match reason {
     :number(index) => {
       number = puzzle.numbers[index]
@@ -103,12 +147,51 @@ pub fn Options.rules_out(
   }
 }
 
+// A number excludes an outline if the other dolls can't make up the rest of its depth. A doll
+// excludes one that clashes with all of her own.
+pub spec fn excludes(
+  options: [List<Outline>],
+  puzzle: Puzzle,
+  reason: Reason,
+  doll: Int,
+  outline: Outline,
+) -> Bool {
+  opaque
+  hers = options.get(doll) else return false
+  match reason {
+    :number(index) => {
+      number = puzzle.numbers.get(index) else return false
+      least = options.sum(it => must_cover(it, number.cell)) - must_cover(hers, number.cell)
+      most = options.sum(it => may_cover(it, number.cell)) - may_cover(hers, number.cell)
+      not least <= number.depth - Int(outline.covers(number.cell)) <= most
+    }
+    :doll(other) => other != doll
+      and options.get(other) is some(theirs)
+      and every it in theirs { grid.cross(outline, it) or grid.share_an_edge(outline, it) }
+  }
+}
+
 // Drops every outline that a clue rules out. Returns false if there were none.
 pub fn Options.narrow(edit self, puzzle: Puzzle) -> Bool {
+  proved require @is_for(puzzle)
+  claim @is_for(puzzle) and @outlines.size == (old @outlines).size
+  claim every answer: Board {
+    if is_answer(answer, puzzle) and allow(old @outlines, answer) { allow(@outlines, answer) }
+  }
+
   clues = reasons(puzzle)
   narrowed = List.filled_by(@outlines.size, doll => @outlines[doll].filter(outline => {
     not clues.any(reason => @rules_out(puzzle, reason, doll, outline))
   }))
+
+  prove every doll, hers in @outlines {
+    every outline in hers {
+      narrowed[doll].has(outline)
+        or any reason in clues { excludes(@outlines, puzzle, reason, doll, outline) }
+    }
+  }
+
+  proof answers_survive(@outlines, narrowed, puzzle, clues)
 
   if narrowed == @outlines { return false }
   self = Options(puzzle, narrowed)
@@ -118,8 +201,16 @@ pub fn Options.narrow(edit self, puzzle: Puzzle) -> Bool {
 // Returns the puzzle's only answer. It's none if there are none or several, or if finding it would
 // take a guess.
 pub fn solve(puzzle: Puzzle) -> Board? {
+  claim if result is some(answer) { is_only_answer(answer, puzzle) }
+
   var options = Options(puzzle, List.filled_by(puzzle.faces.size, doll => candidates(puzzle, doll)))
-  while options.narrow(puzzle) {}
+  while options.narrow(puzzle) {
+    invariant options.is_for(puzzle)
+    invariant every answer: Board {
+      if is_answer(answer, puzzle) { allow(options.outlines, answer) }
+    }
+  }
+
   if options.outlines.any(hers => hers.size != 1) { return none }
   answer = Board.of(puzzle, options.outlines.map(hers => hers[0]))
   if nesting.is_solved(answer) { answer } else { none }

@@ -94,3 +94,63 @@ proof fn has_one_link(board: Board, doll: Int, child: Int) {
     prove every parent in dolls { not is_link(board, doll, parent, child) }
   }
 }
+
+proof fn answers_survive(
+  before: [List<Outline>],
+  after: [List<Outline>],
+  puzzle: Puzzle,
+  clues: [Reason],
+) {
+  require after.size == before.size
+  require every doll, hers in before {
+    every outline in hers {
+      after[doll].has(outline)
+        or any reason in clues { excludes(before, puzzle, reason, doll, outline) }
+    }
+  }
+
+  claim every answer: Board {
+    if is_answer(answer, puzzle) and allow(before, answer) { allow(after, answer) }
+  }
+
+  no_answer_is_excluded(before, puzzle)
+}
+
+pub proof fn no_answer_is_excluded(options: [List<Outline>], puzzle: Puzzle) {
+  claim every answer: Board, reason: Reason, doll: Int, outline: Outline {
+    if is_answer(answer, puzzle)
+        and allow(options, answer)
+        and answer.outlines.get(doll) == some(some(outline)) {
+      not excludes(options, puzzle, reason, doll, outline)
+    }
+  } by {
+    if reason is :number(index) and puzzle.numbers.get(index) is some(number) {
+      bounds_hold(options, answer, number.cell, doll)
+    }
+  }
+}
+
+// Leaving out any one doll, the rest add to a cell's depth no less than they must and no more than
+// they may.
+proof fn bounds_hold(options: [List<Outline>], board: Board, cell: Cell, doll: Int) {
+  require allow(options, board) and 0 <= doll < options.size
+
+  spec from_others = board.outlines.count(drawn => nesting.is_around(drawn, cell))
+    - Int(nesting.is_around(board.outlines[doll], cell))
+  claim options.sum(it => must_cover(it, cell)) - must_cover(options[doll], cell) <= from_others
+  claim from_others <= options.sum(it => may_cover(it, cell)) - may_cover(options[doll], cell)
+
+  all_bounds_hold(options.without(doll), board.outlines.without(doll), cell)
+}
+
+proof fn all_bounds_hold(options: [List<Outline>], outlines: [Outline?], cell: Cell) {
+  require options.size == outlines.size
+  require every doll, drawn in outlines { drawn is some(hers) and options[doll].has(hers) }
+  claim options.sum(it => must_cover(it, cell))
+    <= outlines.count(drawn => nesting.is_around(drawn, cell))
+    <= options.sum(it => may_cover(it, cell))
+
+  if options.size > 0 {
+    all_bounds_hold(options[..options.size - 1], outlines[..options.size - 1], cell)
+  }
+}
