@@ -1,13 +1,20 @@
 // Finds the next thing that a player could work out, and the clues that show it.
 import ./board { Board }
 import ./grid { Outline }
-import ./solver { Options, Reason }
+import ./puzzle { Puzzle }
+import ./solver { Options, Reason, allow, excludes, is_answer }
 
 pub type Hint = mistake(doll: Int) | forced(doll: Int, outline: Outline, reasons: List<Reason>)
 
 // A wrong outline comes first, since nothing can be worked out from it. There's no hint for a board
 // that's solved.
 pub fn hint(board: Board) -> Hint? {
+  claim if result is some(advice) {
+    solver.has_one_answer(board.puzzle) and every answer: Board {
+      if is_answer(answer, board.puzzle) { is_sound(advice, board, answer) }
+    }
+  }
+
   answer = try solver.solve(board.puzzle)
   for doll, drawn in board.outlines {
     if drawn is not none and drawn != answer.outlines[doll] { return :mistake(doll) }
@@ -16,20 +23,63 @@ pub fn hint(board: Board) -> Hint? {
   next_step(board)
 }
 
+// A mistake is an outline that isn't the answer's. Any other hint is for a board with no mistake,
+// and gives a sleeping doll the outline that she has in the answer.
+spec fn is_sound(advice: Hint, board: Board, answer: Board) -> Bool {
+  match advice {
+    :mistake(doll) =>
+      board.outlines.get(doll) is some(some(hers)) and answer.outlines.get(doll) != some(some(hers))
+    :forced(doll, outline, _) => completes(answer, board)
+      and board.outlines.get(doll) is some(none)
+      and answer.outlines.get(doll) == some(some(outline))
+  }
+}
+
+// Whether the answer has every outline that's on the board.
+spec fn completes(answer: Board, board: Board) -> Bool {
+  every doll, drawn in board.outlines { drawn is none or answer.outlines.get(doll) == some(drawn) }
+}
+
+// A doll who's drawn has no other option.
+fn first_options(puzzle: Puzzle, board: Board) -> Options {
+  proved require puzzle.faces.size == board.outlines.size
+  claim result.is_for(puzzle) and result.outlines.size == board.outlines.size
+  claim lose_no_answer(result.outlines, puzzle, board)
+
+  Options(puzzle, List.filled_by(board.outlines.size, doll => {
+    if board.outlines[doll] is some(outline) { [outline] } else { solver.candidates(puzzle, doll) }
+  }))
+}
+
+spec fn lose_no_answer(options: [List<Outline>], puzzle: Puzzle, board: Board) -> Bool {
+  every answer: Board {
+    if is_answer(answer, puzzle) and completes(answer, board) { allow(options, answer) }
+  }
+}
+
+// Whether the doll has this outline in every answer that can be reached from the board.
+spec fn is_forced(puzzle: Puzzle, board: Board, doll: Int, outline: Outline) -> Bool {
+  every answer: Board {
+    if is_answer(answer, puzzle) and completes(answer, board) {
+      answer.outlines.get(doll) == some(some(outline))
+    }
+  }
+}
+
 // Narrows the options until a doll is settled. Of several, it picks the one with the fewest
 // reasons.
 fn next_step(board: Board) -> Hint? {
-  asleep = board.dolls().filter(doll => board.outlines[doll] is none)
-  var options = Options(board.puzzle, board.dolls().map(doll => {
-    if board.outlines[doll] is some(outline) {
-      [outline]
-    } else {
-      solver.candidates(board.puzzle, doll)
-    }
-  }))
+  claim if result is some(advice) {
+    advice is :forced(doll, outline, _)
+      and board.outlines.get(doll) is some(none)
+      and is_forced(board.puzzle, board, doll, outline)
+  }
 
+  asleep = board.dolls().filter(doll => board.outlines[doll] is none)
+  var options = first_options(board.puzzle, board)
   loop {
     invariant options.is_for(board.puzzle) and options.outlines.size == board.outlines.size
+    invariant lose_no_answer(options.outlines, board.puzzle, board)
 
     before = copy options
     has_narrowed = options.narrow(board.puzzle)
@@ -49,14 +99,30 @@ fn next_step(board: Board) -> Hint? {
 // Picks a few clues that between them rule out all the doll's other outlines.
 fn reasons_for(board: Board, options: Options, doll: Int, outline: Outline) -> List<Reason> {
   proved require options.is_for(board.puzzle) and 0 <= doll < options.outlines.size
+  claim every rival in solver.candidates(board.puzzle, doll) {
+    rival == outline or any reason in result {
+      excludes(options.outlines, board.puzzle, reason, doll, rival)
+    }
+  }
 
   puzzle = board.puzzle
   var rivals = solver.candidates(puzzle, doll).filter(it => it != outline)
   var unused = solver.reasons(puzzle), chosen = List<Reason>()
   while not rivals.is_empty() {
+    invariant every rival in solver.candidates(board.puzzle, doll) {
+      rival == outline
+        or rivals.has(rival)
+        or any reason in chosen { excludes(options.outlines, puzzle, reason, doll, rival) }
+    }
+
     best = unused.max_by(reason => rivals.count(it => options.rules_out(puzzle, reason, doll, it)))
       else panic("each rival was ruled out by some clue")
-    rivals.retain(it => not options.rules_out(puzzle, best, doll, it))
+    spec before = rivals
+    rivals = rivals.filter(it => not options.rules_out(puzzle, best, doll, it))
+    prove every rival in before {
+      rivals.has(rival) or excludes(options.outlines, puzzle, best, doll, rival)
+    }
+
     unused.retain(reason => reason != best)
     chosen.push(best)
   }

@@ -27,3 +27,30 @@ test "hints alone solve every puzzle on the shelf, one doll at a time" {
 
   expect nesting.is_solved(board)
 }
+
+const answers: List<Board> =
+  catalog.shelf.map(level => { solver.solve(level.puzzle) else panic("it can be solved") })
+
+type ShelfIndex = Int where 0 <= it < 24
+
+test "whichever dolls are already right, there's a hint until none is left" (
+  index: ShelfIndex,
+  is_drawn: [Bool; 14],
+) {
+  set_time_limit(120s)
+  var board = answers[index]
+  for doll in board.dolls() {
+    if not is_drawn[doll] { board.erase(doll) }
+  }
+
+  expect (hint(board) is some(:forced(_, _, _))) == (board != answers[index])
+}
+
+test "a wrong outline is always pointed out" {
+  answer = answers[each(0..24)]
+  for doll, face in answer.puzzle.faces {
+    speck = Outline.between(face.cell, face.cell)
+    if answer.outlines[doll] == speck { continue }
+    expect hint(Board.of(answer.puzzle, answer.drawn() + [speck])) == :mistake(doll)
+  }
+}
