@@ -1,5 +1,7 @@
-import test_tabs { css, open_tab }
+import test_tabs { BrowserTab, css, open_tab }
+import ./helpers { box }
 import ./player { drag, outline, status, tap }
+import ./puzzle
 
 with test_tabs
 
@@ -112,4 +114,28 @@ test "the shortcuts work wherever the focus is" {
   tab.click("Close")
   tab.press("ctrl+z")
   expect tab.count(css(".outline")) == 0
+}
+
+fn rings(tab: BrowserTab) -> List<Text> {
+  var places = List<Text>()
+  for cell in puzzle.cells(6) {
+    (x, y) = (cell.column * 100 + 50, cell.row * 100 + 50)
+    if tab.count(css(".spotlight.reason[transform='translate({x} {y})']")) == 1 {
+      places.push("{cell.column},{cell.row}")
+    }
+  }
+
+  places
+}
+
+test "a hint rings every clue that it needs, even one that first narrows down another doll" {
+  tab = open_tab("/?puzzle=2")
+
+  // The 2 is inside Vera only because the 1 shows that Olga can't reach it.
+  tab.press("h")
+  expect status(tab).starts_with("Only one outline suits Vera.")
+  expect rings(tab) == ["1,1", "3,1", "5,5"]
+  player.store(tab, "2", [box(0, 0, 5, 5), box(1, 1, 2, 3)])
+  expect status(tab).starts_with("Only one outline suits Olga.")
+  expect rings(tab) == ["3,1", "4,3", "4,4", "5,5"]
 }

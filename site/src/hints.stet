@@ -15,6 +15,11 @@ pub fn hint(board: Board) -> Hint? {
     }
   }
 
+  // The player could do without every number that isn't ringed.
+  claim if result is some(:forced(doll, outline, reasons)) {
+    are_enough(reasons, board, doll, outline)
+  }
+
   answer = try solver.solve(board.puzzle)
   for doll, drawn in board.outlines {
     if drawn is not none and drawn != answer.outlines[doll] { return :mistake(doll) }
@@ -66,13 +71,29 @@ spec fn is_forced(puzzle: Puzzle, board: Board, doll: Int, outline: Outline) -> 
   }
 }
 
+// Whether the faces, the drawn dolls and the numbers among these reasons force the outline.
+spec fn are_enough(reasons: [Reason], board: Board, doll: Int, outline: Outline) -> Bool {
+  every cut: Puzzle {
+    if is_cut_down(cut, board.puzzle, reasons) { is_forced(cut, board, doll, outline) }
+  }
+}
+
+spec fn is_cut_down(cut: Puzzle, whole: Puzzle, reasons: [Reason]) -> Bool {
+  spec kept = range_list(0, whole.numbers.size).filter(index => reasons.has(:number(index)))
+  cut.side == whole.side
+    and cut.faces == whole.faces
+    and cut.numbers.size == kept.size
+    and every at, index in kept { whole.numbers.get(index) == cut.numbers[at] }
+}
+
 // Narrows the options until a doll is settled. Of several, it picks the one with the fewest
 // reasons.
 fn next_step(board: Board) -> Hint? {
   claim if result is some(advice) {
-    advice is :forced(doll, outline, _)
+    advice is :forced(doll, outline, reasons)
       and board.outlines.get(doll) is some(none)
       and is_forced(board.puzzle, board, doll, outline)
+      and are_enough(reasons, board, doll, outline)
   }
 
   asleep = board.dolls().filter(doll => board.outlines[doll] is none)
@@ -89,7 +110,7 @@ fn next_step(board: Board) -> Hint? {
     })
 
     if steps.min_by(step => step.2.size) is some((doll, outline, reasons)) {
-      return :forced(doll, outline, reasons)
+      return :forced(doll, outline, with_groundwork(reasons, board, doll, outline))
     }
 
     if not has_narrowed { return none }
@@ -128,4 +149,62 @@ fn reasons_for(board: Board, options: Options, doll: Int, outline: Outline) -> L
   }
 
   chosen
+}
+
+// A reason may only work once other numbers have narrowed down another doll. This adds those.
+fn with_groundwork(
+  reasons: List<Reason>,
+  board: Board,
+  doll: Int,
+  outline: Outline,
+) -> List<Reason> {
+  proved require is_forced(board.puzzle, board, doll, outline)
+  claim are_enough(result, board, doll, outline)
+  claim every reason in reasons { result.has(reason) }
+
+  if can_settle(reasons, board, doll, outline) { return reasons }
+  numbers = List.filled_by(board.puzzle.numbers.size, index => Reason.number(index))
+  others = numbers.filter(it => not reasons.has(it))
+  var enough = reasons + others
+  proof all_are_enough(enough, board, doll, outline)
+  for number in others {
+    invariant are_enough(enough, board, doll, outline)
+    invariant every reason in reasons { enough.has(reason) }
+
+    fewer = enough.filter(it => it != number)
+    if can_settle(fewer, board, doll, outline) { enough = fewer }
+  }
+
+  enough
+}
+
+proof fn all_are_enough(reasons: [Reason], board: Board, doll: Int, outline: Outline) {
+  require is_forced(board.puzzle, board, doll, outline)
+  require every index in 0..board.puzzle.numbers.size { reasons.has(:number(index)) }
+  claim are_enough(reasons, board, doll, outline)
+
+  filter_all(range_list(0, board.puzzle.numbers.size), index => reasons.has(:number(index)))
+  prove every cut: Puzzle {
+    if is_cut_down(cut, board.puzzle, reasons) { cut == board.puzzle }
+  }
+}
+
+// Whether the solver still finds the outline, once the other numbers are rubbed out.
+fn can_settle(reasons: [Reason], board: Board, doll: Int, outline: Outline) -> Bool {
+  claim if result { are_enough(reasons, board, doll, outline) }
+
+  numbers = board.puzzle.numbers
+  kept = List.filled_by(numbers.size, index => index).filter(index => reasons.has(:number(index)))
+  puzzle = Puzzle { ..board.puzzle, numbers: kept.map(index => numbers[index]) }
+  prove kept == range_list(0, numbers.size).filter(index => reasons.has(:number(index)))
+  prove every cut: Puzzle {
+    if is_cut_down(cut, board.puzzle, reasons) { cut == puzzle }
+  }
+
+  var options = first_options(puzzle, board)
+  while options.narrow(puzzle) {
+    invariant options.is_for(puzzle) and lose_no_answer(options.outlines, puzzle, board)
+  }
+
+  options.outlines[doll] == [outline]
 }

@@ -1,5 +1,6 @@
 import ./catalog
 import ./helpers { box, sample, sample_answer }
+import ./model
 import ./nesting
 
 test "a wrong outline is pointed out, even if no clue objects to it yet" {
@@ -52,5 +53,23 @@ test "a wrong outline is always pointed out" {
     speck = Outline.between(face.cell, face.cell)
     if answer.outlines[doll] == speck { continue }
     expect hint(Board.of(answer.puzzle, answer.drawn() + [speck])) == :mistake(doll)
+  }
+}
+
+test "with the numbers that aren't ringed rubbed out, a hint's doll still has just one outline" {
+  set_time_limit(120s)
+
+  // With so few numbers, the exhaustive search takes too long on the larger boards.
+  var board = Board(catalog.shelf[each(0..12)].puzzle)
+  while hint(board) is some(:forced(doll, outline, reasons)) {
+    ringed = reasons.filter_map(it => if it is :number(index) {
+      some(board.puzzle.numbers[index])
+    } else {
+      none
+    })
+
+    possible = model.answers_from(Puzzle { ..board.puzzle, numbers: ringed }, board.outlines)
+    expect Set.of(possible.map(it => it[doll])) == Set.of([outline])
+    _ = board.draw(outline)
   }
 }

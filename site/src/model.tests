@@ -4,8 +4,15 @@ import ./grid { Outline, clash }
 import ./puzzle { Face, Puzzle, cells }
 
 pub fn all_answers(puzzle: Puzzle) -> List<List<Outline>> {
+  answers_from(puzzle, List<Outline?>.filled(puzzle.faces.size, none))
+}
+
+// Lists the answers in which the dolls who are drawn stay as they are.
+pub fn answers_from(puzzle: Puzzle, drawn: [Outline?]) -> List<List<Outline>> {
   var answers = List<List<Outline>>()
-  outlines = puzzle.faces.map(face => {
+  outlines = List.filled_by(puzzle.faces.size, doll => {
+    if drawn[doll] is some(outline) { return [outline] }
+    face = puzzle.faces[doll]
     every_outline = cells(puzzle.side).map(far => Outline.between(face.cell, far))
     every_outline.filter(outline => is_worth_trying(puzzle, face, outline))
   })
