@@ -14,6 +14,13 @@ pub helper pen(game: game) {
   pub live draft = @anchor.map(corner => Outline.between(corner, @cursor))
   pub live is_dragging = @press?.has_moved else false
 
+  // Another tab can solve the puzzle in the middle of an outline.
+  task lift_if_solved {
+    run while game.is_solved
+
+    lift()
+  }
+
   pub fn press_down(pointer: Int, cell: Cell) {
     // A second finger is more likely to be a slip or a pinch than a corner.
     if @press is some(held) and held.pointer != pointer { return lift() }

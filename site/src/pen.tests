@@ -1,4 +1,5 @@
 import test_tabs { css, open_blank_tab, open_tab }
+import ./helpers { box }
 import ./player { drag, frame, middle, outline, point, press_keys, status, tap }
 
 with test_tabs
@@ -159,4 +160,23 @@ test "a right click doesn't begin an outline" {
   expect tab.count(css(".draft")) == 0
   tab.click(css("#board"))
   expect tab.count(css(".draft")) == 1
+}
+
+test "an outline that's let go after another tab has solved the puzzle is ignored" {
+  tab = open_tab("/")
+  point(tab, (1, 1))
+  tab.pointer_down()
+  point(tab, (2, 2))
+  player.store(tab, "1", [box(0, 0, 4, 4), box(1, 1, 3, 2)])
+  tab.pointer_up()
+  expect outline(tab, "vera") == (1, 1, 3, 2) and tab.count(css(".draft")) == 0
+  expect status(tab) == "Solved! Every doll is in her place."
+}
+
+test "a corner that's been picked is let go when another tab solves the puzzle" {
+  tab = open_tab("/")
+  tap(tab, (1, 1))
+  expect tab.count(css(".draft")) == 1
+  player.store(tab, "1", [box(0, 0, 4, 4), box(1, 1, 3, 2)])
+  expect status(tab) == "Solved! Every doll is in her place." and tab.count(css(".draft")) == 0
 }
