@@ -1,5 +1,7 @@
 import test_tabs { BrowserTab, css, open_tab, wait }
+import ./catalog
 import ./player { drag, status }
+import ./solver
 
 with test_tabs
 
@@ -57,4 +59,47 @@ test "a solved puzzle opens again when it's asked to, and leads to the next" {
   expect shut_lids(tab) == ["nina", "olga", "vera"]
   tab.click("Next puzzle")
   expect tab.is_visible("4. The neighbors") and tab.count(css(".lid")) == 0
+}
+
+test "Undo in the middle stops the opening, and Redo begins it again" {
+  tab = solve_grandmother()
+  wait(2500ms)
+  tab.press("ctrl+z")
+  expect tab.count(css(".lid, .tucked")) == 0 and player.outline(tab, "olga") is none
+  tab.press("ctrl+shift+z")
+  wait(1500ms)
+  expect shut_lids(tab) == ["nina", "olga", "vera"]
+}
+
+test "in a large family, each doll opens once, and stays hidden until her mother has" {
+  set_time_limit(120s)
+  tab = open_tab("/?puzzle=24")
+  answer = solver.solve(catalog.shelf[23].puzzle) else panic("it can be solved")
+  player.store(tab, "24", answer.drawn())
+  tab.click("Open again")
+  wait(700ms)
+  var steps = List<Text>()
+  for _ in 0..50 {
+    step =
+      "{status(tab).cut(' ').0} {tab.count(css(".lid.lifted"))}: {out_in_the_tree(tab).join(" ")}"
+    if steps.last() != step { steps.push(step) }
+    wait(250ms)
+  }
+
+  everyone = "Olga Vera Nina Zoya Mila Anya Lida Raya Dasha Katya Sonya"
+  expect steps == [
+    "Solved! 0: Olga Vera",
+    "Olga 1: Olga Vera Nina",
+    "Nina 2: Olga Vera Nina Mila Anya Lida",
+    "Vera 3: Olga Vera Nina Zoya Mila Anya Lida Raya Sonya",
+    "Lida 4: Olga Vera Nina Zoya Mila Anya Lida Raya Dasha Sonya",
+    "Dasha 5: {everyone}",
+    "Anya 6: {everyone}",
+    "Zoya 7: {everyone}",
+    "Mila 8: {everyone}",
+    "Raya 9: {everyone}",
+    "Sonya 10: {everyone}",
+    "Katya 11: {everyone}",
+    "Solved! 0: {everyone}",
+  ]
 }

@@ -62,3 +62,31 @@ test "a solved puzzle is painted on the shelf" {
   tab.click("Puzzles")
   expect tab.texts(css(".tile.solved b")) == ["1. Mother and daughter"]
 }
+
+fn painted(tab: BrowserTab) -> List<Text> {
+  tab.click("Puzzles")
+  titles = tab.texts(css(".tile.solved b"))
+  tab.click("Close")
+  titles
+}
+
+test "a wrong answer isn't painted, and a right one stays painted after starting over" {
+  tab = open_tab("/")
+  drag(tab, (0, 0), (4, 4))
+  drag(tab, (1, 1), (2, 2))
+  expect painted(tab).is_empty()
+  drag(tab, (2, 2), (3, 2))
+  tab.click("Start over")
+  tab.reload()
+  expect painted(tab) == ["1. Mother and daughter"] and tab.count(css("#board .outline")) == 0
+}
+
+test "two tabs can solve two puzzles at once, and both are painted" {
+  (one, other) = (open_tab("/?puzzle=1"), open_tab("/?puzzle=3"))
+  drag(one, (0, 0), (4, 4))
+  drag(other, (2, 2), (4, 3))
+  drag(other, (0, 6), (6, 0))
+  drag(one, (1, 1), (3, 2))
+  drag(other, (5, 1), (1, 4))
+  expect painted(one) == ["1. Mother and daughter", "3. Grandmother"]
+}
