@@ -46,7 +46,6 @@ pub fn Board.of(puzzle: Puzzle, outlines: [Outline]) -> Board {
 
   var board = Board(puzzle)
   for at, outline in outlines {
-    invariant board.puzzle == puzzle
     invariant every source: Board {
       if source.puzzle == puzzle and all_come_from(source, outlines) {
         has_just(board, source, outlines[..at])

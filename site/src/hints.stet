@@ -168,8 +168,8 @@ fn with_groundwork(
   var enough = reasons + others
   proof all_are_enough(enough, board, doll, outline)
   for number in others {
+    // All the numbers are enough, and one is only dropped if the rest still are.
     invariant are_enough(enough, board, doll, outline)
-    invariant every reason in reasons { enough.has(reason) }
 
     fewer = enough.filter(it => it != number)
     if can_settle(fewer, board, doll, outline) { enough = fewer }
@@ -182,11 +182,6 @@ proof fn all_are_enough(reasons: [Reason], board: Board, doll: Int, outline: Out
   require is_forced(board.puzzle, board, doll, outline)
   require every index in 0..board.puzzle.numbers.size { reasons.has(:number(index)) }
   claim are_enough(reasons, board, doll, outline)
-
-  filter_all(range_list(0, board.puzzle.numbers.size), index => reasons.has(:number(index)))
-  prove every cut: Puzzle {
-    if is_cut_down(cut, board.puzzle, reasons) { cut == board.puzzle }
-  }
 }
 
 // Whether the solver still finds the outline, once the other numbers are rubbed out.
@@ -197,9 +192,6 @@ fn can_settle(reasons: [Reason], board: Board, doll: Int, outline: Outline) -> B
   kept = List.filled_by(numbers.size, index => index).filter(index => reasons.has(:number(index)))
   puzzle = Puzzle { ..board.puzzle, numbers: kept.map(index => numbers[index]) }
   prove kept == range_list(0, numbers.size).filter(index => reasons.has(:number(index)))
-  prove every cut: Puzzle {
-    if is_cut_down(cut, board.puzzle, reasons) { cut == puzzle }
-  }
 
   var options = first_options(puzzle, board)
   while options.narrow(puzzle) {

@@ -131,13 +131,11 @@ pub fn outermost_first(board: Board) -> List<(Int, Outline)> {
   var drawn = List<(Int, Outline)>()
   for doll, entry in board.outlines {
     invariant drawn.all_distinct(it => it.0)
-    invariant every it in drawn { it.0 < doll and board.outlines.get(it.0) == some(some(it.1)) }
 
     if entry is some(outline) { drawn.push((doll, outline)) }
   }
 
   in_order = drawn.sorted_by(((_, outline)) => -outline.area())
-  prove in_order.all_distinct(it => it.0)
   prove every it in in_order { board.outlines.get(it.0) == some(some(it.1)) }
   prove every later in 0..in_order.size {
     every earlier in 0..later { not in_order[later].1.surrounds(in_order[earlier].1) }

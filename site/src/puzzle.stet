@@ -29,8 +29,6 @@ pub fn cells(side: Side) -> List<Cell> {
 
   var found = List<Cell>()
   for row in 0..side {
-    invariant every cell: Cell { found.has(cell) == (cell.column < side and cell.row < row) }
-
     for column in 0..side {
       invariant every cell: Cell {
         found.has(cell)

@@ -108,10 +108,6 @@ fn suits_the_faces(puzzle: Puzzle, doll: Int, outline: Outline) -> Bool {
 
   var unfilled = puzzle.faces[doll].children
   for other, face in puzzle.faces {
-    invariant unfilled
-      == puzzle.faces[doll].children
-        + range_list(0, other).sum(it => room_added(puzzle, doll, outline, it))
-
     if other == doll or not outline.covers(face.cell) { continue }
     if not outline.surrounds(Outline.between(face.cell, face.cell)) { return false }
     unfilled += face.children - 1
@@ -184,13 +180,6 @@ pub fn Options.narrow(edit self, puzzle: Puzzle) -> Bool {
     not clues.any(reason => @rules_out(puzzle, reason, doll, outline))
   }))
 
-  prove every doll, hers in @outlines {
-    every outline in hers {
-      narrowed[doll].has(outline)
-        or any reason in clues { excludes(@outlines, puzzle, reason, doll, outline) }
-    }
-  }
-
   proof answers_survive(@outlines, narrowed, puzzle, clues)
 
   if narrowed == @outlines { return false }
@@ -205,7 +194,6 @@ pub fn solve(puzzle: Puzzle) -> Board? {
 
   var options = Options(puzzle, List.filled_by(puzzle.faces.size, doll => candidates(puzzle, doll)))
   while options.narrow(puzzle) {
-    invariant options.is_for(puzzle)
     invariant every answer: Board {
       if is_answer(answer, puzzle) { allow(options.outlines, answer) }
     }

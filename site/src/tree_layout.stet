@@ -111,6 +111,8 @@ fn Layout.add_branch(edit self, board: Board, doll: Int, parent: Int?, generatio
   proof branches_divide(board, doll, children)
   for at, child in children {
     invariant @sleepers == old @sleepers and below.size == at
+
+    // So far, she has added the whole branches of the children to the left of this one.
     invariant are_in_place(board, @nodes)
       and adds_branches(board, old @nodes, @nodes, children[..at])
 
@@ -119,7 +121,6 @@ fn Layout.add_branch(edit self, board: Board, doll: Int, parent: Int?, generatio
   }
 
   while below.size < board.puzzle.faces[doll].children {
-    invariant @sleepers == old @sleepers and below.size >= children.size
     invariant are_in_place(board, @nodes) and adds_branches(board, old @nodes, @nodes, children)
 
     column = @new_column()

@@ -85,13 +85,9 @@ proof fn has_one_link(board: Board, doll: Int, child: Int) {
   claim Int(holds(board, doll, child))
     == range_list(0, board.outlines.size).sum(parent => Int(is_link(board, doll, parent, child)))
 
-  nesting.all_nested_or_apart(board)
   spec dolls = range_list(0, board.outlines.size)
   if holds(board, doll, child) and nesting.parent_of(board, child) is some(mother) {
-    prove every parent in dolls { is_link(board, doll, parent, child) == (parent == mother) }
     sum_differs_at(dolls, mother, parent => Int(is_link(board, doll, parent, child)), _ => 0)
-  } else {
-    prove every parent in dolls { not is_link(board, doll, parent, child) }
   }
 }
 
@@ -116,7 +112,7 @@ proof fn answers_survive(
   no_answer_is_excluded(before, puzzle)
 }
 
-pub proof fn no_answer_is_excluded(options: [List<Outline>], puzzle: Puzzle) {
+proof fn no_answer_is_excluded(options: [List<Outline>], puzzle: Puzzle) {
   claim every answer: Board, reason: Reason, doll: Int, outline: Outline {
     if is_answer(answer, puzzle)
         and allow(options, answer)
@@ -139,18 +135,4 @@ proof fn bounds_hold(options: [List<Outline>], board: Board, cell: Cell, doll: I
     - Int(nesting.is_around(board.outlines[doll], cell))
   claim options.sum(it => must_cover(it, cell)) - must_cover(options[doll], cell) <= from_others
   claim from_others <= options.sum(it => may_cover(it, cell)) - may_cover(options[doll], cell)
-
-  all_bounds_hold(options.without(doll), board.outlines.without(doll), cell)
-}
-
-proof fn all_bounds_hold(options: [List<Outline>], outlines: [Outline?], cell: Cell) {
-  require options.size == outlines.size
-  require every doll, drawn in outlines { drawn is some(hers) and options[doll].has(hers) }
-  claim options.sum(it => must_cover(it, cell))
-    <= outlines.count(drawn => nesting.is_around(drawn, cell))
-    <= options.sum(it => may_cover(it, cell))
-
-  if options.size > 0 {
-    all_bounds_hold(options[..options.size - 1], outlines[..options.size - 1], cell)
-  }
 }

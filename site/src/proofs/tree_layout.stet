@@ -59,6 +59,8 @@ proof fn branches_are_apart(board: Board, parent: Int?, one: Int, other: Int, do
   claim one == other
 
   nesting.all_nested_or_apart(board)
+
+  // Two outlines around one doll are nested, and then they can't have the same parent.
   prove one == other or holds(board, one, other) or holds(board, other, one)
   prove nesting.parent_of(board, one) == parent and nesting.parent_of(board, other) == parent
 }
@@ -74,8 +76,6 @@ proof fn has_a_branch(board: Board, ancestor: Int?, doll: Int) {
   nesting.all_nested_or_apart(board)
   if nesting.parent_of(board, doll) is some(parent) and ancestor != parent {
     has_a_branch(board, ancestor, parent)
-  } else {
-    prove is_parent(board, ancestor, doll) and is_in_branch(board, doll, doll)
   }
 }
 
@@ -83,8 +83,8 @@ proof fn is_a_row_below(board: Board, parent: Int, child: Int) {
   require is_smallest_holder(board, parent, child)
   claim holder_count(board, child) == holder_count(board, parent) + 1
 
-  nesting.all_nested_or_apart(board)
   prove nesting.parent_of(board, child) == parent
+
   count_differs_at(
     range_list(0, board.outlines.size),
     parent,
