@@ -1,5 +1,8 @@
 import test_tabs { css, open_tab, wait }
+import ./catalog { PuzzleId }
+import ./helpers { box }
 import ./player { drag, status }
+import ./solver
 
 with test_tabs
 
@@ -54,6 +57,25 @@ test "the largest puzzle can be played to its end" {
   expect status(tab) == "Solved! Every doll is in her place."
   tab.click("Next puzzle")
   expect tab.is_visible("A large family")
+}
+
+test "deep in a large family, the cells are counted in full and the outer dolls are painted first" {
+  set_time_limit(120s)
+  tab = open_tab("/?puzzle=24")
+  player.store(tab, "24", [
+    box(7, 6, 9, 8), box(8, 7, 8, 7), box(4, 0, 12, 12), box(6, 5, 10, 9), box(5, 1, 11, 10),
+  ])
+  expect tab.count(css(".outline.olga + .nina + .lida + .dasha + .katya")) == 1
+  player.point(tab, (8, 7))
+  expect tab.texts(css("#cursor-words")) == ["Row 8, column 9: Katya's face, 0. Inside 5 dolls."]
+
+  // In this one, the 4 is inside Olga, Nina, Mila and Katya.
+  tab.visit("/?puzzle=large-5")
+  answer = solver.solve(PuzzleId.fresh(:large, 5).level().puzzle) else panic("it can be solved")
+  player.store(tab, "large-5", answer.drawn())
+  expect tab.count(css(".depth.exact", text: "4")) == 1
+  player.store(tab, "large-5", answer.drawn()[1..])
+  expect tab.count(css(".depth.short", text: "4")) == 1
 }
 
 test "the page fits a small phone" {

@@ -19,6 +19,11 @@ test "so does a new family of each size" {
   expect_fair(PuzzleId.fresh(Span.all[each(0..3)], each(0..3)).level())
 }
 
+test "even the largest new family has a different name for each doll" {
+  most = recipe(Span.all[each(0..3)]).most_dolls
+  expect Set.of(List.filled_by(most, doll => dolls.name(doll))).size == most
+}
+
 test "a code names its puzzle" {
   code = each("1", "24", "2027-01-08", "small-0", "large-481516")
   expect from_code(code)?.code() == code

@@ -94,6 +94,15 @@ test "a hint points out a wrong doll, and goes at the next move" {
   expect outline(tab, "vera") is none and tab.count(css(".spotlight")) == 0
 }
 
+test "following a hint rubs out the wrong doll, and leaves the right ones" {
+  tab = open_tab("/?puzzle=2")
+  player.store(tab, "2", [box(4, 1, 4, 3), box(1, 1, 2, 3), box(5, 5, 5, 5)])
+  tab.press("h")
+  expect tab.attribute(css(".spotlight.subject"), "transform") == "translate(550 550)"
+  tab.click("Rub it out")
+  expect outline(tab, "nina") is none and tab.count(css(".outline")) == 2
+}
+
 test "a refusal rings the doll who's in the way, until the next outline is begun" {
   tab = open_tab("/")
   drag(tab, (1, 1), (3, 3))

@@ -51,6 +51,18 @@ pub helper opening(board: Board) {
 
 // Returns the outermost shut doll that this one is hidden in, if there's any.
 pub fn hiding_place(board: Board, shut: [Int], doll: Int) -> Int? {
+  require 0 <= doll < board.outlines.size
+  claim (result is not none) == has_shut_parent(board, shut, doll)
+  claim if result is some(holder) {
+    shut.has(holder)
+      and nesting.holds(board, holder, doll)
+      and not has_shut_parent(board, shut, holder)
+  }
+
   parent = try nesting.parent_of(board, doll)
   if shut.has(parent) { hiding_place(board, shut, parent) else parent } else { none }
+}
+
+spec fn has_shut_parent(board: Board, shut: [Int], doll: Int) -> Bool {
+  any parent in shut { nesting.is_smallest_holder(board, parent, doll) }
 }

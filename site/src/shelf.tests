@@ -28,6 +28,13 @@ test "the page reopens at the last puzzle, even if the address is nonsense" {
   expect title(open_tab("/?puzzle=99")) == "2. Side by side"
 }
 
+test "it reopens at a new or a daily family too" {
+  _ = open_tab("/?puzzle=small-7")
+  expect title(open_tab("/")) == "A small family"
+  _ = open_tab("/?puzzle=2027-01-10")
+  expect title(open_tab("/")) == "The family of 2027-01-10"
+}
+
 test "another tab's choice doesn't change this one's puzzle" {
   tab = open_tab("/")
   _ = open_tab("/?puzzle=9")
