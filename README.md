@@ -25,7 +25,8 @@ It's written in Stet, whose pages are experimental. It has only been tried in Ch
 | Rub her out | Tap her face | Delete |
 
 Escape lets go of an outline. Ctrl+Z and Ctrl+Shift+Z undo and redo, and H gives a hint. A hint
-points out a wrong outline, or else a doll that can be worked out and the clues to start from.
+points out a wrong outline, or else a doll that can be worked out and the clues to start from. It
+rings every number that's needed, even one that first narrows down another doll.
 
 ## The rules
 
@@ -44,29 +45,55 @@ The brief left some things open, and they're decided like this:
 
 ## What's proved
 
-These hold for every puzzle and every sequence of moves.
+These hold for every puzzle and every sequence of moves. They're about what a call returns, and
+don't say that it can't panic or run forever.
+
+**The board**
 
 - No board has two outlines that cross or share an edge, even one loaded from damaged storage. The
   claims define those words cell by cell, apart from the code that tests for them.
 - An outline is accepted exactly when it's on the board, has one face in its corners, and keeps
-  rule 2. It changes no other doll, and a refused one changes nothing.
-- A cell's depth is the number of outlines around it.
+  rule 2. It changes no other doll. A refused one changes nothing, and the reason is a true one.
+- A board that's saved as JSON, read back and drawn again is the same board. The page does that
+  after each move, and page tests check that it then has the board that the move made.
+- A cell's depth is the number of outlines around it. A drawn doll is content exactly when she has
+  as many children as her face says, and crowded when she has more.
+- A board counts as solved exactly when every doll is drawn, and every number and face is exact.
+
+**The family**
+
 - A doll's parent is the smallest outline that contains her, and she has none only if none does. No
   generation is skipped, and a parent is larger than her child.
-- A board counts as solved exactly when every doll is drawn, and every number and face is exact.
-- The order of opening includes every drawn doll, and none comes before a doll that holds her.
+- The tree's layout has each drawn doll once, under that parent, with a row above her for each
+  outline that contains her. The rest are asleep. Turning that into places and lines is only tested.
+- The order of opening has every drawn doll once, and none comes before a doll that holds her.
+  A doll is hidden exactly while her parent is shut. Playing the opening out is only tested.
+
+**Puzzles and hints**
+
+- If the solver solves a puzzle, that's an answer and there's no other. So every daily and new
+  puzzle has just one answer, since the generator tries again until the solver solves it. So has
+  each of the shelf's 24, which a test gives to the solver.
+- A hint only calls an outline wrong if it isn't the answer's. Any other hint is for a board with no
+  wrong outline, and gives a sleeping doll her outline in the answer.
+- Such a hint rings enough numbers. With the others rubbed out, the faces and the dolls already
+  drawn would still leave her just that outline. That counts on all the faces, ringed or not.
 
 ## What's only tested
 
-- **That a puzzle has just one answer, and needs no guessing.** The generator checks on every call
-  that the solver can solve its puzzle, but the solver's reasoning isn't proved. Tests compare it
-  with a separate, exhaustive search, on all 24 shelf puzzles, on 39 generated ones, and on random
-  small ones.
-- That the generator finishes, and that hints lead to the answer.
-- All that's on the screen: turning gestures into outlines, the marks on the clues, the messages,
-  the tree's layout, the steps of the opening, saving, Undo, and playing in two tabs.
+- **That an address goes on opening the same puzzle.** Tests pin the shelf, 270 new families and 13
+  days, and read one family back from the page. A change that spared all of those could pass.
+- That the generator finishes, and that the solver solves anything at all. "Needs no guessing" means
+  that the solver, which only rules outlines out, gets there.
+- That there's always a hint until the puzzle is solved, which faces it rings, and that it rings
+  few numbers.
+- All that's on the screen: turning gestures into outlines, showing the marks on the clues, the
+  messages, the tree's columns, lines and empty places, the steps of the opening, the browser's
+  storage, Undo, that a solved board ignores drawing, and playing in two tabs. One test plays
+  generated moves on the page, and compares what it shows with a separate model of the rules.
 
-The sounds, and the motion between one step of an animation and the next, aren't tested.
+The solver and the hints are also compared with a separate, exhaustive search. The sounds, and the
+motion between one step of an animation and the next, aren't tested.
 
 ## The code
 
@@ -78,10 +105,12 @@ It's all in site/src.
 | Solving and making puzzles | solver, hints, generator, lessons, collection, catalog |
 | State | game, pen, opening, progress, sound |
 | What to say and where to draw it | dolls, words, tree_layout |
+| The longer proofs | proofs/solver, proofs/tree_layout |
 | Views, most with a style sheet of their own | app, play, board_view, board_art, lids, family_tree, art, status, toolbar, shelf, help |
 
-Daily and new puzzles are made from a seed, so a change to the generator changes what their
-addresses open.
+Daily and new puzzles are made from a seed, and outlines are saved under a puzzle's address. So a
+change to the generator, to what the solver can solve, or to Stet's random numbers would put another
+puzzle under them. If addresses.tests fails, undo the change or give the new puzzles new addresses.
 
 The page uses Stet's look, icons, dialog, shortcuts and extra/undo. It leaves these parts:
 
