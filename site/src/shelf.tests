@@ -50,6 +50,15 @@ test "a new family's address gives a friend the same puzzle" {
   expect friend.texts(css(".face, .depth")) == tab.texts(css(".face, .depth"))
 }
 
+test "a family that's reopened has her own address, for a friend and for a reload" {
+  _ = open_tab("/?puzzle=small-7")
+  tab = open_tab("/")
+  expect title(open_tab(tab.address(), browser: "friend")) == "A small family"
+  _ = open_tab("/?puzzle=2")
+  tab.reload()
+  expect title(tab) == "A small family"
+}
+
 test "today's family goes by the player's own date" {
   for (zone, offset) in [("Pacific/Kiritimati", 14), ("Etc/GMT+12", -12)] {
     tab = open_blank_tab()
