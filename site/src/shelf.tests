@@ -106,3 +106,53 @@ test "two tabs can solve two puzzles at once, and both are painted" {
   drag(other, (5, 1), (1, 4))
   expect painted(one) == ["1. Mother and daughter", "3. Grandmother"]
 }
+
+type Address = front | nonsense | lesson | family
+type Trip = visit(Address) | visit_in_another_tab(Address) | skip | choose_new | back | reload
+
+type Trips = List<Trip> where it.size <= 5
+
+table link(address: Address) -> Str {
+  :front    => "/"
+  :nonsense => "/?puzzle=99"
+  :lesson   => "/?puzzle=3"
+  :family   => "/?puzzle=small-7"
+}
+
+fn puzzle_shown(tab: BrowserTab) -> List<Text> { tab.texts(css("#title, .face, .depth")) }
+
+test "however a puzzle was reached, the address opens the same one for a friend" (
+  start: Address,
+  trips: Trips,
+) {
+  set_time_limit(120s)
+  (tab, other) = (open_tab(link(start)), open_blank_tab())
+  friend = open_tab("/?puzzle=4", browser: "friend")
+  var steps_back = 0
+  for trip in trips {
+    match trip {
+      :visit(address) => {
+        tab.visit(link(address))
+        steps_back = 0
+      }
+      :visit_in_another_tab(address) => other.visit(link(address))
+      :skip => {
+        tab.click("Skip to the next puzzle")
+        steps_back += 1
+      }
+      :choose_new => {
+        tab.click("Puzzles")
+        tab.click("New small")
+        steps_back += 1
+      }
+      :back => if steps_back > 0 {
+        tab.back()
+        steps_back -= 1
+      }
+      :reload => tab.reload()
+    }
+
+    friend.visit(tab.address())
+    expect puzzle_shown(friend) == puzzle_shown(tab)
+  }
+}
