@@ -22,6 +22,9 @@ task remember_current {
 
   code = @current.code()
   if @saved.value.last_opened != code { @saved.change(it => it.last_opened = copy code) }
+
+  // The address is all that a friend or a reload has to go on.
+  if router.query("puzzle") != code { router.replace(router.with_current_query("?puzzle={code}")) }
 }
 
 pub fn is_solved(id: PuzzleId) -> Bool { @saved.value.solved.has(id.code()) }
