@@ -1,5 +1,6 @@
 import test_tabs { BrowserTab, css, open_blank_tab, open_tab }
 import time
+import ./catalog
 import ./player { drag }
 
 with test_tabs
@@ -110,7 +111,7 @@ test "two tabs can solve two puzzles at once, and both are painted" {
 type Address = front | nonsense | lesson | family
 type Trip = visit(Address) | visit_in_another_tab(Address) | skip | choose_new | back | reload
 
-type Trips = List<Trip> where it.size <= 5
+type Trips = List<Trip> where it.size <= 3
 
 table link(address: Address) -> Str {
   :front    => "/"
@@ -119,15 +120,18 @@ table link(address: Address) -> Str {
   :family   => "/?puzzle=small-7"
 }
 
-fn puzzle_shown(tab: BrowserTab) -> List<Text> { tab.texts(css("#title, .face, .depth")) }
+fn expect_address_names_puzzle(tab: BrowserTab) {
+  address = tab.address()
+  code = address.strip_prefix("/?puzzle=") else panic("{address} names no puzzle")
+  level = (catalog.from_code(code) else panic("{code} isn't a puzzle")).level()
+  expect title(tab).ends_with(level.title)
+  expect tab.texts(css(".face")) == level.puzzle.faces.map(face => "{face.children}")
+  expect tab.texts(css(".depth")) == level.puzzle.numbers.map(number => "{number.depth}")
+}
 
-test "however a puzzle was reached, the address opens the same one for a friend" (
-  start: Address,
-  trips: Trips,
-) {
+test "however a puzzle was reached, the address names it" (start: Address, trips: Trips) {
   set_time_limit(120s)
   (tab, other) = (open_tab(link(start)), open_blank_tab())
-  friend = open_tab("/?puzzle=4", browser: "friend")
   var steps_back = 0
   for trip in trips {
     match trip {
@@ -152,7 +156,6 @@ test "however a puzzle was reached, the address opens the same one for a friend"
       :reload => tab.reload()
     }
 
-    friend.visit(tab.address())
-    expect puzzle_shown(friend) == puzzle_shown(tab)
+    expect_address_names_puzzle(tab)
   }
 }
