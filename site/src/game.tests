@@ -50,6 +50,26 @@ test "two tabs can draw on one puzzle, and neither undoes the other's work" {
   expect outline(one, "olga") == (0, 0, 4, 4)
 }
 
+test "a move keeps what another tab drew while this one wasn't listening" {
+  tab = open_tab("/?puzzle=3")
+  player.store(tab, "3", [box(0, 0, 6, 6)], is_heard: false)
+  drag(tab, (2, 2), (4, 3))
+  tab.reload()
+  expect outline(tab, "nina") == (0, 0, 6, 6) and outline(tab, "vera") == (2, 2, 4, 3)
+}
+
+test "a tab that couldn't save doesn't erase what another has saved since" {
+  tab = open_tab("/?puzzle=3")
+  tab.set_storage_full(true)
+  drag(tab, (2, 2), (2, 3))
+  tab.set_storage_full(false)
+  other = open_tab("/?puzzle=3")
+  drag(other, (0, 6), (6, 0))
+  drag(tab, (2, 2), (4, 3))
+  expect outline(tab, "vera") == (2, 2, 4, 3) and outline(other, "nina") == (0, 0, 6, 6)
+  expect tab.has_text(css("body"), "Your changes couldn't be saved on this device.")
+}
+
 test "saved outlines that break the rules aren't drawn" {
   tab = open_tab("/")
   good = `{"left":0,"top":0,"right":3,"bottom":3}`

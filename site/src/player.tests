@@ -22,9 +22,10 @@ pub fn drag(tab: BrowserTab, from: Place, to: Place) {
 
 pub fn tap(tab: BrowserTab, place: Place) { drag(tab, place, place) }
 
-// Puts outlines on a puzzle as another tab would, which is quicker than drawing them.
-pub fn store(tab: BrowserTab, code: Str, outlines: List<Outline>) {
-  tab.store(:local, "sketch-{code}", "\{\"outlines\":{json.encode(outlines)}}")
+// Puts outlines on a puzzle as another tab would, which is quicker than drawing them. A tab that's
+// frozen at the time doesn't hear of it.
+pub fn store(tab: BrowserTab, code: Str, outlines: List<Outline>, is_heard: Bool = true) {
+  tab.store(:local, "sketch-{code}", "\{\"outlines\":{json.encode(outlines)}}", is_heard: is_heard)
 }
 
 pub fn status(tab: BrowserTab) -> Text { tab.texts(css("#status")).join("") }
