@@ -1,6 +1,7 @@
 // Plays generated moves on the page, and compares what it shows with a plain model of the rules.
 // The model works on sets of cells, and calls none of the game's code.
 import test_tabs { BrowserTab, css, open_tab }
+import ./helpers { box }
 import ./player { outline, status }
 
 with test_tabs
@@ -19,6 +20,8 @@ type Move =
   | redo
   | start_over
   | reload
+  | draw_elsewhere(Doll, Line, Line, is_heard: Bool)
+  | solve_elsewhere(is_heard: Bool)
 
 type Moves = List<Move> where it.size <= 12
 
@@ -106,6 +109,15 @@ data Model {
   family: Family = [none, none, none],
   past: List<Family> = [],
   future: List<Family> = [],
+  // What another tab has saved, if this one hasn't heard of it.
+  unheard: Family? = none,
+}
+
+fn Model.newest(self) -> Family { @unheard else @family }
+
+// Every move is made on the newest saved board, and Undo never takes back another tab's.
+fn Model.catch_up(edit self) {
+  if @unheard.take() is some(family) and family != @family { self = Model { family } }
 }
 
 fn Model.change_to(edit self, next: Family) {
@@ -116,6 +128,8 @@ fn Model.change_to(edit self, next: Family) {
 }
 
 fn Model.set(edit self, doll: Int, shape: Shape?) {
+  if is_solved(@family) { return }
+  @catch_up()
   if is_solved(@family) or (shape is some(hers) and not is_allowed(@family, doll, hers)) { return }
   var next = copy @family
   next[doll] = shape
@@ -152,6 +166,14 @@ fn draw(tab: BrowserTab, edit cursor: Place, edit model: Model, doll: Int, far: 
   walk(tab, edit cursor, far)
   tab.press("space")
   model.set(doll, between(face, far))
+}
+
+fn save_elsewhere(tab: BrowserTab, edit model: Model, family: Family, is_heard: Bool) {
+  if family == model.newest() { return }  // A browser doesn't report a save that changes nothing.
+  outlines = family.filter_map(shape => shape.map(it => box(it.0, it.1, it.2, it.3)))
+  player.store(tab, "3", outlines, is_heard: is_heard)
+  model.unheard = family
+  if is_heard { model.catch_up() }
 }
 
 fn expect_page_shows(tab: BrowserTab, family: Family) {
@@ -200,24 +222,37 @@ fn play(moves: [Move]) {
       }
       :undo => {
         tab.press("ctrl+z")
+        model.catch_up()
         if model.past.pop() is some(family) {
           model.future.push(replace(edit model.family, family))
         }
       }
       :redo => {
         tab.press("ctrl+shift+z")
+        model.catch_up()
         if model.future.pop() is some(family) {
           model.past.push(replace(edit model.family, family))
         }
       }
       :start_over => if model.family.any(it => it is not none) {
         tab.click("Start over")
+        model.catch_up()
         model.change_to([none, none, none])
       }
       :reload => {
         tab.reload()
-        model = Model { family: model.family }
+        model = Model { family: model.newest() }
         cursor = (0, 0)
+      }
+      :draw_elsewhere(doll, x, y, is_heard) => {
+        var family = model.newest()
+        shape = between(faces[doll], (x, y))
+        family[doll] = if is_allowed(family, doll, shape) { shape } else { none }
+        save_elsewhere(tab, edit model, family, is_heard)
+      }
+      :solve_elsewhere(is_heard) => {
+        answer = List.filled_by(3, doll => some(between(faces[doll], far_corners[doll])))
+        save_elsewhere(tab, edit model, answer, is_heard)
       }
     }
 
