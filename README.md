@@ -43,6 +43,8 @@ The brief left some things open, and they're decided like this:
 - An outline is *finished* once it's let go and accepted, whether or not it's the right one.
 - Rules 1 and 2 hold at every moment. Numbers and faces may disagree while you work, and show it.
 - A solved board ignores drawing until you start over or undo. It stays marked as solved on the shelf.
+- Tabs share a puzzle's outlines. A move is made on the newest saved board, and another tab's move
+  empties Undo. A tab whose save has failed says so, and won't save over another's later work.
 
 ## What's proved
 

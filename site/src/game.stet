@@ -56,7 +56,12 @@ pub helper game(code: Str, puzzle: Puzzle, on.solve) {
     }
   }
 
+  // A tab that was frozen may not have heard of another's moves, so each move begins with this.
+  fn catch_up() { @saved.read_again() }
+
   pub fn draw(outline: Outline) {
+    catch_up()
+    if @is_solved { return }
     var next = copy @board
     doll = next.draw(outline) catch why {
       @refusal = why
@@ -69,19 +74,26 @@ pub helper game(code: Str, puzzle: Puzzle, on.solve) {
   }
 
   pub fn erase(doll: Int) {
+    catch_up()
+    if @is_solved { return }
     var next = copy @board
     next.erase(doll)
     move_to(next)
   }
 
-  pub fn start_over() { move_to(Board(puzzle)) }
+  pub fn start_over() {
+    catch_up()
+    move_to(Board(puzzle))
+  }
 
   pub fn step_back() {
+    catch_up()
     var sketch = copy @saved.value
     if @history.undo(edit sketch) { save(sketch) }
   }
 
   pub fn step_forward() {
+    catch_up()
     var sketch = copy @saved.value
     if @history.redo(edit sketch) { save(sketch) }
   }
@@ -96,7 +108,9 @@ pub helper game(code: Str, puzzle: Puzzle, on.solve) {
   fn save(sketch: Sketch) {
     @refusal = none
     @wants_hint = false
-    @saved.set(sketch)
+
+    // After a failed save, `set` would erase what another tab has saved since, and this doesn't.
+    @saved.change(it => it = copy sketch)
     if @is_solved { on.solve() }
   }
 }
