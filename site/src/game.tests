@@ -132,6 +132,15 @@ test "a refusal rings the doll who's in the way, until the next outline is begun
   expect tab.count(css(".spotlight")) == 0
 }
 
+test "a refusal goes when another tab changes the board" {
+  tab = open_tab("/")
+  drag(tab, (0, 0), (3, 3))
+  drag(tab, (1, 1), (4, 2))
+  expect status(tab) == "Outlines can't cross, and that one would cross Olga's."
+  player.store(tab, "1", [box(0, 0, 4, 4), box(1, 1, 3, 2)])
+  expect status(tab) == "Solved! Every doll is in her place." and tab.count(css(".spotlight")) == 0
+}
+
 test "the shortcuts work wherever the focus is" {
   tab = open_tab("/?puzzle=2")
   tab.press("h")
