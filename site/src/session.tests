@@ -111,6 +111,8 @@ data Model {
   future: List<Family> = [],
   // What another tab has saved, if this one hasn't heard of it.
   unheard: Family? = none,
+  // The board on which an outline was last refused.
+  refused_on: Family? = none,
 }
 
 fn Model.newest(self) -> Family { @unheard else @family }
@@ -130,7 +132,12 @@ fn Model.change_to(edit self, next: Family) {
 fn Model.set(edit self, doll: Int, shape: Shape?) {
   if is_solved(@family) { return }
   @catch_up()
-  if is_solved(@family) or (shape is some(hers) and not is_allowed(@family, doll, hers)) { return }
+  if is_solved(@family) { return }
+  if shape is some(hers) and not is_allowed(@family, doll, hers) {
+    @refused_on = @family
+    return
+  }
+
   var next = copy @family
   next[doll] = shape
   @change_to(next)
@@ -257,6 +264,9 @@ fn play(moves: [Move]) {
     }
 
     expect_page_shows(tab, model.family)
+
+    // A refusal is only true of the board that gave it.
+    if tab.count(css(".refusal, .spotlight")) > 0 { expect model.refused_on == model.family }
   }
 }
 
