@@ -26,8 +26,14 @@ pub proof fn is_kept(board: Board) {
 pub helper game(code: Str, puzzle: Puzzle, on.solve) {
   var history = undo.History<Sketch>.new()
 
-  // Once another tab has drawn on this puzzle, undoing here would wipe out its work.
-  live saved = storage.slot("sketch-{code}", Sketch {}, on.outside_change: @history.clear())
+  live saved = storage.slot("sketch-{code}", Sketch {}, on.outside_change: forget_old_board())
+
+  // Once another tab has drawn on this puzzle, undoing here would wipe out its work, and a refusal
+  // may no longer be true.
+  fn forget_old_board() {
+    @history.clear()
+    @refusal = none
+  }
 
   pub live board = @saved.value.on(puzzle)
   pub live is_solved = nesting.is_solved(@board)
