@@ -89,6 +89,12 @@ test "the page fits a small phone" {
   }
 }
 
+test "the whole board can be seen at once on a phone that's on its side" {
+  tab = open_tab("/?puzzle=24")
+  tab.resize(667, 375)
+  expect tab.bounding_box(css("#board")).height <= 375.0
+}
+
 test "random clicks and keys never break the page" {
   set_time_limit(120s)
   tab = open_tab("/?puzzle=2")
