@@ -95,6 +95,20 @@ test "the whole board can be seen at once on a phone that's on its side" {
   expect tab.bounding_box(css("#board")).height <= 375.0
 }
 
+// A finger on the board can't scroll, so the board has to fit. The layout changes at 760 across.
+test "in a window of any shape the board is square, fits, and isn't needlessly small" {
+  set_time_limit(120s)
+  tab = open_tab("/?puzzle=24")
+  for width in [320, 390, 568, 759, 760, 844, 1280] {
+    for height in [280, 375, 600, 900] {
+      tab.resize(width, height)
+      board = tab.bounding_box(css("#board"))
+      room = F64(min(width, height))
+      expect (board.width - board.height).abs() < 1.0 and 0.45 * room <= board.height <= room
+    }
+  }
+}
+
 test "random clicks and keys never break the page" {
   set_time_limit(120s)
   tab = open_tab("/?puzzle=2")
