@@ -38,9 +38,15 @@ pub fn generate(recipe: Recipe, seed: Int) -> Puzzle {
   }
 }
 
+// Stet promises that `float`, `below` and `shuffle` give the same numbers in every release, and
+// doesn't promise that of its own `chance` and `between`.
+fn chance(probability: F64, edit rng: Rng) -> Bool { rng.float() < probability }
+
+fn between(low: Int, high: Int, edit rng: Rng) -> Int { low + rng.below(high - low + 1) }
+
 // Either divides the room between two households, or puts one doll in it and fills her in turn.
 fn fill(room: Outline, edit outlines: List<Outline>, edit rng: Rng) {
-  if max(room.width(), room.height()) >= 4 and rng.chance(0.5) {
+  if max(room.width(), room.height()) >= 4 and chance(0.5, edit rng) {
     (one, other) = divide(room, edit rng)
     fill(one, edit outlines, edit rng)
     fill(other, edit outlines, edit rng)
@@ -50,7 +56,7 @@ fn fill(room: Outline, edit outlines: List<Outline>, edit rng: Rng) {
   (left, right) = trim(room.left, room.right, edit rng)
   (top, bottom) = trim(room.top, room.bottom, edit rng)
   outlines.push(Outline { left, top, right, bottom })
-  if right - left >= 2 and bottom - top >= 2 and rng.chance(0.9) {
+  if right - left >= 2 and bottom - top >= 2 and chance(0.9, edit rng) {
     inside = Outline { left: left + 1, top: top + 1, right: right - 1, bottom: bottom - 1 }
     fill(inside, edit outlines, edit rng)
   }
@@ -59,18 +65,18 @@ fn fill(room: Outline, edit outlines: List<Outline>, edit rng: Rng) {
 // Cuts across the longer side, and leaves a gap so that the two parts share no edge.
 fn divide(room: Outline, edit rng: Rng) -> (Outline, Outline) {
   if room.width() >= room.height() {
-    gap = rng.between(room.left + 1, room.right - 1)
+    gap = between(room.left + 1, room.right - 1, edit rng)
     (Outline { ..room, right: gap - 1 }, Outline { ..room, left: gap + 1 })
   } else {
-    gap = rng.between(room.top + 1, room.bottom - 1)
+    gap = between(room.top + 1, room.bottom - 1, edit rng)
     (Outline { ..room, bottom: gap - 1 }, Outline { ..room, top: gap + 1 })
   }
 }
 
 // Takes a little off the ends of a span, so that dolls don't all line up with their parents.
 fn trim(from: Int, to: Int, edit rng: Rng) -> (Int, Int) {
-  start = if to - from >= 2 and rng.chance(0.25) { from + 1 } else { from }
-  end = if to - start >= 2 and rng.chance(0.25) { to - 1 } else { to }
+  start = if to - from >= 2 and chance(0.25, edit rng) { from + 1 } else { from }
+  end = if to - start >= 2 and chance(0.25, edit rng) { to - 1 } else { to }
   (start, end)
 }
 
@@ -78,8 +84,8 @@ fn trim(from: Int, to: Int, edit rng: Rng) -> (Int, Int) {
 fn with_faces(side: Side, outlines: [Outline], edit rng: Rng) -> Board {
   var faces = List<Face>()
   for outline in outlines {
-    column = if rng.chance(0.5) { outline.left } else { outline.right }
-    row = if rng.chance(0.5) { outline.top } else { outline.bottom }
+    column = if chance(0.5, edit rng) { outline.left } else { outline.right }
+    row = if chance(0.5, edit rng) { outline.top } else { outline.bottom }
     faces.push(Face { cell: Cell { column, row }, children: 0 })
   }
 
