@@ -6,6 +6,11 @@ fn expect_fair(level: Level) {
   answer = solver.solve(level.puzzle) else panic("{level.title} can't be solved")
   expect model.all_answers(level.puzzle) == [answer.drawn()]
   expect level.puzzle.faces.size <= Character.all.size
+
+  // The claim of one answer counts every clue, even one that the player couldn't see.
+  places = level.puzzle.faces.map(it => it.cell) + level.puzzle.numbers.map(it => it.cell)
+  expect Set.of(places).size == places.size
+  expect places.all(it => max(it.column, it.row) < level.puzzle.side)
 }
 
 test "each puzzle on the shelf has just one answer, which takes no guessing" {

@@ -34,6 +34,8 @@ pub fn Outline.height(self) -> Int { @bottom - @top + 1 }
 pub fn Outline.area(self) -> Int { @width() * @height() }
 
 pub fn Outline.covers(self, cell: Cell) -> Bool {
+  claim result == encloses(self, cell.column, cell.row)
+
   @left <= cell.column <= @right and @top <= cell.row <= @bottom
 }
 
@@ -52,6 +54,9 @@ pub fn Outline.opposite_corner(self, corner: Cell) -> Cell {
 
 // Whether every cell of `inner` is also one of this outline's.
 pub fn Outline.contains(self, inner: Outline) -> Bool {
+  claim result == not sticks_out_of(inner, self)
+
+  prove encloses(inner, inner.left, inner.top) and encloses(inner, inner.right, inner.bottom)
   @left <= inner.left and inner.right <= @right and @top <= inner.top and inner.bottom <= @bottom
 }
 
