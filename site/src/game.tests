@@ -89,6 +89,17 @@ test "a puzzle can be solved even if nothing can be saved" {
   expect status(tab) == "Solved! Every doll is in her place."
 }
 
+test "the next move saves what couldn't be saved before, even over damaged storage" {
+  tab = open_tab("/?puzzle=3")
+  tab.store(:local, "sketch-3", "nonsense")
+  tab.set_storage_full(true)
+  drag(tab, (2, 2), (4, 3))
+  tab.set_storage_full(false)
+  drag(tab, (0, 6), (6, 0))
+  tab.reload()
+  expect outline(tab, "vera") == (2, 2, 4, 3) and outline(tab, "nina") == (0, 0, 6, 6)
+}
+
 test "a hint rings its clues without giving the outline away, until it's asked to" {
   tab = open_tab("/")
   drag(tab, (0, 0), (4, 4))
