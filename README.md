@@ -16,6 +16,22 @@ draw.
 
 It's written in Stet, whose pages are experimental. It has only been tried in Chromium.
 
+## Open questions
+
+The brief doesn't settle these. Each says what the page does today, and then the alternative.
+
+- **Should outlines outlast a crash?** A browser that's killed can lose its last minute of saves.
+  Stet's `:unsent` storage keeps them, but what people have already saved would have to be moved.
+- **Should the shelf list unfinished families?** Once you've opened another puzzle, only the
+  browser's history or the address leads back to a new family, or to an earlier day's.
+- **Should Start over ask first?** It can be undone, but not after a reload or another puzzle.
+- **Should the page ask before leaving outlines that it couldn't save?** It shows a notice, and they
+  go when another puzzle is opened.
+- **Should a hint ring every face that it needs?** In 11 of the shelf's 160 hints, you also have to
+  work out where a sleeping doll who isn't ringed can go. Ringing her would make those hints busier.
+- **Should a solved board keep its Undo button?** Only Ctrl+Z undoes there, so a finger can't.
+- **Should Open again restart an opening that's under way?** It does nothing until that has ended.
+
 ## How to play
 
 | To | Mouse or finger | Keyboard, on the board |
@@ -57,6 +73,7 @@ don't say that it can't panic or run forever.
   claims define those words cell by cell, apart from the code that tests for them.
 - An outline is accepted exactly when it's on the board, has one face in its corners, and keeps
   rule 2. It changes no other doll. A refused one changes nothing, and the reason is a true one.
+  That the page drops the reason once the board changes is only tested.
 - A board that's saved as JSON, read back and drawn again is the same board. The page does that
   after each move, and page tests check that it then has the board that the move made.
 - A cell's depth is the number of outlines around it. A drawn doll is content exactly when she has
@@ -86,14 +103,16 @@ don't say that it can't panic or run forever.
 
 - **That an address goes on opening the same puzzle.** Tests pin the shelf, 270 new families and 13
   days, and read one family back from the page. A change that spared all of those could pass.
+- That the address names the open puzzle, and that each clue has a cell of its own where it shows.
 - That the generator finishes, and that the solver solves anything at all. "Needs no guessing" means
   that the solver, which only rules outlines out, gets there.
 - That there's always a hint until the puzzle is solved, which faces it rings, and that it rings
   few numbers.
 - All that's on the screen: turning gestures into outlines, showing the marks on the clues, the
   messages, the tree's columns, lines and empty places, the steps of the opening, the browser's
-  storage, Undo, that a solved board ignores drawing, and playing in two tabs. One test plays
-  generated moves on the page, and compares what it shows with a separate model of the rules.
+  storage, Undo, that a solved board ignores drawing, that the board fits the window, and playing in
+  two tabs. One test plays generated moves on the page, some of them another tab's, and compares
+  what it shows with a separate model of the rules.
 
 The solver and the hints are also compared with a separate, exhaustive search. The sounds, and the
 motion between one step of an animation and the next, aren't tested.
@@ -112,8 +131,9 @@ It's all in site/src.
 | Views, most with a style sheet of their own | app, play, board_view, board_art, lids, family_tree, art, status, toolbar, shelf, help |
 
 Daily and new puzzles are made from a seed, and outlines are saved under a puzzle's address. So a
-change to the generator, to what the solver can solve, or to Stet's random numbers would put another
-puzzle under them. If addresses.tests fails, undo the change or give the new puzzles new addresses.
+change to the generator or to what the solver can solve would put another puzzle under them. If
+addresses.tests fails, undo the change or give the new puzzles new addresses. The generator draws
+only those random numbers that Stet promises to keep the same from one release to the next.
 
 The page uses Stet's look, icons, dialog, shortcuts and extra/undo. It leaves these parts:
 
