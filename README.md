@@ -16,22 +16,6 @@ draw.
 
 It's written in Stet, whose pages are experimental. It has only been tried in Chromium.
 
-## Open questions
-
-The brief doesn't settle these. Each says what the page does today, and then the alternative.
-
-- **Should outlines outlast a crash?** A browser that's killed can lose its last minute of saves.
-  Stet's `:unsent` storage keeps them, but what people have already saved would have to be moved.
-- **Should the shelf list unfinished families?** Once you've opened another puzzle, only the
-  browser's history or the address leads back to a new family, or to an earlier day's.
-- **Should Start over ask first?** It can be undone, but not after a reload or another puzzle.
-- **Should the page ask before leaving outlines that it couldn't save?** It shows a notice, and they
-  go when another puzzle is opened.
-- **Should a hint ring every face that it needs?** In 11 of the shelf's 160 hints, you also have to
-  work out where a sleeping doll who isn't ringed can go. Ringing her would make those hints busier.
-- **Should a solved board keep its Undo button?** Only Ctrl+Z undoes there, so a finger can't.
-- **Should Open again restart an opening that's under way?** It does nothing until that has ended.
-
 ## How to play
 
 | To | Mouse or finger | Keyboard, on the board |
@@ -43,7 +27,8 @@ The brief doesn't settle these. Each says what the page does today, and then the
 
 Escape lets go of an outline. Ctrl+Z and Ctrl+Shift+Z undo and redo, and H gives a hint. A hint
 points out a wrong outline, or else a doll that can be worked out and the clues to start from. It
-rings every number that's needed, even one that first narrows down another doll.
+rings every number that's needed, even one that first narrows down another doll. It also rings each
+sleeping doll who's needed as an obstacle to anyone's outline, unless she's the one asked for.
 
 ## The rules
 
@@ -58,9 +43,24 @@ The brief left some things open, and they're decided like this:
 - Two outlines may meet at the tip of a corner, and an outline may run along the board's rim.
 - An outline is *finished* once it's let go and accepted, whether or not it's the right one.
 - Rules 1 and 2 hold at every moment. Numbers and faces may disagree while you work, and show it.
-- A solved board ignores drawing until you start over or undo. It stays marked as solved on the shelf.
+- A solved board ignores drawing until you start over or undo. It has no Undo button, so only Ctrl+Z
+  undoes there. The puzzle stays marked as solved on the shelf.
+- Open again begins the opening from its start, even if one is under way. Only one ever runs.
+- Start over doesn't ask first. It can be undone, but not after a reload or another puzzle.
 - Tabs share a puzzle's outlines. A move is made on the newest saved board, and another tab's move
   empties Undo. A tab whose save has failed says so, and won't save over another's later work.
+- The page doesn't ask before leaving outlines that it couldn't save. They go at a reload, or when
+  another puzzle is opened.
+- Saves needn't outlast a crash. A browser that's killed can lose its last minute of them.
+
+Puzzles lists what you've left unfinished:
+
+- A board is *unfinished* if it has an outline and isn't solved now.
+- "Unfinished" has the eight daily or new families of that kind that were changed last, in any tab,
+  with the latest first. Opening one doesn't change it. Older ones move up when there's room.
+- Each shows a count, such as "2 of 5 dolls drawn", and so does an unfinished one of the shelf's 24.
+  That's always the count of the board that you get by choosing it.
+- A family that was saved before there was such a list joins it at its next move.
 
 ## What's proved
 
