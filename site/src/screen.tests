@@ -37,3 +37,35 @@ test "on a phone that's on its side, the board, the message and the buttons are 
   expect status(phone.tab) == "A doll needs a face in one of her corners."
   expect phone.shows(css(".refusal")) and phone.tab.bounding_boxes(css("header, #board")) == before
 }
+
+// Phones both ways up, tablets and desktop windows, with some on each side of a change of layout.
+const sizes: List<(Int, Int)> = [
+  (568, 320), (667, 375), (844, 390), (932, 430), (540, 499), (1280, 499),
+  (320, 568), (360, 640), (375, 553), (390, 740), (430, 932),
+  (540, 500), (759, 600), (744, 1133), (760, 500), (760, 600), (1280, 560), (1280, 800),
+]
+
+fn expect_playable(screen: Screen) {
+  parts = [css("#board"), css("#status"), css(".toolbar")]
+  expect parts.all(part => screen.shows(part))
+  expect not screen.tab.overflows_horizontally(css("html"))
+  boxes = screen.tab.bounding_boxes(css("header, #title, #board, #status, .toolbar, .portrait"))
+  for index, box in boxes { expect not boxes[..index].any(other => other.overlaps(box)) }
+}
+
+test "on any screen, the board, the message and the buttons are in sight together" {
+  set_time_limit(240s)
+
+  // The second lesson has the longest tip, and a daily family has the longest title.
+  screen = open_screen(1280, 800, "1", has_touch: each(true, false))
+  for (width, height) in sizes {
+    resized = Screen { ..screen, width, height }
+    screen.tab.resize(width, height)
+    screen.tab.visit("/?puzzle=2")
+    expect_playable(resized)
+    screen.tab.press("h")
+    expect_playable(resized)
+    screen.tab.visit("/?puzzle=2027-01-07")
+    expect_playable(resized)
+  }
+}
