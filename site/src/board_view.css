@@ -1,7 +1,6 @@
-/* A finger on the board can't scroll the page, so the board is never taller than the window. */
 .tray {
   justify-self: center;
-  width: min(100%, 100svh - 16px);
+  width: var(--board-size);
   padding: clamp(6px, 1.6vw, 14px);
   border-radius: 20px;
   background: var(--paper);

@@ -2,6 +2,7 @@
 button { min-height: 38px }
 
 /* On a small phone the words alone keep the buttons in one row. */
-@media (max-width: 384px) {
+@media (max-width: 384px), (min-width: 540px) and (max-height: 499px) {
+  button { padding-inline: 8px }
   button :global(svg) { display: none }
 }
