@@ -38,6 +38,19 @@ test "on a phone that's on its side, the board, the message and the buttons are 
   expect phone.shows(css(".refusal")) and phone.tab.bounding_boxes(css("header, #board")) == before
 }
 
+test "an upright phone opens at the top, with a row of buttons and room for two generations" {
+  phone = open_screen(390, 740, "22")
+  phone.tab.set_reduced_motion(true)
+  expect phone.shows("How to play") and phone.shows("Puzzles")
+  rows = phone.tab.bounding_boxes(css(".toolbar button")).map(box => box.y)
+  expect rows == List.filled(4, rows[0])
+  expect phone.tab.bounding_box(css("#board")).width >= 354.0
+  phone.swipe((11, 0), (0, 11))
+  phone.swipe((1, 1), (7, 10))
+  expect phone.tab.texts(css(".caption")) == ["Olga 1/4", "Vera 0/1"]
+  expect phone.shows(css(".member.olga, .member.vera")) and phone.shows("Puzzles")
+}
+
 // Phones both ways up, tablets and desktop windows, with some on each side of a change of layout.
 const sizes: List<(Int, Int)> = [
   (568, 320), (667, 375), (844, 390), (932, 430), (540, 499), (1280, 499),
