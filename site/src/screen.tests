@@ -1,6 +1,10 @@
 // What's in sight without scrolling, on screens of different shapes.
 import test_tabs { BrowserTab, css, open_blank_tab }
+import ./catalog
+import ./dolls
+import ./nesting
 import ./player { middle, status }
+import ./solver
 
 with test_tabs
 
@@ -54,19 +58,21 @@ test "an upright phone opens at the top, with a row of buttons and room for two 
 // Phones both ways up, tablets and desktop windows, with some on each side of a change of layout.
 const sizes: List<(Int, Int)> = [
   (568, 320), (667, 375), (844, 390), (932, 430), (540, 499), (1280, 499),
-  (320, 568), (360, 640), (375, 553), (390, 740), (430, 932),
+  (320, 568), (360, 640), (375, 553), (390, 740), (412, 800), (430, 932),
   (540, 500), (759, 600), (744, 1133), (760, 500), (760, 600), (1280, 560), (1280, 800),
 ]
 
 fn expect_playable(screen: Screen) {
-  parts = [css("#board"), css("#status"), css(".toolbar")]
+  parts = [css("header"), css("#board"), css("#status"), css(".toolbar")]
   expect parts.all(part => screen.shows(part))
+  rows = screen.tab.bounding_boxes(css(".toolbar button")).map(box => box.y)
+  expect rows.all(row => row == rows[0])
   expect not screen.tab.overflows_horizontally(css("html"))
   boxes = screen.tab.bounding_boxes(css("header, #title, #board, #status, .toolbar, .portrait"))
   for index, box in boxes { expect not boxes[..index].any(other => other.overlaps(box)) }
 }
 
-test "on any screen, the board, the message and the buttons are in sight together" {
+test "any screen shows the masthead, the board, the message and a row of buttons together" {
   set_time_limit(240s)
 
   // The second lesson has the longest tip, and a daily family has the longest title.
@@ -80,5 +86,42 @@ test "on any screen, the board, the message and the buttons are in sight togethe
     expect_playable(resized)
     screen.tab.visit("/?puzzle=2027-01-07")
     expect_playable(resized)
+  }
+}
+
+test "however a puzzle is reached, it opens at the top" {
+  (width, height) = each((390, 740), (667, 375))
+  phone = open_screen(width, height, "22")
+  for clicks in ["Skip to the next puzzle", "Previous puzzle", "Puzzles/24. The empress"] {
+    phone.tab.scroll_by(css("#status"), 0.0, 30.0)
+    expect not phone.shows(css("header"))
+    for target in clicks.split('/') { phone.tab.click(target) }
+    expect_playable(phone)
+    expect phone.tab.is_focused(css("main"))
+  }
+}
+
+test "on an upright phone, the board is as wide as the screen allows" {
+  phone = open_screen(390, 740, "22")
+  for (width, height) in sizes.filter(size => size.0 <= 430) {
+    phone.tab.resize(width, height)
+    expect phone.tab.bounding_box(css("#board")).width >= 0.9 * F64(width)
+  }
+}
+
+test "and as any of the shelf's families is drawn, its first two generations are in sight" {
+  set_time_limit(240s)
+  phone = open_screen(390, 740, "1")
+  phone.tab.set_reduced_motion(true)
+  for index, level in catalog.shelf {
+    answer = solver.solve(level.puzzle) else panic("it can be solved")
+    phone.tab.visit("/?puzzle={index + 1}")
+    order = nesting.outermost_first(answer)
+    for count in [1, 2, order.size] {
+      player.store(phone.tab, "{index + 1}", order[..count].map(it => it.1))
+      elders =
+        order[..count].filter(it => nesting.depth_at(answer, level.puzzle.faces[it.0].cell) <= 2)
+      expect phone.shows(css(elders.map(it => ".member.{dolls.character(it.0).name}").join(", ")))
+    }
   }
 }
