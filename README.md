@@ -30,6 +30,10 @@ points out a wrong outline, or else a doll that can be worked out and the clues 
 rings every number that's needed, even one that first narrows down another doll. It also rings each
 sleeping doll who's needed as an obstacle to anyone's outline, unless she's the one asked for.
 
+The board, the message and the buttons are in sight together, and a puzzle opens at the top of the
+page. A phone on its side has the board on the left. An upright one has it at full width, with the
+tree under the buttons, and at 390×740 the tree's first two generations are in sight too.
+
 ## The rules
 
 1. A doll is a rectangle with exactly one face in its corners.

@@ -7,8 +7,20 @@ import ./opening { hiding_place, opening }
 import ./tree_layout { Layout, Spot, doll_height, height, shelf_top, width }
 import ./words
 
+// On these screens play.css puts the tree under the buttons, where only its top is in sight.
+const small_screens = "(max-width: 759px), (max-height: 499px)"
+
+var is_compact = Window.matches_media(small_screens)
+
+task follow_screen {
+  loop {
+    await Window.wait_for(["resize"])
+    @is_compact = Window.matches_media(small_screens)
+  }
+}
+
 pub view FamilyTree(board: Board, opening: opening) {
-  live layout = Layout(board)
+  live layout = Layout { ..Layout(board), is_compact: @is_compact }
 
   <svg
     viewBox="0 0 {width} {height}"
@@ -18,8 +30,9 @@ pub view FamilyTree(board: Board, opening: opening) {
   >
     <Shelf/>
     if @layout.nodes.is_empty() {
-      <text class="invitation" x={width / 2.0} y="150">"Everyone is still asleep."</text>
-      <text class="invitation" x={width / 2.0} y="178">
+      y = if @is_compact { 70 } else { 150 }
+      <text class="invitation" x={width / 2.0} y={y}>"Everyone is still asleep."</text>
+      <text class="invitation" x={width / 2.0} y={y + 28}>
         "Draw a doll, and she'll join the tree."
       </text>
     }

@@ -8,7 +8,10 @@ h2 { align-self: center; margin: 0; font: 700 1.3rem var(--font-heading); text-a
    leaves the message and the buttons in sight. On a phone, the rest is drawn tighter. */
 @media (max-width: 759px), (max-height: 499px) {
   .page { --board-size: min(100%, max(100svh - 200px, 60svh)) }
+  main { gap: 4px }
   .heading h2 { font-size: 1.1rem; line-height: 1.15 }
+  .family { display: block }
+  .family h2 { display: none }
 }
 
 /* A low window has the board down its left side, and the rest in a column that scrolls. */

@@ -19,6 +19,12 @@ pub view Play(id: PuzzleId, children: view()) {
   live finale = opening(@session.board)
   var listener = shortcuts.Listener()
 
+  // Giving <main> the focus scrolls the masthead away, so this waits for that and scrolls back.
+  task open_at_the_top {
+    await next_draw()
+    Window.scroll("html", 0, 0)
+  }
+
   fn celebrate() {
     progress.mark_solved(id)
     @finale.start()

@@ -4,4 +4,5 @@
 
 @media (max-width: 759px), (max-height: 499px) {
   #status { align-content: center; min-height: 54px; margin: 4px 0; font-size: .9rem; line-height: 18px }
+  #status.solved { font-size: 1rem; line-height: 18px }
 }

@@ -1,8 +1,8 @@
-.toolbar { display: flex; flex-wrap: wrap; align-self: start; justify-content: center; gap: 6px }
+.toolbar { display: flex; flex-wrap: wrap; align-self: start; justify-content: center; gap: 6px; container-type: inline-size }
 button { min-height: 38px }
 
-/* On a small phone the words alone keep the buttons in one row. */
-@media (max-width: 384px), (min-width: 540px) and (max-height: 499px) {
-  button { padding-inline: 8px }
+/* Where it's narrow, the words alone keep the buttons in one row. A touch screen has larger ones. */
+@container (width < 25em) {
+  button { flex: auto; padding-inline: 4px }
   button :global(svg) { display: none }
 }

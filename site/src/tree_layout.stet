@@ -15,6 +15,9 @@ pub const doll_height = 160.0
 const caption_height = 26.0
 const sleepers_height = 84.0
 
+// A phone has room for two rows of this height under the buttons.
+const compact_row_height = 106.0
+
 // The middle of a doll's base, and her size.
 pub data Spot { x: F64, y: F64, scale: F64 }
 
@@ -25,7 +28,14 @@ pub fn Spot.inside(self) -> Spot { Spot { x: @x, y: @y - 20.0 * @scale, scale: 0
 // It's broad if its branch takes up several columns, which leaves room for a larger doll.
 pub data Node { doll: Int?, parent: Int?, generation: Int, column: F64, is_broad: Bool = false }
 
-pub data Layout { nodes: List<Node>, columns: Int, generations: Int, sleepers: List<Int> }
+// A compact tree has low rows, and grows down from the top of the picture and not from its middle.
+pub data Layout {
+  nodes: List<Node>,
+  columns: Int,
+  generations: Int,
+  sleepers: List<Int>,
+  is_compact: Bool = false,
+}
 
 pub fn Layout.new(board: Board) -> Layout {
   // Each drawn doll is in the tree once, and each of the others is asleep.
@@ -150,8 +160,8 @@ pub fn Layout.caption_size(self) -> F64 { min(@column_width() / 4.6, 14.0) }
 
 pub fn Layout.spot(self, node: Node) -> Spot {
   room = if @sleepers.is_empty() { shelf_top } else { shelf_top - sleepers_height }
-  row_height = min(room / F64(@generations), 250.0)
-  top = (room - row_height * F64(@generations)) / 2.0
+  row_height = min(room / F64(@generations), if @is_compact { compact_row_height } else { 250.0 })
+  top = if @is_compact { 0.0 } else { (room - row_height * F64(@generations)) / 2.0 }
   branch_height = max(0.2 * row_height - 12.0, 8.0)
   tallest = row_height - caption_height - branch_height
   widest = @column_width() * (if node.is_broad { 1.4 } else { 0.94 })

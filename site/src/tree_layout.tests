@@ -27,7 +27,10 @@ fn overlap(a: Spot, b: Spot) -> Bool {
 }
 
 fn expect_tidy(board: Board) {
-  layout = Layout(board)
+  for is_compact in [false, true] { expect_tidy_layout(Layout { ..Layout(board), is_compact }) }
+}
+
+fn expect_tidy_layout(layout: Layout) {
   spots = layout.nodes.map(it => layout.spot(it)) + layout.sleepers.map(it => layout.spot_of(it))
   for index, spot in spots {
     expect spot.scale > 0.15 and spot.scale * doll_height <= spot.y <= height
