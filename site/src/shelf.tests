@@ -1,7 +1,7 @@
 import test_tabs { BrowserTab, css, open_blank_tab, open_tab }
 import time
 import ./catalog
-import ./player { drag }
+import ./player { drag, status }
 
 with test_tabs
 
@@ -27,6 +27,19 @@ test "the page reopens at the last puzzle, even if the address is nonsense" {
   open_tab("/").click("Skip to the next puzzle")
   expect title(open_tab("/")) == "2. Side by side"
   expect title(open_tab("/?puzzle=99")) == "2. Side by side"
+}
+
+const no_such_puzzle = "The address given names no puzzle, so this one has opened instead."
+
+test "a mistyped address says so, until a doll is drawn" {
+  tab = open_tab("/?puzzle=5")
+  tab.visit("/?puzzle={each("smal-7", "25", "2027-13-45")}")
+  expect title(tab) == "5. Tea for four" and tab.address() == "/?puzzle=5"
+  expect status(tab) == no_such_puzzle
+  drag(tab, (6, 6), (0, 1))
+  expect status(tab) == "1 of 4 dolls drawn."
+  tab.visit("/")
+  expect status(tab) == "1 of 4 dolls drawn."
 }
 
 test "it reopens at a new or a daily family too" {
