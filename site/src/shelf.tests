@@ -1,6 +1,7 @@
 import test_tabs { BrowserTab, css, open_blank_tab, open_tab }
 import time
 import ./catalog
+import ./helpers { box }
 import ./player { drag, status }
 
 with test_tabs
@@ -40,6 +41,44 @@ test "a mistyped address says so, until a doll is drawn" {
   expect status(tab) == "1 of 4 dolls drawn."
   tab.visit("/")
   expect status(tab) == "1 of 4 dolls drawn."
+}
+
+test "an address either opens the puzzle that it names, or says that it names none" {
+  set_time_limit(120s)
+  tab = open_tab("/?puzzle=5")
+  for query in [
+    "puzzle", "puzzle=", "puzzle=0", "puzzle=small-", "puzzle=%207", "a=1&puzzle=Small-7",
+  ] {
+    tab.visit("/?{query}")
+    expect title(tab) == "5. Tea for four" and status(tab) == no_such_puzzle
+  }
+
+  for query in ["", "puzle=7", "from=puzzle", "puzzle=5", "puzzle=05"] {
+    tab.visit("/?{query}")
+    expect title(tab) == "5. Tea for four" and status(tab) == "0 of 4 dolls drawn."
+  }
+}
+
+test "it goes on saying so until a move of the player's own, or another puzzle" {
+  tab = open_tab("/?puzzle=99")
+  player.store(tab, "1", [box(0, 0, 4, 4), box(1, 1, 3, 2)])
+  expect status(tab) == no_such_puzzle
+  player.store(tab, "1", [box(0, 0, 4, 4)])
+  tab.press("ctrl+z")
+  drag(tab, (2, 2), (3, 3))
+  expect status(tab) == "{no_such_puzzle} A doll needs a face in one of her corners."
+  tab.click("Hint")
+  expect status(tab).starts_with("{no_such_puzzle} Only one outline suits Vera.")
+  match each("rub out", "Draw it for me", "Start over", "there and back") {
+    "rub out" => player.tap(tab, (0, 0))
+    "there and back" => {
+      tab.click("Skip to the next puzzle")
+      tab.back()
+    }
+    button => tab.click(button)
+  }
+
+  expect title(tab) == "1. Mother and daughter" and not status(tab).contains(no_such_puzzle)
 }
 
 test "it reopens at a new or a daily family too" {
@@ -145,8 +184,12 @@ fn expect_address_names_puzzle(tab: BrowserTab) {
 test "however a puzzle was reached, the address names it" (start: Address, trips: Trips) {
   set_time_limit(120s)
   (tab, other) = (open_tab(link(start)), open_blank_tab())
-  var steps_back = 0
+  var steps_back = 0, is_misled = start == :nonsense
   for trip in trips {
+    if trip is not :visit_in_another_tab(_) and (trip != :back or steps_back > 0) {
+      is_misled = trip == :visit(:nonsense)
+    }
+
     match trip {
       :visit(address) => {
         tab.visit(link(address))
@@ -170,5 +213,6 @@ test "however a puzzle was reached, the address names it" (start: Address, trips
     }
 
     expect_address_names_puzzle(tab)
+    expect (status(tab) == no_such_puzzle) == is_misled
   }
 }
