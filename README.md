@@ -6,7 +6,8 @@ and when you've solved it the dolls open one after another.
 
 There are 24 puzzles on the shelf, of which the first four are lessons, a puzzle for each day, and
 new ones in three sizes. The page reopens at your last puzzle. The address always names the one
-that's open, so it opens the same puzzle for a friend. Your outlines are saved in the browser as you
+that's open, so it opens the same puzzle for a friend. One whose `puzzle` names none opens your last,
+and says so until your next move or another puzzle. Your outlines are saved in the browser as you
 draw.
 
     stet run --watch    # serves it at http://127.0.0.1:8080

@@ -23,7 +23,7 @@ pub proof fn is_kept(board: Board) {
   claim json.try_decode<Sketch>(json.encode(Sketch.of(board))) == Sketch.of(board)
 }
 
-pub helper game(code: Str, puzzle: Puzzle, on.solve) {
+pub helper game(code: Str, puzzle: Puzzle, on.move, on.solve) {
   var history = undo.History<Sketch>.new()
 
   live saved = storage.slot("sketch-{code}", Sketch {}, on.outside_change: forget_old_board())
@@ -117,6 +117,7 @@ pub helper game(code: Str, puzzle: Puzzle, on.solve) {
 
     // After a failed save, `set` would erase what another tab has saved since, and this doesn't.
     @saved.change(it => it = copy sketch)
+    on.move()
     if @is_solved { on.solve() }
   }
 }

@@ -14,7 +14,8 @@ import ./toolbar { Order, Toolbar }
 // The masthead is passed as `children`, because only the outermost element hears every shortcut.
 pub view Play(id: PuzzleId, children: view()) {
   live level = id.level()
-  live session = game(id.code(), @level.puzzle, on.solve: celebrate())
+  live session =
+    game(id.code(), @level.puzzle, on.move: progress.forget_wrong_address(), on.solve: celebrate())
   live drawing = pen(@session)
   live finale = opening(@session.board)
   var listener = shortcuts.Listener()

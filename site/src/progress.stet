@@ -17,9 +17,15 @@ var resumed = catalog.from_code(@saved.value.last_opened) else PuzzleId.on_shelf
 
 pub live current = catalog.from_code(router.query("puzzle") else "") else @resumed
 
+// The address is soon replaced, so this remembers its mistake until a move or another puzzle.
+pub var was_address_wrong = router.query("puzzle") is some(code) and catalog.from_code(code) is none
+
+pub fn forget_wrong_address() { @was_address_wrong = false }
+
 task remember_current {
   restart on @current
 
+  if @current != @resumed { forget_wrong_address() }
   code = @current.code()
   if @saved.value.last_opened != code { @saved.change(it => it.last_opened = copy code) }
 

@@ -1,5 +1,5 @@
 #status { min-height: 3rem; margin: 12px 0 8px; font-size: 1rem; text-align: center; text-wrap: balance }
-.refusal { color: light-dark(var(--wrong), #ff8f8f); font-weight: 600 }
+.refusal, .wrong-address { color: light-dark(var(--wrong), #ff8f8f); font-weight: 600 }
 #status.solved { color: var(--lacquer); font: italic 1.2rem/1.25 var(--font-heading) }
 
 @media (max-width: 759px), (max-height: 499px) {

@@ -3,10 +3,16 @@ import ./dolls
 import ./game { game }
 import ./opening { opening }
 import ./pen { pen }
+import ./progress
 import ./words
 
 pub view Status(game: game, pen: pen, opening: opening, tip: Str) {
   <p id="status" class.solved={game.is_solved} role="status">
+    if progress.was_address_wrong {
+      <span class="wrong-address">
+        "The address given names no puzzle, so this one has opened instead. "
+      </span>
+    }
     if opening.latest is some(doll) {
       {words.opened(game.board, doll)}
     } else if pen.anchor is some(corner) and not pen.is_dragging {
@@ -22,10 +28,12 @@ pub view Status(game: game, pen: pen, opening: opening, tip: Str) {
       <button class="link" on.click={game.follow_hint()}>
         if hint is :mistake(_) { "Rub it out" } else { "Draw it for me" }
       </button>
-    } else if not tip.is_empty() and game.board.drawn().size < game.board.outlines.size {
-      {tip}
-    } else {
-      {words.progress(game.board)}
+    } else if not progress.was_address_wrong {
+      if not tip.is_empty() and game.board.drawn().size < game.board.outlines.size {
+        {tip}
+      } else {
+        {words.progress(game.board)}
+      }
     }
   </p>
 }
