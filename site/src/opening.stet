@@ -16,7 +16,12 @@ pub helper opening(board: Board) {
 
   pub live is_showing = @latest is not none or not @shut.is_empty()
 
-  pub fn start() { @is_running = true }
+  // Begins from the start, in place of any opening that's under way.
+  pub fn start() {
+    stop()
+    @is_running = true
+    open_each.restart()
+  }
 
   pub fn stop() {
     @is_running = false

@@ -61,6 +61,41 @@ test "a solved puzzle opens again when it's asked to, and leads to the next" {
   expect tab.is_visible("4. The neighbors") and tab.count(css(".lid")) == 0
 }
 
+// Lists each change in who has just opened and who's shut, over the next six seconds.
+fn watch(tab: BrowserTab) -> List<Text> {
+  var steps = List<Text>()
+  for _ in 0..30 {
+    step = "{status(tab).cut(' ').0} {shut_lids(tab).join(" ")}".trim()
+    if steps.last() != step { steps.push(step) }
+    wait(200ms)
+  }
+
+  steps
+}
+
+test "whenever Open again is pressed, the dolls all close, and then each opens once" {
+  set_time_limit(120s)
+  tab = open_tab("/?puzzle=2")
+  drag(tab, (5, 5), (0, 0))
+  drag(tab, (4, 1), (4, 3))
+  drag(tab, (2, 3), (1, 1))
+
+  // These are before they close, while they're shut, as each opens, and after the end.
+  (delay, saying) = each(
+    (300ms, "Solved!"),
+    (1s, "Solved!"),
+    (2s, "Nina"),
+    (3200ms, "Vera"),
+    (3700ms, "Olga"),
+    (5s, "Solved!"),
+  )
+  wait(delay)
+  expect status(tab).starts_with(saying)
+  tab.click("Open again")
+  expect watch(tab)
+    == ["Solved!", "Solved! nina olga vera", "Nina olga vera", "Vera olga", "Olga", "Solved!"]
+}
+
 test "Undo in the middle stops the opening, and Redo begins it again" {
   tab = solve_grandmother()
   wait(2500ms)
