@@ -30,6 +30,8 @@ Escape lets go of an outline. Ctrl+Z and Ctrl+Shift+Z undo and redo, and H gives
 points out a wrong outline, or else a doll that can be worked out and the clues to start from. It
 rings every number that's needed, even one that first narrows down another doll. It also rings each
 sleeping doll who's needed as an obstacle to anyone's outline, unless she's the one asked for.
+Where the faces are, and what they count, is always in play: a face on an outline's rim rules it out
+without a ring.
 
 The board, the message and the buttons are in sight together, and a puzzle opens at the top of the
 page. A phone on its side has the board on the left. An upright one has it at full width, with the
@@ -103,6 +105,9 @@ don't say that it can't panic or run forever.
   wrong outline, and gives a sleeping doll her outline in the answer.
 - Such a hint rings enough numbers. With the others rubbed out, the faces and the dolls already
   drawn would still leave her just that outline. That counts on all the faces, ringed or not.
+- It rings enough dolls too. Start from the outlines that the faces allow, and rule them out by the
+  ringed numbers, and by a doll in the way only if she's ringed, drawn or the one asked for. You
+  can't get stuck while that doll has another outline left.
 
 ## What's only tested
 
@@ -111,16 +116,17 @@ don't say that it can't panic or run forever.
 - That the address names the open puzzle, and that each clue has a cell of its own where it shows.
 - That the generator finishes, and that the solver solves anything at all. "Needs no guessing" means
   that the solver, which only rules outlines out, gets there.
-- That there's always a hint until the puzzle is solved, which faces it rings, and that it rings
-  few numbers.
+- That there's always a hint until the puzzle is solved, which doll it asks for, and that it rings
+  few clues.
 - All that's on the screen: turning gestures into outlines, showing the marks on the clues, the
   messages, the tree's columns, lines and empty places, the steps of the opening, the browser's
   storage, Undo, that a solved board ignores drawing, that the board fits the window, and playing in
   two tabs. One test plays generated moves on the page, some of them another tab's, and compares
   what it shows with a separate model of the rules.
 
-The solver and the hints are also compared with a separate, exhaustive search. The sounds, and the
-motion between one step of an animation and the next, aren't tested.
+The solver and the hints are also compared with a separate, exhaustive search, and the rings with a
+separate, slow player. The sounds, and the motion between one step of an animation and the next,
+aren't tested.
 
 ## The code
 
@@ -132,7 +138,7 @@ It's all in site/src.
 | Solving and making puzzles | solver, hints, generator, lessons, collection, catalog |
 | State | game, pen, opening, progress, sound |
 | What to say and where to draw it | dolls, words, tree_layout |
-| The longer proofs | proofs/solver, proofs/tree_layout |
+| The longer proofs | proofs/solver, proofs/hints, proofs/tree_layout |
 | Views, most with a style sheet of their own | app, play, board_view, board_art, lids, family_tree, art, status, toolbar, shelf, help |
 
 Daily and new puzzles are made from a seed, and outlines are saved under a puzzle's address. So a

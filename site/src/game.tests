@@ -165,9 +165,9 @@ test "the shortcuts work wherever the focus is" {
   expect tab.count(css(".outline")) == 0
 }
 
-fn rings(tab: BrowserTab) -> List<Text> {
+fn rings(tab: BrowserTab, side: puzzle.Side) -> List<Text> {
   var places = List<Text>()
-  for cell in puzzle.cells(6) {
+  for cell in puzzle.cells(side) {
     (x, y) = (cell.column * 100 + 50, cell.row * 100 + 50)
     if tab.count(css(".spotlight.reason[transform='translate({x} {y})']")) == 1 {
       places.push("{cell.column},{cell.row}")
@@ -183,8 +183,23 @@ test "a hint rings every clue that it needs, even one that first narrows down an
   // The 2 is inside Vera only because the 1 shows that Olga can't reach it.
   tab.press("h")
   expect status(tab).starts_with("Only one outline suits Vera.")
-  expect rings(tab) == ["1,1", "3,1", "5,5"]
+  expect rings(tab, 6) == ["1,1", "3,1", "5,5"]
   player.store(tab, "2", [box(0, 0, 5, 5), box(1, 1, 2, 3)])
   expect status(tab).starts_with("Only one outline suits Olga.")
-  expect rings(tab) == ["3,1", "4,3", "4,4", "5,5"]
+  expect rings(tab, 6) == ["3,1", "4,3", "4,4", "5,5"]
+}
+
+test "a hint rings a sleeping doll who's in another's way, but only if she's needed" {
+  set_time_limit(120s)
+  tab = open_tab("/?puzzle=22")
+
+  // Olga, at the top right, keeps Vera off the rim of the board, and Vera and Lida settle Zoya.
+  tab.click("Hint")
+  expect status(tab).starts_with("Only one outline suits Zoya.")
+  expect rings(tab, 12) == ["11,0", "1,1", "5,6"]
+  tab.click("Draw it for me")
+  expect outline(tab, "zoya") == (2, 3, 6, 9)
+  tab.visit("/?puzzle=1")
+  tab.click("Hint")
+  expect status(tab).starts_with("Only one outline suits Olga.") and rings(tab, 5) == ["4,4"]
 }

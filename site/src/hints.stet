@@ -2,7 +2,9 @@
 import ./board { Board }
 import ./grid { Outline }
 import ./puzzle { Puzzle }
-import ./solver { Options, Reason, allow, excludes, is_answer }
+import ./solver { Options, Reason, allow, are_among, excludes, is_answer, is_spent }
+
+part proofs/hints
 
 pub type Hint = mistake(doll: Int) | forced(doll: Int, outline: Outline, reasons: List<Reason>)
 
@@ -20,11 +22,17 @@ pub fn hint(board: Board) -> Hint? {
     are_enough(reasons, board, doll, outline)
   }
 
+  // Nor is a sleeping doll needed as an obstacle, unless she's ringed or is the one asked for.
+  claim if result is some(:forced(doll, outline, reasons)) {
+    lead_to(reasons, board, doll, outline)
+  }
+
   answer = try solver.solve(board.puzzle)
   for doll, drawn in board.outlines {
     if drawn is not none and drawn != answer.outlines[doll] { return :mistake(doll) }
   }
 
+  proof rings_are_enough(board)
   next_step(board)
 }
 
@@ -46,11 +54,14 @@ spec fn completes(answer: Board, board: Board) -> Bool {
 }
 
 // A doll who's drawn has no other option.
-fn first_options(puzzle: Puzzle, board: Board) -> Options {
-  proved require puzzle.faces.size == board.outlines.size
-  claim result.is_for(puzzle) and result.outlines.size == board.outlines.size
-  claim lose_no_answer(result.outlines, puzzle, board)
+fn first_options(board: Board) -> Options {
+  claim result.is_for(board.puzzle) and result.outlines.size == board.outlines.size
+  claim lose_no_answer(result.outlines, board.puzzle, board)
+  claim every left: List<List<Outline>> {
+    if fit_the_faces(left, board) { are_among(left, result.outlines) }
+  }
 
+  puzzle = board.puzzle
   Options(puzzle, List.filled_by(board.outlines.size, doll => {
     if board.outlines[doll] is some(outline) { [outline] } else { solver.candidates(puzzle, doll) }
   }))
@@ -86,6 +97,55 @@ spec fn is_cut_down(cut: Puzzle, whole: Puzzle, reasons: [Reason]) -> Bool {
     and every at, index in kept { whole.numbers.get(index) == cut.numbers[at] }
 }
 
+// Whether a player who rules outlines out, by just the clues that these rings offer, can't get
+// stuck while the doll has any other outline left.
+spec fn lead_to(reasons: [Reason], board: Board, doll: Int, outline: Outline) -> Bool {
+  every left: List<List<Outline>> {
+    if is_dead_end(left, reasons, board, doll) and left.get(doll) is some(hers) {
+      every it in hers { it == outline }
+    }
+  }
+}
+
+spec fn is_dead_end(left: [List<Outline>], reasons: [Reason], board: Board, asked: Int) -> Bool {
+  fit_the_faces(left, board) and every clue: Reason {
+    if is_offered(clue, reasons, board, asked) { is_spent(clue, left, board.puzzle) }
+  }
+}
+
+// A player starts from the outlines that are drawn, and from what the faces allow the other dolls.
+spec fn fit_the_faces(left: [List<Outline>], board: Board) -> Bool {
+  left.size == board.outlines.size and every doll, hers in left {
+    every it in hers {
+      if board.outlines[doll] is some(drawn) {
+        it == drawn
+      } else {
+        solver.is_candidate(board.puzzle, doll, it)
+      }
+    }
+  }
+}
+
+// A number has to be ringed. So does an obstacle, unless she's drawn or is the one asked for.
+spec fn is_offered(clue: Reason, reasons: [Reason], board: Board, asked: Int) -> Bool {
+  match clue {
+    :number(_) => reasons.has(clue)
+    :doll(other) =>
+      reasons.has(clue) or other == asked or board.outlines.get(other) is some(some(_))
+  }
+}
+
+spec fn keep_dead_ends(
+  options: [List<Outline>],
+  reasons: [Reason],
+  board: Board,
+  asked: Int,
+) -> Bool {
+  every left: List<List<Outline>> {
+    if is_dead_end(left, reasons, board, asked) { are_among(left, options) }
+  }
+}
+
 // Narrows the options until a doll is settled. Of several, it picks the one with the fewest
 // reasons.
 fn next_step(board: Board) -> Hint? {
@@ -93,17 +153,19 @@ fn next_step(board: Board) -> Hint? {
     advice is :forced(doll, outline, reasons)
       and board.outlines.get(doll) is some(none)
       and is_forced(board.puzzle, board, doll, outline)
-      and are_enough(reasons, board, doll, outline)
+      and lead_to(reasons, board, doll, outline)
   }
 
   asleep = board.dolls().filter(doll => board.outlines[doll] is none)
-  var options = first_options(board.puzzle, board)
+  clues = solver.reasons(board.puzzle)
+  var options = first_options(board)
   loop {
     invariant options.is_for(board.puzzle) and options.outlines.size == board.outlines.size
     invariant lose_no_answer(options.outlines, board.puzzle, board)
+    invariant every doll: Int { keep_dead_ends(options.outlines, clues, board, doll) }
 
     before = copy options
-    has_narrowed = options.narrow(board.puzzle)
+    has_narrowed = options.narrow(board.puzzle, clues)
     steps = asleep.filter(doll => options.outlines[doll].size == 1).map(doll => {
       outline = options.outlines[doll][0]
       (doll, outline, reasons_for(board, before, doll, outline))
@@ -151,51 +213,69 @@ fn reasons_for(board: Board, options: Options, doll: Int, outline: Outline) -> L
   chosen
 }
 
-// A reason may only work once other numbers have narrowed down another doll. This adds those.
+// A reason may only work once other clues have narrowed down another doll. This adds those numbers,
+// and then the dolls who still have to be in someone's way.
 fn with_groundwork(
   reasons: List<Reason>,
   board: Board,
   doll: Int,
   outline: Outline,
 ) -> List<Reason> {
-  proved require is_forced(board.puzzle, board, doll, outline)
-  claim are_enough(result, board, doll, outline)
+  proved require lead_to(solver.reasons(board.puzzle), board, doll, outline)
+  claim lead_to(result, board, doll, outline)
   claim every reason in reasons { result.has(reason) }
 
-  if can_settle(reasons, board, doll, outline) { return reasons }
   numbers = List.filled_by(board.puzzle.numbers.size, index => Reason.number(index))
-  others = numbers.filter(it => not reasons.has(it))
-  var enough = reasons + others
-  proof all_are_enough(enough, board, doll, outline)
-  for number in others {
-    // All the numbers are enough, and one is only dropped if the rest still are.
-    invariant are_enough(enough, board, doll, outline)
+  faces = List.filled_by(board.puzzle.faces.size, index => Reason.doll(index))
+  proof more_rings_lead_there(
+    solver.reasons(board.puzzle),
+    reasons + faces + numbers,
+    board,
+    doll,
+    outline,
+  )
+  with_numbers = reasons + still_needed(numbers, reasons + faces, board, doll, outline)
+  with_numbers + still_needed(faces, with_numbers, board, doll, outline)
+}
 
-    fewer = enough.filter(it => it != number)
-    if can_settle(fewer, board, doll, outline) { enough = fewer }
+// Returns those of the spare clues that the known ones can't do without.
+fn still_needed(
+  spare: [Reason],
+  known: [Reason],
+  board: Board,
+  doll: Int,
+  outline: Outline,
+) -> List<Reason> {
+  proved require lead_to(known + spare, board, doll, outline)
+  claim lead_to(known + result, board, doll, outline)
+
+  if can_settle(known, board, doll, outline) { return [] }
+  others = spare.filter(it => not known.has(it))
+  var needed = copy others
+  for clue in others {
+    // All of them are enough, and one is only dropped if the rest still are.
+    invariant lead_to(known + needed, board, doll, outline)
+
+    fewer = needed.filter(it => it != clue)
+    if can_settle(known + fewer, board, doll, outline) { needed = fewer }
   }
 
-  enough
+  needed
 }
 
-proof fn all_are_enough(reasons: [Reason], board: Board, doll: Int, outline: Outline) {
-  require is_forced(board.puzzle, board, doll, outline)
-  require every index in 0..board.puzzle.numbers.size { reasons.has(:number(index)) }
-  claim are_enough(reasons, board, doll, outline)
-}
-
-// Whether the solver still finds the outline, once the other numbers are rubbed out.
+// Whether the solver still finds the outline, with only the clues that these rings let it use.
 fn can_settle(reasons: [Reason], board: Board, doll: Int, outline: Outline) -> Bool {
-  claim if result { are_enough(reasons, board, doll, outline) }
+  claim if result { lead_to(reasons, board, doll, outline) }
 
-  numbers = board.puzzle.numbers
-  kept = List.filled_by(numbers.size, index => index).filter(index => reasons.has(:number(index)))
-  puzzle = Puzzle { ..board.puzzle, numbers: kept.map(index => numbers[index]) }
-  prove kept == range_list(0, numbers.size).filter(index => reasons.has(:number(index)))
+  clues = solver.reasons(board.puzzle).filter(clue => {
+    reasons.has(clue)
+      or (clue is :doll(other) and (other == doll or board.outlines[other] is not none))
+  })
 
-  var options = first_options(puzzle, board)
-  while options.narrow(puzzle) {
-    invariant options.is_for(puzzle) and lose_no_answer(options.outlines, puzzle, board)
+  var options = first_options(board)
+  while options.narrow(board.puzzle, clues) {
+    invariant options.is_for(board.puzzle) and options.outlines.size == board.outlines.size
+    invariant keep_dead_ends(options.outlines, reasons, board, doll)
   }
 
   options.outlines[doll] == [outline]

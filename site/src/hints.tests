@@ -1,4 +1,4 @@
-import ./catalog
+import ./catalog { PuzzleId, Span }
 import ./helpers { box, sample, sample_answer }
 import ./model
 import ./nesting
@@ -72,4 +72,86 @@ test "with the numbers that aren't ringed rubbed out, a hint's doll still has ju
     expect Set.of(possible.map(it => it[doll])) == Set.of([outline])
     _ = board.draw(outline)
   }
+}
+
+// Whether the model's player finds the outline with no number or sleeping obstacle but these.
+fn player_finds(rings: [Reason], board: Board, doll: Int, outline: Outline) -> Bool {
+  numbers = rings.filter_map(it => if it is :number(index) {
+    some(board.puzzle.numbers[index])
+  } else {
+    none
+  })
+
+  obstacles = board.dolls().filter(other => {
+    other == doll or board.outlines[other] is not none or rings.has(:doll(other))
+  })
+
+  model.work_out(Puzzle { ..board.puzzle, numbers }, board.outlines, obstacles)[doll] == [outline]
+}
+
+fn expect_rings_are_enough(take board: Board) {
+  while hint(board) is some(:forced(doll, outline, reasons)) {
+    expect player_finds(reasons, board, doll, outline)
+    expect Set.of(reasons).size == reasons.size and not reasons.has(:doll(doll))
+    _ = board.draw(outline)
+  }
+}
+
+test "a player needs no number that isn't ringed, and no unringed sleeping doll as an obstacle" {
+  set_time_limit(120s)
+  expect_rings_are_enough(Board(catalog.shelf[each(0..24)].puzzle))
+}
+
+type Seed = Int where 0 <= it < 1_000_000
+
+test "nor in a new family, whichever dolls are already right" (seed: Seed, is_drawn: [Bool; 9]) {
+  set_time_limit(120s)
+  span = if seed % 2 == 0 { Span.small } else { Span.medium }
+  var board = solver.solve(PuzzleId.fresh(span, seed).level().puzzle) else panic("it can be solved")
+  for doll in board.dolls() {
+    if not is_drawn[doll] { board.erase(doll) }
+  }
+
+  expect_rings_are_enough(board)
+}
+
+// For each puzzle on the shelf, this has the doll that each hint asks for and how many rings it
+// has.
+const shelf_hints: List<Text> = [
+  "0:1 1:3",
+  "1:3 2:1 0:4",
+  "2:1 1:3 0:3",
+  "0:2 1:1 2:2 3:3 4:3",
+  "0:1 1:2 3:2 2:4",
+  "0:0 2:1 1:3 3:4",
+  "4:0 2:1 1:2 0:5 3:4",
+  "5:0 1:1 3:3 4:3 2:3 0:4",
+  "0:0 2:2 3:2 1:4 4:5 5:4",
+  "0:1 4:4 5:3 2:3 3:4 1:3",
+  "0:2 1:1 2:2 3:2 4:3",
+  "1:2 2:3 6:2 0:2 3:2 4:2 5:3",
+  "0:1 5:1 3:4 2:3 1:5 4:4",
+  "0:2 5:1 6:1 1:3 3:3 2:4 4:2",
+  "6:0 3:3 4:3 0:4 2:4 1:2 5:3",
+  "7:0 6:2 3:2 2:3 1:6 4:2 5:3 0:4",
+  "0:0 3:3 2:3 4:3 1:2 6:2 7:4 5:3",
+  "7:0 0:3 4:1 2:2 1:3 5:2 3:6 6:4",
+  "8:1 0:3 5:1 1:3 6:2 2:4 3:3 7:6 4:4",
+  "0:0 5:2 3:1 2:2 1:3 4:3 8:3 7:6 6:3",
+  "9:1 2:3 8:3 0:2 4:3 3:3 1:3 5:4 6:3 7:3",
+  "3:3 6:1 7:1 1:3 0:1 2:3 5:4 8:7 4:3",
+  "0:1 8:6 7:2 10:4 11:3 1:1 6:3 5:3 9:3 3:3 4:5 2:4",
+  "1:3 10:2 0:2 6:3 8:1 9:1 2:3 7:3 3:3 5:3 4:4",
+]
+
+test "the shelf's hints keep their order, and gain no rings" {
+  set_time_limit(120s)
+  index = each(0..24)
+  var board = Board(catalog.shelf[index].puzzle), given = List<Text>()
+  while hint(board) is some(:forced(doll, outline, reasons)) {
+    given.push("{doll}:{reasons.size}")
+    _ = board.draw(outline)
+  }
+
+  expect given.join(" ") == shelf_hints[index]
 }

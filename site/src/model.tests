@@ -1,5 +1,5 @@
-// A slow search for all of a puzzle's answers, to check the solver against. It works from the rules
-// as they're written, and calls none of the solver's code.
+// A slow search for all of a puzzle's answers, and a slow player, to check the solver and the hints
+// against. They work from the rules as they're written, and call none of the solver's code.
 import ./grid { Outline, clash }
 import ./puzzle { Face, Puzzle, cells }
 
@@ -66,4 +66,37 @@ fn is_answer(puzzle: Puzzle, chosen: [Outline]) -> Bool {
 
   children == puzzle.faces.map(face => face.children)
     and puzzle.numbers.all(number => chosen.count(it => it.covers(number.cell)) == number.depth)
+}
+
+// Rules outlines out by the puzzle's numbers and by these dolls as obstacles, one doll at a time,
+// and returns what each has left.
+pub fn work_out(puzzle: Puzzle, drawn: [Outline?], obstacles: [Int]) -> List<List<Outline>> {
+  var left = List.filled_by(puzzle.faces.size, doll => {
+    if drawn[doll] is some(outline) { return [outline] }
+    face = puzzle.faces[doll]
+    every_outline = cells(puzzle.side).map(far => Outline.between(face.cell, far))
+    every_outline.filter(outline => has_her_family(puzzle, face, outline))
+  })
+
+  loop {
+    before = copy left
+    for doll in 0..left.size {
+      var trial = copy left
+      left[doll].retain(outline => {
+        trial[doll] = [outline]
+        depths_can_match(puzzle, trial) and obstacles.all(other => {
+          other == doll or trial[other].any(theirs => clash(outline, theirs) is none)
+        })
+      })
+    }
+
+    if left == before { return left }
+  }
+}
+
+// The other faces in an outline are off its rim, and are just as many as all of its faces count.
+fn has_her_family(puzzle: Puzzle, face: Face, outline: Outline) -> Bool {
+  others = puzzle.faces.filter(it => it != face and outline.covers(it.cell))
+  others.all(it => outline.surrounds(Outline.between(it.cell, it.cell)))
+    and others.size == face.children + others.sum(it => it.children)
 }

@@ -77,24 +77,39 @@ spec fn may_cover(hers: [Outline], cell: Cell) -> Int {
   Int(any it in hers { it.covers(cell) })
 }
 
-// Lists the outlines that a doll could have, going by the faces alone.
+// Whether a doll could have this outline, going by the faces alone.
+pub spec fn is_candidate(puzzle: Puzzle, doll: Int, outline: Outline) -> Bool {
+  puzzle.faces.get(doll) is some(face)
+    and outline.has_corner(face.cell)
+    and puzzle.has_room_for(outline)
+    and is_balanced(puzzle, doll, outline)
+}
+
 pub fn candidates(puzzle: Puzzle, doll: Int) -> List<Outline> {
   require 0 <= doll < puzzle.faces.size
+  claim every hers: Outline {
+    if is_candidate(puzzle, doll, hers) { result.has(hers) }
+  }
+
   claim every answer: Board {
     if is_answer(answer, puzzle) and answer.outlines[doll] is some(hers) { result.has(hers) }
   }
 
   corner = puzzle.faces[doll].cell
   outlines = cells(puzzle.side).map(cell => Outline.between(corner, cell))
+  prove every hers: Outline {
+    if is_candidate(puzzle, doll, hers) { outlines.has(hers) }
+  } by {
+    prove Outline.between(corner, hers.opposite_corner(corner)) == hers
+      and cells(puzzle.side).has(hers.opposite_corner(corner))
+  }
+
   prove every answer: Board {
     if is_answer(answer, puzzle) and answer.outlines[doll] is some(hers) {
-      outlines.has(hers) and is_balanced(puzzle, doll, hers)
+      is_candidate(puzzle, doll, hers)
     }
   } by {
     faces_add_up(answer, doll)
-    prove answer.outlines[doll] is some(hers)
-      and Outline.between(corner, hers.opposite_corner(corner)) == hers
-      and cells(puzzle.side).has(hers.opposite_corner(corner))
   }
 
   outlines.filter(outline => suits_the_faces(puzzle, doll, outline))
@@ -167,20 +182,41 @@ pub spec fn excludes(
   }
 }
 
-// Drops every outline that a clue rules out. Returns false if there were none.
-pub fn Options.narrow(edit self, puzzle: Puzzle) -> Bool {
+// Whether each doll's outlines in `fewer` are among hers in `more`.
+pub spec fn are_among(fewer: [List<Outline>], more: [List<Outline>]) -> Bool {
+  fewer.size == more.size and every doll, hers in fewer {
+    every outline in hers { more[doll].has(outline) }
+  }
+}
+
+// Whether this clue can't rule out any of these options.
+pub spec fn is_spent(clue: Reason, options: [List<Outline>], puzzle: Puzzle) -> Bool {
+  every doll, hers in options {
+    every outline in hers { not excludes(options, puzzle, clue, doll, outline) }
+  }
+}
+
+// Drops every outline that one of the clues rules out. Returns false if there were none.
+pub fn Options.narrow(edit self, puzzle: Puzzle, clues: [Reason]) -> Bool {
   proved require @is_for(puzzle)
   claim @is_for(puzzle) and @outlines.size == (old @outlines).size
   claim every answer: Board {
     if is_answer(answer, puzzle) and allow(old @outlines, answer) { allow(@outlines, answer) }
   }
 
-  clues = reasons(puzzle)
+  // It only drops what anyone would, who went on using those clues until they were spent.
+  claim every left: List<List<Outline>> {
+    if are_among(left, old @outlines) and every clue in clues { is_spent(clue, left, puzzle) } {
+      are_among(left, @outlines)
+    }
+  }
+
   narrowed = List.filled_by(@outlines.size, doll => @outlines[doll].filter(outline => {
     not clues.any(reason => @rules_out(puzzle, reason, doll, outline))
   }))
 
   proof answers_survive(@outlines, narrowed, puzzle, clues)
+  proof leftovers_survive(@outlines, narrowed, puzzle, clues)
 
   if narrowed == @outlines { return false }
   self = Options(puzzle, narrowed)
@@ -193,7 +229,8 @@ pub fn solve(puzzle: Puzzle) -> Board? {
   claim if result is some(answer) { is_only_answer(answer, puzzle) }
 
   var options = Options(puzzle, List.filled_by(puzzle.faces.size, doll => candidates(puzzle, doll)))
-  while options.narrow(puzzle) {
+  clues = reasons(puzzle)
+  while options.narrow(puzzle, clues) {
     invariant every answer: Board {
       if is_answer(answer, puzzle) { allow(options.outlines, answer) }
     }

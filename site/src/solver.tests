@@ -51,7 +51,7 @@ test "no outline that's in an answer is ever ruled out" (
   wrapper: List<Sketch> = if is_wrapped { [Sketch { from: (5, 0), to: (0, 5) }] } else { [] }
   puzzle = puzzle_from(wrapper + sketches, numbered)
   var options = Options(puzzle, List.filled_by(puzzle.faces.size, doll => candidates(puzzle, doll)))
-  while options.narrow(puzzle) {}
+  while options.narrow(puzzle, reasons(puzzle)) {}
   answers = model.all_answers(puzzle)
   expect not answers.is_empty()
   for answer in answers {

@@ -33,7 +33,7 @@ spec fn links_from(board: Board, doll: Int, parent: Int) -> Int {
 }
 
 // Counts the links inside a doll twice: once by their parents, and once by their children.
-proof fn faces_add_up(answer: Board, doll: Int) {
+pub proof fn faces_add_up(answer: Board, doll: Int) {
   require nesting.meets_the_clues(answer) and 0 <= doll < answer.outlines.size
   claim answer.outlines[doll] is some(hers) and is_balanced(answer.puzzle, doll, hers)
 
@@ -112,7 +112,7 @@ proof fn answers_survive(
   no_answer_is_excluded(before, puzzle)
 }
 
-proof fn no_answer_is_excluded(options: [List<Outline>], puzzle: Puzzle) {
+pub proof fn no_answer_is_excluded(options: [List<Outline>], puzzle: Puzzle) {
   claim every answer: Board, reason: Reason, doll: Int, outline: Outline {
     if is_answer(answer, puzzle)
         and allow(options, answer)
@@ -135,4 +135,48 @@ proof fn bounds_hold(options: [List<Outline>], board: Board, cell: Cell, doll: I
     - Int(nesting.is_around(board.outlines[doll], cell))
   claim options.sum(it => must_cover(it, cell)) - must_cover(options[doll], cell) <= from_others
   claim from_others <= options.sum(it => may_cover(it, cell)) - may_cover(options[doll], cell)
+}
+
+proof fn leftovers_survive(
+  before: [List<Outline>],
+  after: [List<Outline>],
+  puzzle: Puzzle,
+  clues: [Reason],
+) {
+  require after.size == before.size
+  require every doll, hers in before {
+    every outline in hers {
+      after[doll].has(outline)
+        or any reason in clues { excludes(before, puzzle, reason, doll, outline) }
+    }
+  }
+
+  claim every left: List<List<Outline>> {
+    if are_among(left, before) and every clue in clues { is_spent(clue, left, puzzle) } {
+      are_among(left, after)
+    }
+  }
+
+  stays_excluded(before, puzzle)
+}
+
+// What a clue rules out stays ruled out as the options get fewer.
+proof fn stays_excluded(options: [List<Outline>], puzzle: Puzzle) {
+  claim every left: List<List<Outline>>, reason: Reason, doll: Int, outline: Outline {
+    if are_among(left, options) and excludes(options, puzzle, reason, doll, outline) {
+      excludes(left, puzzle, reason, doll, outline)
+    }
+  } by {
+    if reason is :number(index) and puzzle.numbers.get(index) is some(number) {
+      bounds_tighten(options, left, number.cell, doll)
+    }
+  }
+}
+
+proof fn bounds_tighten(options: [List<Outline>], left: [List<Outline>], cell: Cell, doll: Int) {
+  require are_among(left, options) and 0 <= doll < options.size
+  claim options.sum(it => must_cover(it, cell)) - must_cover(options[doll], cell)
+    <= left.sum(it => must_cover(it, cell)) - must_cover(left[doll], cell)
+  claim left.sum(it => may_cover(it, cell)) - may_cover(left[doll], cell)
+    <= options.sum(it => may_cover(it, cell)) - may_cover(options[doll], cell)
 }
