@@ -52,7 +52,6 @@ proof fn is_a_dead_end(answer: Board, reasons: [Reason], board: Board, asked: In
     solver.faces_add_up(answer, doll)
   }
 
-  prove fit_the_faces(left, board)
   prove every clue: Reason {
     if is_offered(clue, reasons, board, asked) { is_spent(clue, left, board.puzzle) }
   } by {
@@ -61,8 +60,6 @@ proof fn is_a_dead_end(answer: Board, reasons: [Reason], board: Board, asked: In
       if answer.puzzle.numbers.find(board.puzzle.numbers[index]) is some(at) {
         prove is_spent(:number(at), left, answer.puzzle)
       }
-    } else {
-      prove is_spent(clue, left, answer.puzzle)
     }
   }
 }
@@ -73,5 +70,4 @@ proof fn is_kept(cut: Puzzle, whole: Puzzle, reasons: [Reason], index: Int) {
   claim cut.numbers.has(whole.numbers[index])
 
   prove range_list(0, whole.numbers.size)[index] == index
-  prove range_list(0, whole.numbers.size).filter(it => reasons.has(:number(it))).has(index)
 }
