@@ -13,9 +13,11 @@ var popup: Popup? = none
 
 view Page() {
   <Play key={progress.current.code()} id={progress.current}>
-    <Masthead/>
-    if @popup == :shelf { <ShelfDialog on.close={@popup = none}/> }
-    if @popup == :help { <HelpDialog on.close={@popup = none}/> }
+    view masthead(session) {
+      <Masthead/>
+      if @popup == :shelf { <ShelfDialog game={session} on.close={@popup = none}/> }
+      if @popup == :help { <HelpDialog on.close={@popup = none}/> }
+    }
   </Play>
 }
 

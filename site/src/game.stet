@@ -1,32 +1,19 @@
 // One puzzle as it's being played. Every move is saved as it's made.
-import json { Json }
 import storage
 import extra/undo
 import ./board { Board, Refusal }
+import ./catalog { PuzzleId }
 import ./grid { Outline }
 import ./hints
 import ./nesting
 import ./puzzle { Puzzle }
+import ./sketch { Sketch, key_for }
 import ./sound
 
-data Sketch { outlines: List<Outline> = [] }
-Sketch is Json
-
-fn Sketch.of(board: Board) -> Sketch { Sketch { outlines: board.drawn() } }
-
-// What's saved is drawn again under the rules, so it needn't be trusted.
-fn Sketch.on(self, puzzle: Puzzle) -> Board { Board.of(puzzle, @outlines) }
-
-// The board that a move makes is the one that the player sees next, and after a reload.
-pub proof fn is_kept(board: Board) {
-  claim Sketch.of(board).on(board.puzzle) == board
-  claim json.try_decode<Sketch>(json.encode(Sketch.of(board))) == Sketch.of(board)
-}
-
-pub helper game(code: Str, puzzle: Puzzle, on.move, on.solve) {
+pub helper game(id: PuzzleId, puzzle: Puzzle, on.move, on.solve) {
   var history = undo.History<Sketch>.new()
 
-  live saved = storage.slot("sketch-{code}", Sketch {}, on.outside_change: forget_old_board())
+  live saved = storage.slot(key_for(id), Sketch {}, on.outside_change: forget_old_board())
 
   // Once another tab has drawn on this puzzle, undoing here would wipe out its work, and a refusal
   // may no longer be true.
@@ -35,6 +22,8 @@ pub helper game(code: Str, puzzle: Puzzle, on.move, on.solve) {
     @refusal = none
   }
 
+  pub live puzzle_id = id
+  pub live as_sketch = @saved.value
   pub live board = @saved.value.on(puzzle)
   pub live is_solved = nesting.is_solved(@board)
   pub live is_blank = @board.drawn().is_empty()
@@ -63,7 +52,7 @@ pub helper game(code: Str, puzzle: Puzzle, on.move, on.solve) {
   }
 
   // A tab that was frozen may not have heard of another's moves, so each move begins with this.
-  fn catch_up() { @saved.read_again() }
+  pub fn catch_up() { @saved.read_again() }
 
   pub fn draw(outline: Outline) {
     catch_up()

@@ -11,11 +11,11 @@ import ./progress
 import ./status { Status }
 import ./toolbar { Order, Toolbar }
 
-// The masthead is passed as `children`, because only the outermost element hears every shortcut.
-pub view Play(id: PuzzleId, children: view()) {
+// The masthead is passed in, because only the outermost element hears every shortcut.
+pub view Play(id: PuzzleId, masthead: view(game)) {
   live level = id.level()
   live session =
-    game(id.code(), @level.puzzle, on.move: progress.forget_wrong_address(), on.solve: celebrate())
+    game(id, @level.puzzle, on.move: progress.forget_wrong_address(), on.solve: celebrate())
   live drawing = pen(@session)
   live finale = opening(@session.board)
   var listener = shortcuts.Listener()
@@ -47,7 +47,7 @@ pub view Play(id: PuzzleId, children: view()) {
     class="page"
     on.keydown={if @listener.press(event, toolbar.commands) is some(order) { carry_out(order) }}
   >
-    children()
+    masthead(@session)
     <main tabindex="-1" autofocus>
       <section class="play" aria-label="The puzzle">
         <Heading id={id} title={@level.title} on.skip={carry_out(:next_puzzle)}/>

@@ -4,9 +4,16 @@ import widgets/dialog
 import ./art
 import ./catalog { PuzzleId, Span }
 import ./dolls
+import ./game { game }
 import ./progress
+import ./sketch { Sketch }
+import ./sketchbook { sketchbook }
+import ./unfinished
+import ./words
 
-pub view ShelfDialog(on.close) {
+pub view ShelfDialog(game: game, on.close) {
+  live book = sketchbook(game)
+
   fn choose(id: PuzzleId) {
     on.close()
     progress.open(id)
@@ -31,9 +38,13 @@ pub view ShelfDialog(on.close) {
     </div>
     for chapter in catalog.chapters {
       <h3>{chapter.title}</h3>
-      <div class="tiles">
+      <div class="tiles chapter">
         for number in chapter.first..chapter.first + chapter.levels.size {
-          <Tile number={number} on.choose={choose(:on_shelf(number))}/>
+          <Tile
+            number={number}
+            sketch={@book.sketches.get(:on_shelf(number)) else Sketch {}}
+            on.choose={choose(:on_shelf(number))}
+          />
         }
       </div>
     }
@@ -41,15 +52,17 @@ pub view ShelfDialog(on.close) {
 }
 
 // A puzzle's doll is bare wood until it's solved.
-view Tile(number: Int, on.choose) {
+view Tile(number: Int, sketch: Sketch, on.choose) {
   id = PuzzleId.on_shelf(number)
   level = catalog.shelf[number - 1]
   is_solved = progress.is_solved(id)
+  count = unfinished.count(sketch.on(level.puzzle))
 
   <button
     class="plain tile"
     class.solved={is_solved}
     aria-label="{number}. {level.title}{if is_solved { ", solved" } else { "" }}"
+    aria-describedby={if count is not none { "count-{number}" }}
     aria-current={if progress.current == id { "true" }}
     on.click={on.choose()}
   >
@@ -63,6 +76,9 @@ view Tile(number: Int, on.choose) {
     <span>
       <b>"{number}. {level.title}"</b>
       <small>"{level.puzzle.side}×{level.puzzle.side}, {level.puzzle.faces.size} dolls"</small>
+      if count is some(it) {
+        <small id="count-{number}" class="drawn">{words.count(it)}</small>
+      }
     </span>
   </button>
 }

@@ -4,6 +4,7 @@ import ./dolls { name }
 import ./grid { Cell }
 import ./hints { Hint }
 import ./nesting
+import ./unfinished { Count }
 
 pub fn refusal(why: Refusal) -> Text {
   match why {
@@ -55,10 +56,12 @@ pub fn opened(board: Board, doll: Int) -> Text {
   "{name(doll)} opens, and out come {children.join(", ")} and {last}."
 }
 
+pub fn count(it: Count) -> Text { "{it.drawn} of {it.dolls} dolls drawn" }
+
 pub fn progress(board: Board) -> Text {
   if nesting.is_solved(board) { return "Solved! Every doll is in her place." }
   (drawn, total) = (board.drawn().size, board.outlines.size)
-  if drawn < total { return "{drawn} of {total} dolls drawn." }
+  if drawn < total { return "{count(Count { drawn, dolls: total })}." }
   "Every doll is drawn, but {disagreements(board)}."
 }
 
