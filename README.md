@@ -67,7 +67,9 @@ Puzzles lists what you've left unfinished:
   with the latest first. Opening one doesn't change it. Older ones move up when there's room.
 - Each shows a count, such as "2 of 5 dolls drawn", and so does an unfinished one of the shelf's 24.
   That's always the count of the board that you get by choosing it.
-- A family that was saved before there was such a list joins it at its next move.
+- Drawing a doll just as she was isn't a change, and nor is a refused outline.
+- An unfinished family's clues are saved with its outlines, in about a kilobyte, so that Puzzles
+  needn't make it again. One that was saved without them joins the list at its next move.
 
 ## What's proved
 
@@ -96,6 +98,15 @@ don't say that it can't panic or run forever.
 - The order of opening has every drawn doll once, and none comes before a doll that holds her.
   A doll is hidden exactly while her parent is shut. Playing the opening out is only tested.
 
+**Unfinished boards**
+
+- A board has a count exactly when it has an outline and isn't solved, and the count is its own.
+- What a move saves of a daily or new family gives an entry exactly then, with that count.
+- Of the saves that it's given, the list has the eight latest entries, or all if there are fewer,
+  once each and in order. Making it never runs the generator. Reading the saves from the browser,
+  and the times that moves are given, are only tested. Clues that were edited by hand in storage
+  are believed.
+
 **Puzzles and hints**
 
 - If the solver solves a puzzle, that's an answer and there's no other. So every daily and new
@@ -113,16 +124,18 @@ don't say that it can't panic or run forever.
 
 - **That an address goes on opening the same puzzle.** Tests pin the shelf, 270 new families and 13
   days, and read one family back from the page. A change that spared all of those could pass.
-- That the address names the open puzzle, and that each clue has a cell of its own where it shows.
+- That the address names the open puzzle, that a wrong one is pointed out, and that each clue has a
+  cell of its own where it shows.
 - That the generator finishes, and that the solver solves anything at all. "Needs no guessing" means
   that the solver, which only rules outlines out, gets there.
 - That there's always a hint until the puzzle is solved, which doll it asks for, and that it rings
   few clues.
 - All that's on the screen: turning gestures into outlines, showing the marks on the clues, the
   messages, the tree's columns, lines and empty places, the steps of the opening, the browser's
-  storage, Undo, that a solved board ignores drawing, that the board fits the window, and playing in
-  two tabs. One test plays generated moves on the page, some of them another tab's, and compares
-  what it shows with a separate model of the rules.
+  storage, Undo, that a solved board ignores drawing, the tiles in Puzzles, what's in sight on
+  screens of 19 sizes from 320 pixels up, and playing in two tabs. One test plays generated moves on
+  the page, some of them another tab's, and compares what it shows with a separate model of the
+  rules.
 
 The solver and the hints are also compared with a separate, exhaustive search, and the rings with a
 separate, slow player. The sounds, and the motion between one step of an animation and the next,
@@ -134,9 +147,9 @@ It's all in site/src.
 
 | Part | Files |
 |-|-|
-| The rules, with their claims | grid, puzzle, board, nesting |
+| The rules, with their claims | grid, puzzle, board, nesting, sketch, unfinished |
 | Solving and making puzzles | solver, hints, generator, lessons, collection, catalog |
-| State | game, pen, opening, progress, sound |
+| State | game, pen, opening, progress, sketchbook, sound |
 | What to say and where to draw it | dolls, words, tree_layout |
 | The longer proofs | proofs/solver, proofs/hints, proofs/tree_layout |
 | Views, most with a style sheet of their own | app, play, board_view, board_art, lids, family_tree, art, status, toolbar, shelf, help |

@@ -57,14 +57,22 @@ pub fn from_code(code: Str) -> PuzzleId? {
   if 1 <= number <= shelf.size { :on_shelf(number) } else { none }
 }
 
+pub fn PuzzleId.title(self) -> Text {
+  match self {
+    :on_shelf(number) => shelf[number - 1].title
+    :daily(date) => "The family of {date}"
+    :fresh(span, _) => "A {span.name} family"
+  }
+}
+
 pub fn PuzzleId.level(self) -> Level {
   // The shelf's puzzles are few, so a test gives each of them to the solver.
   claim self is :on_shelf(_) or solver.has_one_answer(result.puzzle)
 
   match self {
     :on_shelf(number) => shelf[number - 1]
-    :daily(date) => made("The family of {date}", :medium, date.day_number())
-    :fresh(span, seed) => made("A {span.name} family", span, seed)
+    :daily(date) => made(@title(), :medium, date.day_number())
+    :fresh(span, seed) => made(@title(), span, seed)
   }
 }
 

@@ -10,8 +10,18 @@ import ./puzzle { Puzzle }
 import ./sketch { Sketch, key_for }
 import ./sound
 
+live latest_change = storage.slot("latest-change", 0, shows_notice: false)
+
+// This is the clock's time in milliseconds, but always later than any tab's change before it, even
+// if the clock has been set back.
+fn time_of_change() -> Int {
+  now = Clock.now().ms()
+  @latest_change.change(latest => latest = max(now, latest.checked_add(1) else now))
+  @latest_change.value
+}
+
 pub helper game(id: PuzzleId, puzzle: Puzzle, on.move, on.solve) {
-  var history = undo.History<Sketch>.new()
+  var history = undo.History<Board>.new()
 
   live saved = storage.slot(key_for(id), Sketch {}, on.outside_change: forget_old_board())
 
@@ -83,26 +93,35 @@ pub helper game(id: PuzzleId, puzzle: Puzzle, on.move, on.solve) {
 
   pub fn step_back() {
     catch_up()
-    var sketch = copy @saved.value
-    if @history.undo(edit sketch) { save(sketch) }
+    var next = copy @board
+    if @history.undo(edit next) { save(next) }
   }
 
   pub fn step_forward() {
     catch_up()
-    var sketch = copy @saved.value
-    if @history.redo(edit sketch) { save(sketch) }
+    var next = copy @board
+    if @history.redo(edit next) { save(next) }
   }
 
   fn move_to(next: Board) {
     tested claim @board == next
 
-    if next != @board { @history.record(@saved.value) }
-    save(Sketch.of(next))
+    if next != @board { @history.record(@board) }
+    save(next)
   }
 
-  fn save(sketch: Sketch) {
+  fn save(next: Board) {
     @refusal = none
     @wants_hint = false
+
+    // Drawing a doll just as she was doesn't move her family up the list.
+    changed_at = if next == @board and @saved.value.listing is some(listing) {
+      listing.changed_at
+    } else {
+      time_of_change()
+    }
+
+    sketch = Sketch.of(id, next, changed_at)
 
     // After a failed save, `set` would erase what another tab has saved since, and this doesn't.
     @saved.change(it => it = copy sketch)

@@ -7,6 +7,7 @@ pub const max_side = 16
 pub type Coordinate = Int where 0 <= it < max_side
 
 pub data Cell { column: Coordinate, row: Coordinate }
+Cell is Json
 
 // An outline, given by the outermost columns and rows that it encloses.
 pub data Outline { left: Coordinate, top: Coordinate, right: Coordinate, bottom: Coordinate }

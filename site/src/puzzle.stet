@@ -1,16 +1,20 @@
 // A puzzle's clues, and the little text pictures that puzzles are written in.
+import json { Json }
 import ./grid { Cell, Coordinate, Outline, encloses, max_side }
 
 pub type Side = Int where 1 <= it <= max_side
 
 // A face sits in a corner of her doll, and counts the dolls that are directly inside it.
 pub data Face { cell: Cell, children: Int }
+Face is Json
 
 // A plain number counts all the dolls that enclose its cell.
 pub data Number { cell: Cell, depth: Int }
+Number is Json
 
 // The board is square. There's one doll for each face, so a doll is known by her face's index.
 pub data Puzzle { side: Side, faces: List<Face>, numbers: List<Number> }
+Puzzle is Json
 
 pub fn Puzzle.has_room_for(self, outline: Outline) -> Bool {
   claim result == every x: Int, y: Int {

@@ -8,11 +8,12 @@ import ./game { game }
 import ./progress
 import ./sketch { Sketch }
 import ./sketchbook { sketchbook }
-import ./unfinished
+import ./unfinished { Entry }
 import ./words
 
 pub view ShelfDialog(game: game, on.close) {
   live book = sketchbook(game)
+  live families = unfinished.families(@book.sketches)
 
   fn choose(id: PuzzleId) {
     on.close()
@@ -36,6 +37,14 @@ pub view ShelfDialog(game: game, on.close) {
         </button>
       }
     </div>
+    if not @families.is_empty() {
+      <h3>"Unfinished"</h3>
+      <div class="tiles unfinished">
+        for entry in @families key entry.id.code() {
+          <FamilyTile entry={entry} on.choose={choose(entry.id)}/>
+        }
+      </div>
+    }
     for chapter in catalog.chapters {
       <h3>{chapter.title}</h3>
       <div class="tiles chapter">
@@ -49,6 +58,24 @@ pub view ShelfDialog(game: game, on.close) {
       </div>
     }
   </dialog.Dialog>
+}
+
+// New families of one size share a title, so each also shows the code that's in its address.
+view FamilyTile(entry: Entry, on.choose) {
+  <button
+    class="plain tile"
+    aria-current={if progress.current == entry.id { "true" }}
+    on.click={on.choose()}
+  >
+    <svg class="unpainted" viewBox="-55 -163 110 166" aria-hidden="true">
+      <art.Figure mood={:waiting}/>
+    </svg>
+    <span>
+      <b>{entry.id.title()}</b>
+      if entry.id is :fresh(_, _) { <small class="code">{entry.id.code()}</small> }
+      <small class="drawn">{words.count(entry.count)}</small>
+    </span>
+  </button>
 }
 
 // A puzzle's doll is bare wood until it's solved.
