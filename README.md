@@ -51,7 +51,7 @@ The brief left some things open, and they're decided like this:
 - An outline is *finished* once it's let go and accepted, whether or not it's the right one.
 - Rules 1 and 2 hold at every moment. Numbers and faces may disagree while you work, and show it.
 - A solved board ignores drawing until you start over or undo. It has no Undo button, so only Ctrl+Z
-  undoes there. The puzzle stays marked as solved on the shelf.
+  undoes there. Its doll stays painted on the shelf, where a screen reader hears "solved before".
 - Open again begins the opening from its start, even if one is under way. Only one ever runs.
 - Start over doesn't ask first. It can be undone, but not after a reload or another puzzle.
 - Tabs share a puzzle's outlines. A move is made on the newest saved board, and another tab's move

@@ -5,6 +5,7 @@ import ./art
 import ./catalog { PuzzleId, Span }
 import ./dolls
 import ./game { game }
+import ./nesting
 import ./progress
 import ./sketch { Sketch }
 import ./sketchbook { sketchbook }
@@ -83,12 +84,14 @@ view Tile(number: Int, sketch: Sketch, on.choose) {
   id = PuzzleId.on_shelf(number)
   level = catalog.shelf[number - 1]
   is_solved = progress.is_solved(id)
-  count = unfinished.count(sketch.on(level.puzzle))
+  board = sketch.on(level.puzzle)
+  count = unfinished.count(board)
+  mark = if not is_solved { "" } else if nesting.is_solved(board) { ", solved" } else { ", solved before" }
 
   <button
     class="plain tile"
     class.solved={is_solved}
-    aria-label="{number}. {level.title}{if is_solved { ", solved" } else { "" }}"
+    aria-label="{number}. {level.title}{mark}"
     aria-describedby={if count is not none { "count-{number}" }}
     aria-current={if progress.current == id { "true" }}
     on.click={on.choose()}

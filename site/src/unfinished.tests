@@ -28,6 +28,17 @@ test "a puzzle on the shelf has a count while it's part drawn, even if it was on
   expect counted(tab) == ["1. Mother and daughter 5×5, 2 dolls 1 of 2 dolls drawn"]
 }
 
+test "a tile only calls its board solved while it is" {
+  tab = open_tab("/")
+  drag(tab, (0, 0), (4, 4))
+  drag(tab, (1, 1), (3, 2))
+  tab.click("Puzzles")
+  tab.click("1. Mother and daughter, solved")
+  tab.click("Start over")
+  tab.click("Puzzles")
+  expect tab.name_of(css(".tile.solved")) == "1. Mother and daughter, solved before"
+}
+
 test "a count follows other tabs, and leaves out saved outlines that break the rules" {
   tab = open_tab("/?puzzle=2")
   player.store(tab, "2", [box(0, 0, 5, 5)], is_heard: false)
