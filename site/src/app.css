@@ -2,12 +2,12 @@ header { display: flex; align-items: center; gap: 6px; padding: 12px 0 8px }
 .emblem { flex: none; height: clamp(28px, 7vw, 42px) }
 h1 { margin: 0 auto 0 4px; color: var(--lacquer); font-size: clamp(1rem, 4.3vw, 1.7rem); line-height: 1.1 }
 
-@media (max-width: 759px), (max-height: 499px) {
+@media (width < 760px), (height < 500px) {
   header { padding: 6px 0 2px }
 }
 
 /* Beside the board, there's only room for the name in small letters. */
-@media (min-width: 540px) and (max-height: 499px) {
+@media (width >= 540px) and (height < 500px) {
   .emblem, .wide-only { display: none }
   h1 { font-size: 1rem }
 }

@@ -8,7 +8,7 @@ import ./tree_layout { Layout, Spot, doll_height, height, shelf_top, width }
 import ./words
 
 // On these screens play.css puts the tree under the buttons, where only its top is in sight.
-const small_screens = "(max-width: 759px), (max-height: 499px)"
+const small_screens = "(width < 760px), (height < 500px)"
 
 var is_compact = Window.matches_media(small_screens)
 
