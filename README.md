@@ -30,8 +30,8 @@ Escape lets go of an outline. Ctrl+Z and Ctrl+Shift+Z undo and redo, and H gives
 points out a wrong outline, or else a doll that can be worked out and the clues to start from. It
 rings every number that's needed, even one that first narrows down another doll. It also rings each
 sleeping doll who's needed as an obstacle to anyone's outline, unless she's the one asked for.
-Where the faces are, and what they count, is always in play: a face on an outline's rim rules it out
-without a ring.
+The faces' places and counts need no rings, so an outline with another face on its rim is ruled out
+from the start.
 
 The board, the message and the buttons are in sight together, and a puzzle opens at the top of the
 page. A phone on its side has the board on the left. An upright one has it at full width, with the
@@ -51,7 +51,8 @@ The brief left some things open, and they're decided like this:
 - An outline is *finished* once it's let go and accepted, whether or not it's the right one.
 - Rules 1 and 2 hold at every moment. Numbers and faces may disagree while you work, and show it.
 - A solved board ignores drawing until you start over or undo. It has no Undo button, so only Ctrl+Z
-  undoes there. Its doll stays painted on the shelf, where a screen reader hears "solved before".
+  undoes there. After either, the puzzle stays painted on the shelf, and a screen reader calls it
+  "solved before".
 - Open again begins the opening from its start, even if one is under way. Only one ever runs.
 - Start over doesn't ask first. It can be undone, but not after a reload or another puzzle.
 - Tabs share a puzzle's outlines. A move is made on the newest saved board, and another tab's move
@@ -64,7 +65,7 @@ Puzzles lists what you've left unfinished:
 
 - A board is *unfinished* if it has an outline and isn't solved now.
 - "Unfinished" has the eight daily or new families of that kind that were changed last, in any tab,
-  with the latest first. Opening one doesn't change it. Older ones move up when there's room.
+  with the latest first. Opening one isn't a change. Older ones move up when there's room.
 - Each shows a count, such as "2 of 5 dolls drawn", and so does an unfinished one of the shelf's 24.
   That's always the count of the board that you get by choosing it.
 - Drawing a doll just as she was isn't a change, and nor is a refused outline.

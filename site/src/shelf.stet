@@ -86,7 +86,13 @@ view Tile(number: Int, sketch: Sketch, on.choose) {
   is_solved = progress.is_solved(id)
   board = sketch.on(level.puzzle)
   count = unfinished.count(board)
-  mark = if not is_solved { "" } else if nesting.is_solved(board) { ", solved" } else { ", solved before" }
+  mark = if not is_solved {
+    ""
+  } else if nesting.is_solved(board) {
+    ", solved"
+  } else {
+    ", solved before"
+  }
 
   <button
     class="plain tile"

@@ -56,7 +56,7 @@ proof fn is_a_dead_end(answer: Board, reasons: [Reason], board: Board, asked: In
     if is_offered(clue, reasons, board, asked) { is_spent(clue, left, board.puzzle) }
   } by {
     if clue is :number(index) and reasons.has(clue) and 0 <= index < board.puzzle.numbers.size {
-      is_kept(answer.puzzle, board.puzzle, reasons, index)
+      keeps_number(answer.puzzle, board.puzzle, reasons, index)
       if answer.puzzle.numbers.find(board.puzzle.numbers[index]) is some(at) {
         prove is_spent(:number(at), left, answer.puzzle)
       }
@@ -64,7 +64,7 @@ proof fn is_a_dead_end(answer: Board, reasons: [Reason], board: Board, asked: In
   }
 }
 
-proof fn is_kept(cut: Puzzle, whole: Puzzle, reasons: [Reason], index: Int) {
+proof fn keeps_number(cut: Puzzle, whole: Puzzle, reasons: [Reason], index: Int) {
   require is_cut_down(cut, whole, reasons)
   require reasons.has(:number(index)) and 0 <= index < whole.numbers.size
   claim cut.numbers.has(whole.numbers[index])
