@@ -7,8 +7,8 @@ and when you've solved it the dolls open one after another.
 There are 24 puzzles on the shelf, of which the first four are lessons, a puzzle for each day, and
 new ones in three sizes. The page reopens at your last puzzle. The address always names the one
 that's open, so it opens the same puzzle for a friend. One whose `puzzle` names none opens your last,
-and says so until your next move or another puzzle. Your outlines are saved in the browser as you
-draw.
+and says so until your next move or another puzzle. Your outlines and pencil marks are saved in the
+browser as you draw.
 
     stet run --watch    # serves it at http://127.0.0.1:8080
     stet test           # needs Node 22.15 or later, and Chromium
@@ -33,6 +33,16 @@ sleeping doll who's needed as an obstacle to anyone's outline, unless she's the 
 The faces' places and counts need no rings, so an outline with another face on its rim is ruled out
 from the start.
 
+The Pencil button, or P, switches to marks for what you've only half worked out. A *reach* says that
+a doll covers at least a rectangle, and a *depth* says how many dolls will surround a cell.
+
+| With the pencil on, to | Mouse or finger | Keyboard, on the board |
+|-|-|-|
+| Mark a reach | Drag from a sleeping face to another cell, or tap one and then the other | Space on each |
+| Rub it out | Tap her face | Space or Delete on her face |
+| Mark a depth | Tap a cell with no clue, for 0, then 1, and so on | Space, or the digit |
+| Rub it out | Tap past the highest, which is half the board's side, rounded up | Delete |
+
 The board, the message and the buttons are in sight together, and a puzzle opens at the top of the
 page. A phone on its side has the board on the left. An upright one has it at full width, with the
 tree under the buttons, and at 390×740 the tree's first two generations are in sight too.
@@ -55,20 +65,45 @@ The brief left some things open, and they're decided like this:
   "solved before".
 - Open again begins the opening from its start, even if one is under way. Only one ever runs.
 - Start over doesn't ask first. It can be undone, but not after a reload or another puzzle.
-- Tabs share a puzzle's outlines. A move is made on the newest saved board, and another tab's move
-  empties Undo. A tab whose save has failed says so, and won't save over another's later work.
-- The page doesn't ask before leaving outlines that it couldn't save. They go at a reload, or when
-  another puzzle is opened.
+- Tabs share a puzzle's outlines and marks. A move is made on the newest saved board, and another
+  tab's move empties Undo. A tab whose save has failed says so, and won't save over another's later
+  work.
+- The page doesn't ask before leaving outlines or marks that it couldn't save. They go at a reload,
+  or when another puzzle is opened.
 - Saves needn't outlast a crash. A browser that's killed can lose its last minute of them.
+
+The pencil has three rules that must always hold:
+
+- Marks are only notes. They never change which outlines are accepted, what a number or a face
+  shows, the family tree, or whether the puzzle is solved.
+- A hint calls a mark wrong only if the answer contradicts it, and never asks for a doll while a
+  wrong mark is showing.
+- Undo, Redo, a reload and another tab each give outlines and marks that were on the board together.
+
+And it works like this:
+
+- It's off whenever a puzzle opens. Choosing the one that's already open leaves it as it is.
+  Switching lets go of anything half drawn and drops a refusal, but isn't a move, so a hint stays.
+- While it's on, gestures on the board change only marks. Marks stay in sight when it's off.
+- A doll has one reach at most, which may cover any face and cross anything. It's hidden while she's
+  drawn, and returns if she's rubbed out. One that ends on her own face changes nothing.
+- A drag that doesn't start on a sleeping face is refused. So is a tap or Delete on a drawn doll's
+  face, so that a hidden reach can't be lost unseen. The tap that ends a reach may be on any cell.
+- A tap on a plain number does nothing. Nor does a digit on a clue, or with the pencil off.
+- Changing a mark is a move, in the same Undo as the outlines, and Start over clears both at once.
+- A solved board hides its marks, has no Pencil button and ignores P. Undoing brings them back.
+- A hint points out a wrong outline first, then a visible reach that sticks out of her outline in the
+  answer, and then a depth that isn't the answer's. Of several marks it rings the first in reading
+  order, and "Rub it out" removes just that one. Its links work with the pencil on or off.
 
 Puzzles lists what you've left unfinished:
 
-- A board is *unfinished* if it has an outline and isn't solved now.
+- A board is *unfinished* if it has an outline or a mark, and isn't solved now.
 - "Unfinished" has the eight daily or new families of that kind that were changed last, in any tab,
   with the latest first. Opening one isn't a change. Older ones move up when there's room.
 - Each shows a count, such as "2 of 5 dolls drawn", and so does an unfinished one of the shelf's 24.
   That's always the count of the board that you get by choosing it.
-- Drawing a doll just as she was isn't a change, and nor is a refused outline.
+- Drawing a doll or a mark just as it was isn't a change, and nor is a refusal.
 - An unfinished family's clues are saved with its outlines, in about a kilobyte, so that Puzzles
   needn't make it again. One that was saved without them joins the list at its next move.
 
