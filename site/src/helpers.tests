@@ -1,11 +1,16 @@
 import ./grid { Cell, Coordinate, Outline }
 import ./puzzle { Puzzle }
+import ./sheet { Note }
 
 pub fn at(column: Coordinate, row: Coordinate) -> Cell { Cell { column, row } }
 
 pub fn box(left: Coordinate, top: Coordinate, right: Coordinate, bottom: Coordinate) -> Outline {
   Outline { left, top, right, bottom }
 }
+
+pub fn reach(face: Cell, end: Cell) -> Note { Note { cell: face, mark: :reach(end) } }
+
+pub fn depth(cell: Cell, dolls: Int) -> Note { Note { cell, mark: :depth(dolls) } }
 
 // Doll 0 holds dolls 1 and 3, and doll 1 holds doll 2.
 pub fn sample() -> Puzzle {

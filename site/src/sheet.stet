@@ -1,0 +1,176 @@
+// A board with the player's pencil marks on it. The marks lie on top of the board, which knows
+// nothing of them, so they can't affect its rules.
+import json { Json }
+import ./board { Board }
+import ./grid { Cell, Outline }
+import ./nesting { meets_the_clues }
+import ./puzzle { Puzzle }
+
+// A reach is kept at its doll's face, and a depth at a cell with no clue, so no cell has two marks.
+pub type Mark = reach(end: Cell) | depth(dolls: Int)
+Mark is Json
+
+pub data Note { cell: Cell, mark: Mark }
+Note is Json
+
+// What the pencil can do at a cell.
+pub type Stroke = reach_to(end: Cell) | write(depth: Int) | count_on | rub_out
+
+pub type Objection = outline(board.Refusal) | not_a_face | already_drawn(doll: Int)
+
+pub type Sheet { pub readonly board: Board, pub readonly marks: Map<Cell, Mark> }
+  claim every cell, mark in @marks { belongs(@board.puzzle, cell, mark) }
+
+spec fn belongs(puzzle: Puzzle, cell: Cell, mark: Mark) -> Bool {
+  spec has_face = any face in puzzle.faces { face.cell == cell }
+  spec has_number = any number in puzzle.numbers { number.cell == cell }
+  cell.column < puzzle.side and cell.row < puzzle.side and match mark {
+    :reach(end) => has_face and end != cell and end.column < puzzle.side and end.row < puzzle.side
+    :depth(dolls) => not has_face and not has_number and 0 <= 2 * dolls <= puzzle.side + 1
+  }
+}
+
+fn deepest(puzzle: Puzzle) -> Int { puzzle.side.ceil_div(2) }
+
+fn fits(puzzle: Puzzle, cell: Cell, mark: Mark) -> Bool {
+  claim result == belongs(puzzle, cell, mark)
+
+  has_face = puzzle.doll_at(cell) is not none
+  match mark {
+    :reach(end) => has_face and end != cell and puzzle.has_room_for(Outline.between(cell, end))
+    :depth(dolls) => not has_face
+      and not puzzle.numbers.any(number => number.cell == cell)
+      and puzzle.has_room_for(Outline.between(cell, cell))
+      and 0 <= dolls <= deepest(puzzle)
+  }
+}
+
+pub fn Sheet.new(board: Board) -> Sheet { Sheet { board, marks: Map() } }
+
+// Makes the marks that the pencil could have made, and leaves out any others.
+pub fn Sheet.of(board: Board, notes: [Note]) -> Sheet {
+  claim result.board == board
+  claim every cell, mark in result.marks { notes.has(Note { cell, mark }) }
+  claim every note in notes {
+    if belongs(board.puzzle, note.cell, note.mark) { result.marks.has(note.cell) }
+  }
+
+  var marks = Map<Cell, Mark>()
+  for note in notes {
+    if fits(board.puzzle, note.cell, note.mark) { marks[note.cell] = note.mark }
+  }
+
+  Sheet { board, marks }
+}
+
+pub fn Sheet.notes(self) -> List<Note> {
+  claim every note: Note { result.has(note) == (@marks.get(note.cell) == note.mark) }
+
+  @marks.map((cell, mark) => Note { cell, mark })
+}
+
+pub fn Sheet.is_blank(self) -> Bool { @board.drawn().is_empty() and @marks.is_empty() }
+
+// Returns the doll whose face is in this cell, if she's drawn.
+fn drawn_at(board: Board, cell: Cell) -> Int? {
+  doll = try board.puzzle.doll_at(cell)
+  if board.outlines[doll] is none { none } else { doll }
+}
+
+spec fn is_drawn_face(board: Board, cell: Cell) -> Bool {
+  board.puzzle.doll_at(cell) is some(doll) and board.outlines.get(doll) is some(some(_))
+}
+
+// A solved board hides all its marks, and a drawn doll hides her reach.
+pub spec fn Sheet.shows(self, note: Note) -> Bool {
+  @marks.get(note.cell) == note.mark
+    and not meets_the_clues(@board)
+    and not (note.mark is :reach(_) and is_drawn_face(@board, note.cell))
+}
+
+pub fn Sheet.visible(self) -> List<Note> {
+  claim every note: Note { result.has(note) == @shows(note) }
+
+  if nesting.is_solved(@board) { return [] }
+  @notes().filter(note => drawn_at(@board, note.cell) is none)
+}
+
+// Puts other outlines under the same marks.
+pub fn Sheet.with_board(self, board: Board) -> Sheet {
+  require board.puzzle == @board.puzzle
+  claim result.board == board and result.marks == @marks
+
+  Sheet { board, marks: @marks }
+}
+
+pub fn Sheet.pencil(edit self, cell: Cell, stroke: Stroke) {
+  spec was = (old @marks).get(cell)
+
+  // It never changes an outline, another cell's mark, or a mark that's hidden.
+  claim @board == old @board
+  claim every other: Cell {
+    other == cell or @marks.get(other) == (old @marks).get(other)
+  }
+
+  claim if was is some(mark) and not (old self).shows(Note { cell, mark }) {
+    @marks.get(cell) == mark
+  }
+
+  claim fails == (not meets_the_clues(@board) and is_refused(@board, cell, stroke))
+  claim if fails or meets_the_clues(@board) {
+    identical(self, old self)
+  } else {
+    is_outcome(@marks.get(cell), was, @board.puzzle, cell, stroke)
+  }
+
+  if nesting.is_solved(@board) { return }
+  if stroke is :reach_to(_) | :rub_out and drawn_at(@board, cell) is some(doll) {
+    fail Objection.already_drawn(doll)
+  }
+
+  if stroke is :reach_to(_) and @board.puzzle.doll_at(cell) is none { fail Objection.not_a_face }
+  wanted: Mark? = match stroke {
+    :reach_to(end) => :reach(end)
+    :write(depth) => :depth(depth)
+    :count_on => next_depth(@board.puzzle, @marks.get(cell))
+    :rub_out => none
+  }
+
+  if wanted is some(mark) {
+    if fits(@board.puzzle, cell, mark) { @marks[cell] = mark }
+  } else {
+    _ = @marks.swap_remove(cell)
+  }
+}
+
+fn next_depth(puzzle: Puzzle, mark: Mark?) -> Mark? {
+  some(:depth(dolls)) = mark else return :depth(0)
+  if dolls < deepest(puzzle) { :depth(dolls + 1) } else { none }
+}
+
+spec fn is_refused(board: Board, cell: Cell, stroke: Stroke) -> Bool {
+  match stroke {
+    :reach_to(_) => is_drawn_face(board, cell)
+      or every face in board.puzzle.faces { face.cell != cell }
+    :rub_out => is_drawn_face(board, cell)
+    :write(_) | :count_on => false
+  }
+}
+
+// Whether a stroke turns the mark that a cell had into the one that it has now.
+spec fn is_outcome(now: Mark?, was: Mark?, puzzle: Puzzle, cell: Cell, stroke: Stroke) -> Bool {
+  match stroke {
+    :reach_to(end) => if belongs(puzzle, cell, :reach(end)) {
+      now == :reach(end)
+    } else {
+      now == was
+    }
+    :write(it) => if belongs(puzzle, cell, :depth(it)) { now == :depth(it) } else { now == was }
+    :count_on => match was {
+      some(:depth(last)) if 2 * last >= puzzle.side => now is none
+      some(:depth(last)) => now is some(:depth(next)) and next == last + 1
+      else => if belongs(puzzle, cell, :depth(0)) { now == :depth(0) } else { now == was }
+    }
+    :rub_out => now is none
+  }
+}

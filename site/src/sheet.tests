@@ -1,0 +1,55 @@
+import ./catalog
+import ./helpers { at, box, depth, reach, sample, sample_answer }
+
+test "a depth counts up to half the side, rounded up, and then goes" {
+  (number, highest) = each((1, 3), (2, 3), (3, 4), (24, 7))
+  var sheet = Sheet(Board(catalog.shelf[number - 1].puzzle))
+  for dolls in 0..=highest {
+    sheet.pencil(at(1, 0), :count_on)
+    expect sheet.visible() == [depth(at(1, 0), dolls)]
+  }
+
+  sheet.pencil(at(1, 0), :count_on)
+  expect sheet.is_blank()
+}
+
+test "a depth can't go on a clue, or out of its range" {
+  var sheet = Sheet(Board(sample()))
+  for cell in [at(0, 0), at(5, 1), at(7, 0)] {
+    sheet.pencil(cell, :count_on)
+    sheet.pencil(cell, :write(1))
+  }
+
+  for dolls in [-1, 5] { sheet.pencil(at(1, 0), :write(dolls)) }
+  expect sheet.is_blank()
+}
+
+test "a reach replaces her last, unless it ends on her own face" {
+  var sheet = Sheet(Board(sample()))
+  for end in [at(6, 6), at(0, 0), at(1, 1)] { sheet.pencil(at(1, 1), :reach_to(end)) }
+  expect sheet.visible() == [reach(at(1, 1), at(0, 0))]
+  expect sheet.pencil(at(1, 0), :reach_to(at(1, 1))) fails Objection.not_a_face
+}
+
+test "a drawn doll's reach is hidden, and is kept from the pencil until she's rubbed out" {
+  hers = reach(at(1, 1), at(6, 6))
+  var sheet = Sheet.of(Board.of(sample(), [box(1, 1, 3, 4)]), [hers])
+  expect sheet.visible().is_empty()
+  expect sheet.pencil(at(1, 1), :rub_out) fails Objection.already_drawn(1)
+  expect sheet.pencil(at(1, 1), :reach_to(at(0, 0))) fails Objection.already_drawn(1)
+  expect sheet.with_board(Board(sample())).visible() == [hers]
+}
+
+test "a solved board hides its marks, and ignores the pencil" {
+  var sheet = Sheet.of(Board.of(sample(), sample_answer()), [depth(at(1, 0), 4)])
+  sheet.pencil(at(1, 0), each(Stroke.rub_out, :count_on, :write(1), :reach_to(at(0, 0))))
+  expect sheet.visible().is_empty() and sheet.notes() == [depth(at(1, 0), 4)]
+}
+
+test "marks that the pencil couldn't have made are left out" {
+  strays = [
+    depth(at(0, 0), 1), depth(at(5, 1), 1), depth(at(0, 7), 1), depth(at(1, 0), Int.max_value()),
+    reach(at(1, 0), at(2, 2)), reach(at(1, 1), at(1, 1)), reach(at(2, 2), at(7, 2)),
+  ]
+  expect Sheet.of(Board(sample()), strays).is_blank()
+}
