@@ -5,6 +5,7 @@ import ./dolls
 import ./game { game }
 import ./grid { Cell, Coordinate, Outline }
 import ./lids { Lids }
+import ./marks_art
 import ./opening { opening }
 import ./pen { pen }
 import ./puzzle { Side }
@@ -46,10 +47,12 @@ pub view BoardView(game: game, pen: pen, opening: opening, is_first_lesson: Bool
     >
       <board_art.Outlines board={game.board}/>
       <board_art.GridLines side={@side}/>
+      <marks_art.Reaches sheet={game.sheet}/>
       if pen.draft is some(outline) { <Draft board={game.board} outline={outline}/> }
       if is_first_lesson and game.is_blank and pen.draft is none { <Demo/> }
       if not game.is_solved { <Handles board={game.board}/> }
       <Spotlights game={game}/>
+      <marks_art.Depths sheet={game.sheet}/>
       <board_art.Numbers board={game.board}/>
       <board_art.Faces board={game.board}/>
       if opening.is_showing { <Lids board={game.board} shut={opening.shut}/> }

@@ -7,6 +7,7 @@ import ./grid { Outline }
 import ./hints
 import ./nesting
 import ./puzzle { Puzzle }
+import ./sheet { Sheet }
 import ./sketch { Sketch, key_for }
 import ./sound
 
@@ -21,7 +22,7 @@ fn time_of_change() -> Int {
 }
 
 pub helper game(id: PuzzleId, puzzle: Puzzle, on.move, on.solve) {
-  var history = undo.History<Board>.new()
+  var history = undo.History<Sheet>.new()
 
   live saved = storage.slot(key_for(id), Sketch {}, on.outside_change: forget_old_board())
 
@@ -34,9 +35,10 @@ pub helper game(id: PuzzleId, puzzle: Puzzle, on.move, on.solve) {
 
   pub live puzzle_id = id
   pub live as_sketch = @saved.value
-  pub live board = @saved.value.on(puzzle)
+  pub live sheet = @saved.value.on(puzzle)
+  pub live board = @sheet.board
   pub live is_solved = nesting.is_solved(@board)
-  pub live is_blank = @board.drawn().is_empty()
+  pub live is_blank = @sheet.is_blank()
   pub live can_undo = @history.can_undo()
   pub live can_redo = @history.can_redo()
 
@@ -75,7 +77,7 @@ pub helper game(id: PuzzleId, puzzle: Puzzle, on.move, on.solve) {
 
     // The deeper a doll is, the higher her note.
     sound.chime(2 * nesting.depth_at(next, puzzle.faces[doll].cell) - 2)
-    move_to(next)
+    move_to(@sheet.with_board(next))
   }
 
   pub fn erase(doll: Int) {
@@ -83,39 +85,39 @@ pub helper game(id: PuzzleId, puzzle: Puzzle, on.move, on.solve) {
     if @is_solved { return }
     var next = copy @board
     next.erase(doll)
-    move_to(next)
+    move_to(@sheet.with_board(next))
   }
 
   pub fn start_over() {
     catch_up()
-    move_to(Board(puzzle))
+    move_to(Sheet(Board(puzzle)))
   }
 
   pub fn step_back() {
     catch_up()
-    var next = copy @board
+    var next = copy @sheet
     if @history.undo(edit next) { save(next) }
   }
 
   pub fn step_forward() {
     catch_up()
-    var next = copy @board
+    var next = copy @sheet
     if @history.redo(edit next) { save(next) }
   }
 
-  fn move_to(next: Board) {
-    tested claim @board == next
+  fn move_to(next: Sheet) {
+    tested claim @sheet == next
 
-    if next != @board { @history.record(@board) }
+    if next != @sheet { @history.record(@sheet) }
     save(next)
   }
 
-  fn save(next: Board) {
+  fn save(next: Sheet) {
     @refusal = none
     @wants_hint = false
 
     // Drawing a doll just as she was doesn't move her family up the list.
-    changed_at = if next == @board and @saved.value.listing is some(listing) {
+    changed_at = if next == @sheet and @saved.value.listing is some(listing) {
       listing.changed_at
     } else {
       time_of_change()

@@ -2,6 +2,7 @@
 import json
 import test_tabs { BrowserTab, css }
 import ./grid { Outline }
+import ./sheet { Note }
 
 pub type Place = (Int, Int)
 
@@ -28,6 +29,18 @@ pub fn store(tab: BrowserTab, code: Str, outlines: List<Outline>, is_heard: Bool
   tab.store(:local, "sketch-{code}", "\{\"outlines\":{json.encode(outlines)}}", is_heard: is_heard)
 }
 
+// That writes a save from before there were marks, and this writes one that has them.
+pub fn store_marked(
+  tab: BrowserTab,
+  code: Str,
+  outlines: List<Outline>,
+  notes: List<Note>,
+  is_heard: Bool = true,
+) {
+  text = "\{\"outlines\":{json.encode(outlines)},\"notes\":{json.encode(notes)}}"
+  tab.store(:local, "sketch-{code}", text, is_heard: is_heard)
+}
+
 pub fn status(tab: BrowserTab) -> Text { tab.texts(css("#status")).join("") }
 
 // Reads a rectangle back from the picture, as its left, top, right and bottom cells.
@@ -40,6 +53,17 @@ pub fn frame(tab: BrowserTab, selector: Str) -> (Int, Int, Int, Int)? {
 
 pub fn outline(tab: BrowserTab, name: Str) -> (Int, Int, Int, Int)? {
   frame(tab, ".outline.{name} .shell")
+}
+
+pub fn reach_of(tab: BrowserTab, name: Str) -> (Int, Int, Int, Int)? { frame(tab, ".reach.{name}") }
+
+// Returns the depth that's penciled in a cell.
+pub fn penciled(tab: BrowserTab, place: Place) -> Int? {
+  (try tab.texts(css(".penciled{in_cell(place)}")).first()).to_int()
+}
+
+pub fn in_cell(place: Place) -> Text {
+  "[transform='translate({place.0 * 100 + 50} {place.1 * 100 + 50})']"
 }
 
 fn measure(tab: BrowserTab, selector: Str, attribute: Str) -> Int? {

@@ -95,6 +95,14 @@ pub fn Sheet.visible(self) -> List<Note> {
   @notes().filter(note => drawn_at(@board, note.cell) is none)
 }
 
+// Lists the reaches that are showing, each with its doll.
+pub fn Sheet.visible_reaches(self) -> List<(Int, Outline)> {
+  @visible().filter_map(note => {
+    :reach(end) = note.mark else return none
+    (try @board.puzzle.doll_at(note.cell), Outline.between(note.cell, end))
+  })
+}
+
 // Puts other outlines under the same marks.
 pub fn Sheet.with_board(self, board: Board) -> Sheet {
   require board.puzzle == @board.puzzle

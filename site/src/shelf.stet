@@ -84,11 +84,11 @@ view Tile(number: Int, sketch: Sketch, on.choose) {
   id = PuzzleId.on_shelf(number)
   level = catalog.shelf[number - 1]
   is_solved = progress.is_solved(id)
-  board = sketch.on(level.puzzle)
-  count = unfinished.count(board)
+  sheet = sketch.on(level.puzzle)
+  count = unfinished.count(sheet)
   mark = if not is_solved {
     ""
-  } else if nesting.is_solved(board) {
+  } else if nesting.is_solved(sheet.board) {
     ", solved"
   } else {
     ", solved before"

@@ -1,12 +1,13 @@
-// What's saved of a board.
+// What's saved of a board and its marks.
 import json { Json }
 import ./board { Board }
 import ./catalog { PuzzleId }
 import ./grid { Outline }
 import ./puzzle { Puzzle }
+import ./sheet { Note, Sheet }
 import ./unfinished
 
-pub data Sketch { outlines: List<Outline> = [], listing: Listing? = none }
+pub data Sketch { outlines: List<Outline> = [], notes: List<Note> = [], listing: Listing? = none }
 Sketch is Json
 
 // What Puzzles needs in order to list an unfinished daily or new family, whose clues would take too
@@ -19,20 +20,23 @@ pub const prefix = "sketch-"
 
 pub fn key_for(id: PuzzleId) -> Text { prefix + id.code() }
 
-pub fn Sketch.of(id: PuzzleId, board: Board, changed_at: Int) -> Sketch {
-  if id is :on_shelf(_) or unfinished.count(board) is none {
-    return Sketch { outlines: board.drawn() }
-  }
-
-  Sketch { outlines: board.drawn(), listing: Listing { clues: board.puzzle, changed_at } }
+pub fn Sketch.of(id: PuzzleId, sheet: Sheet, changed_at: Int) -> Sketch {
+  (outlines, notes) = (sheet.board.drawn(), sheet.notes())
+  if id is :on_shelf(_) or unfinished.count(sheet) is none { return Sketch { outlines, notes } }
+  Sketch { outlines, notes, listing: Listing { clues: sheet.board.puzzle, changed_at } }
 }
 
 // What's saved is drawn again under the rules, so it needn't be trusted.
-pub fn Sketch.on(self, puzzle: Puzzle) -> Board { Board.of(puzzle, @outlines) }
+pub fn Sketch.on(self, puzzle: Puzzle) -> Sheet {
+  // Whatever the marks are, they make no difference to the outlines.
+  claim result.board == Board.of(puzzle, @outlines)
 
-// The board that a move makes is the one that the player sees next, and after a reload.
-pub proof fn is_kept(id: PuzzleId, board: Board, changed_at: Int) {
-  spec saved = Sketch.of(id, board, changed_at)
-  claim saved.on(board.puzzle) == board
+  Sheet.of(Board.of(puzzle, @outlines), @notes)
+}
+
+// The outlines and marks that a move makes are those that the player sees next, and after a reload.
+pub proof fn is_kept(id: PuzzleId, sheet: Sheet, changed_at: Int) {
+  spec saved = Sketch.of(id, sheet, changed_at)
+  claim saved.on(sheet.board.puzzle) == sheet
   claim json.try_decode<Sketch>(json.encode(saved)) == saved
 }

@@ -1,22 +1,25 @@
 // What Puzzles says of the boards that have been left unfinished.
-import ./board { Board }
 import ./catalog { PuzzleId }
 import ./generator
 import ./nesting
+import ./sheet { Sheet }
 import ./sketch { Sketch }
 
 const most_listed = 8
 
 pub data Count { drawn: Int, dolls: Int }
 
-// Only a board that has an outline, and isn't solved now, has a count.
-pub fn count(board: Board) -> Count? {
-  spec drawn = board.outlines.count(it => it is not none)
-  claim (result is not none) == (drawn > 0 and not nesting.meets_the_clues(board))
-  claim if result is some(it) { it.drawn == drawn and it.dolls == board.puzzle.faces.size }
+// Only a board that has an outline or a mark, and isn't solved now, has a count.
+pub fn count(sheet: Sheet) -> Count? {
+  spec drawn = sheet.board.outlines.count(it => it is not none)
+  spec is_begun = drawn > 0 or sheet.marks.size > 0
+  claim (result is not none) == (is_begun and not nesting.meets_the_clues(sheet.board))
+  claim if result is some(it) {
+    it.drawn == drawn and it.dolls == sheet.board.puzzle.faces.size
+  }
 
-  if board.drawn().is_empty() or nesting.is_solved(board) { return none }
-  Count { drawn: board.drawn().size, dolls: board.outlines.size }
+  if sheet.is_blank() or nesting.is_solved(sheet.board) { return none }
+  Count { drawn: sheet.board.drawn().size, dolls: sheet.board.outlines.size }
 }
 
 pub data Entry { id: PuzzleId, count: Count, changed_at: Int }
@@ -29,11 +32,11 @@ fn entry(id: PuzzleId, saved: Sketch) -> Entry? {
 
 // After a move, a family has an entry exactly if that move's board is unfinished, and its count is
 // that board's.
-pub proof fn is_told_truly(id: PuzzleId, board: Board, changed_at: Int) {
-  spec told = entry(id, Sketch.of(id, board, changed_at))
-  claim (told is not none) == (id is not :on_shelf(_) and count(board) is not none)
+pub proof fn is_told_truly(id: PuzzleId, sheet: Sheet, changed_at: Int) {
+  spec told = entry(id, Sketch.of(id, sheet, changed_at))
+  claim (told is not none) == (id is not :on_shelf(_) and count(sheet) is not none)
   claim if told is some(it) {
-    it.id == id and count(board) == it.count and it.changed_at == changed_at
+    it.id == id and count(sheet) == it.count and it.changed_at == changed_at
   }
 }
 

@@ -1,6 +1,6 @@
 import test_tabs { BrowserTab, css, open_tab }
 import ./catalog
-import ./helpers { box }
+import ./helpers { at, box, depth }
 import ./player { drag, status, tap }
 
 with test_tabs
@@ -26,6 +26,12 @@ test "a puzzle on the shelf has a count while it's part drawn, even if it was on
   tab.press("ctrl+z")
   tab.click("Skip to the next puzzle")
   expect counted(tab) == ["1. Mother and daughter 5×5, 2 dolls 1 of 2 dolls drawn"]
+}
+
+test "it has one too if it has only marks" {
+  tab = open_tab("/")
+  player.store_marked(tab, "2", [], [depth(at(0, 0), 1)])
+  expect counted(tab) == ["2. Side by side 6×6, 3 dolls 0 of 3 dolls drawn"]
 }
 
 test "a tile only calls its board solved while it is" {

@@ -1,0 +1,27 @@
+import test_tabs { css, open_tab }
+import ./helpers { at, box, depth, reach }
+import ./player { outline, penciled, reach_of, store_marked }
+
+with test_tabs
+
+test "saved marks show, apart from a drawn doll's reach and any that break the rules" {
+  tab = open_tab("/?puzzle=2")
+  store_marked(
+    tab,
+    "2",
+    [box(4, 1, 4, 2)],
+    [reach(at(4, 1), at(4, 3)), reach(at(5, 5), at(2, 3)), depth(at(0, 2), 3), depth(at(1, 1), 1)],
+  )
+  expect reach_of(tab, "nina") == (2, 3, 5, 5) and penciled(tab, (0, 2)) == 3
+  expect tab.count(css(".reach, .penciled")) == 2 and outline(tab, "olga") == (4, 1, 4, 2)
+}
+
+test "Start over works when there are only marks, and can be undone" {
+  tab = open_tab("/?puzzle=2")
+  store_marked(tab, "2", [], [reach(at(5, 5), at(2, 3)), depth(at(0, 2), 3)])
+  tab.click("Start over")
+  expect tab.count(css(".reach, .penciled")) == 0 and tab.is_disabled("Start over")
+  tab.click("Undo")
+  tab.reload()
+  expect reach_of(tab, "nina") == (2, 3, 5, 5) and penciled(tab, (0, 2)) == 3
+}
