@@ -48,7 +48,13 @@ pub view BoardView(game: game, pen: pen, opening: opening, is_first_lesson: Bool
       <board_art.Outlines board={game.board}/>
       <board_art.GridLines side={@side}/>
       <marks_art.Reaches sheet={game.sheet}/>
-      if pen.draft is some(outline) { <Draft board={game.board} outline={outline}/> }
+      if pen.anchor is some(start) and pen.draft is some(outline) {
+        if pen.is_pencil {
+          <DraftReach board={game.board} start={start} outline={outline}/>
+        } else {
+          <Draft board={game.board} outline={outline}/>
+        }
+      }
       if is_first_lesson and game.is_blank and pen.draft is none { <Demo/> }
       if not game.is_solved { <Handles board={game.board}/> }
       <Spotlights game={game}/>
@@ -96,6 +102,14 @@ view Draft(board: Board, outline: Outline) {
   }
 }
 
+view DraftReach(board: Board, start: Cell, outline: Outline) {
+  if board.puzzle.doll_at(start) is some(doll) and board.outlines[doll] is none {
+    <g class="draft"><marks_art.Reach doll={doll} outline={outline}/></g>
+  } else {
+    <Frame class="draft refused" outline={outline} inset={4}/>
+  }
+}
+
 type Verdict = owned_by(Int) | refused(Refusal)
 
 fn verdict(board: Board, outline: Outline) -> Verdict {
@@ -108,7 +122,7 @@ view Spotlights(game: game) {
   puzzle = game.board.puzzle
 
   if game.refusal is some(why) {
-    if why is :clashes(_, doll) { <Spotlight kind="subject" cell={puzzle.faces[doll].cell}/> }
+    if why is :outline(:clashes(_, doll)) { <Spotlight kind="subject" cell={puzzle.faces[doll].cell}/> }
   } else if game.hint is some(:mistake(doll)) {
     <Spotlight kind="subject" cell={puzzle.faces[doll].cell}/>
   } else if game.hint is some(:forced(doll, _, reasons)) {

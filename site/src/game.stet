@@ -1,13 +1,13 @@
 // One puzzle as it's being played. Every move is saved as it's made.
 import storage
 import extra/undo
-import ./board { Board, Refusal }
+import ./board { Board }
 import ./catalog { PuzzleId }
-import ./grid { Outline }
+import ./grid { Cell, Outline }
 import ./hints
 import ./nesting
 import ./puzzle { Puzzle }
-import ./sheet { Sheet }
+import ./sheet { Objection, Sheet, Stroke }
 import ./sketch { Sketch, key_for }
 import ./sound
 
@@ -42,8 +42,8 @@ pub helper game(id: PuzzleId, puzzle: Puzzle, on.move, on.solve) {
   pub live can_undo = @history.can_undo()
   pub live can_redo = @history.can_redo()
 
-  // Why the latest outline wasn't drawn. It's forgotten when the next one is begun.
-  pub var refusal: Refusal? = none
+  // Why the latest outline or mark was refused. It's forgotten when the next one is begun.
+  pub var refusal: Objection? = none
 
   pub fn forget_refusal() { @refusal = none }
 
@@ -71,7 +71,7 @@ pub helper game(id: PuzzleId, puzzle: Puzzle, on.move, on.solve) {
     if @is_solved { return }
     var next = copy @board
     doll = next.draw(outline) catch why {
-      @refusal = why
+      @refusal = :outline(why)
       return
     }
 
@@ -86,6 +86,17 @@ pub helper game(id: PuzzleId, puzzle: Puzzle, on.move, on.solve) {
     var next = copy @board
     next.erase(doll)
     move_to(@sheet.with_board(next))
+  }
+
+  pub fn pencil(cell: Cell, stroke: Stroke) {
+    catch_up()
+    var next = copy @sheet
+    next.pencil(cell, stroke) catch why {
+      @refusal = why
+      return
+    }
+
+    if next != @sheet { move_to(next) }
   }
 
   pub fn start_over() {

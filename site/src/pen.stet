@@ -1,4 +1,5 @@
-// Turns drags and taps into outlines. An outline is drawn by one drag, or by tapping two corners.
+// Turns drags and taps into outlines, or into marks while it's a pencil. An outline or a reach is
+// drawn by one drag, or by tapping two corners.
 import ./game { game }
 import ./grid { Cell, Outline }
 import ./nesting
@@ -6,7 +7,9 @@ import ./nesting
 data Press { pointer: Int, cell: Cell, has_moved: Bool = false }
 
 pub helper pen(game: game) {
-  // The outline that's being drawn runs from the anchor to the cursor.
+  pub var is_pencil = false
+
+  // The outline or reach that's being drawn runs from the anchor to the cursor.
   pub var anchor: Cell? = none
   pub var cursor = Cell { column: 0, row: 0 }
   var press: Press? = none
@@ -54,6 +57,13 @@ pub helper pen(game: game) {
     @press = none
   }
 
+  pub fn switch_pencil() {
+    if game.is_solved { return }
+    lift()
+    game.forget_refusal()
+    @is_pencil = not @is_pencil
+  }
+
   // Moves the cursor by a cell, as an arrow key does.
   pub fn step(across: Int, down: Int) {
     last = game.board.puzzle.side - 1
@@ -75,6 +85,7 @@ pub helper pen(game: game) {
   pub fn tap() {
     if game.is_solved { return }
     if @anchor is not none { return finish() }
+    if @is_pencil { return tap_with_pencil() }
     if game.board.puzzle.doll_at(@cursor) is some(doll) and game.board.outlines[doll] is not none {
       game.erase(doll)
     } else {
@@ -82,16 +93,31 @@ pub helper pen(game: game) {
     }
   }
 
+  fn tap_with_pencil() {
+    doll = game.board.puzzle.doll_at(@cursor) else return game.pencil(@cursor, :count_on)
+    if game.board.outlines[doll] is none and not game.sheet.marks.has(@cursor) {
+      begin_at(@cursor)
+    } else {
+      game.pencil(@cursor, :rub_out)
+    }
+  }
+
   // Taking hold of a doll's far corner resizes her, so the outline starts from her face.
   fn begin_at(cell: Cell) {
     game.forget_refusal()
     held = game.board.dolls().first_where(doll => game.board.far_corner(doll) == cell)
-    @anchor = if held is some(doll) { game.board.puzzle.faces[doll].cell } else { cell }
+    @anchor = if held is some(doll) and not @is_pencil {
+      game.board.puzzle.faces[doll].cell
+    } else {
+      cell
+    }
   }
 
   fn finish() {
-    outline = @draft else return
+    start = @anchor else return
     lift()
+    if @is_pencil { return game.pencil(start, :reach_to(@cursor)) }
+    outline = Outline.between(start, @cursor)
 
     // Ending where it began, on a cell with no face, is a change of mind and not a mistake.
     if outline.area() == 1 and game.board.puzzle.doll_at(@cursor) is none { return }

@@ -37,16 +37,21 @@ pub view Play(id: PuzzleId, masthead: view(game)) {
       :undo => @session.step_back()
       :redo => @session.step_forward()
       :start_over => @session.start_over()
+      :pencil => @drawing.switch_pencil()
       :hint => @session.ask_for_hint()
       :open_again => @finale.start()
       :next_puzzle => progress.open(id.next(progress.new_seed()))
     }
   }
 
-  <div
-    class="page"
-    on.keydown={if @listener.press(event, toolbar.commands) is some(order) { carry_out(order) }}
-  >
+  fn press_key(event: KeyEvent) {
+    order = @listener.press(event, toolbar.commands) else return
+
+    // Holding P would leave it to chance whether the pencil is on.
+    if not (order == :pencil and event.repeat) { carry_out(order) }
+  }
+
+  <div class="page" on.keydown={press_key(event)}>
     masthead(@session)
     <main tabindex="-1" autofocus>
       <section class="play" aria-label="The puzzle">
@@ -58,7 +63,7 @@ pub view Play(id: PuzzleId, masthead: view(game)) {
           is_first_lesson={id == :on_shelf(1)}
         />
         <Status game={@session} pen={@drawing} opening={@finale} tip={@level.tip}/>
-        <Toolbar game={@session} on.order={carry_out(value)}/>
+        <Toolbar game={@session} is_pencil_on={@drawing.is_pencil} on.order={carry_out(value)}/>
       </section>
       <section class="family" aria-labelledby="family-title">
         <h2 id="family-title">"The family tree"</h2>

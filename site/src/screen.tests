@@ -32,7 +32,7 @@ fn Screen.swipe(self, from: player.Place, to: player.Place) {
 
 test "on a phone that's on its side, the board, the message and the buttons are in sight" {
   phone = open_screen(667, 375, "20")
-  for target in [css("#board"), css("#status"), "Undo", "Redo", "Start over", "Hint"] {
+  for target in [css("#board"), css("#status"), "Undo", "Redo", "Start over", "Pencil", "Hint"] {
     expect phone.shows(target)
   }
 
@@ -47,12 +47,32 @@ test "an upright phone opens at the top, with a row of buttons and room for two 
   phone.tab.set_reduced_motion(true)
   expect phone.shows("How to play") and phone.shows("Puzzles")
   rows = phone.tab.bounding_boxes(css(".toolbar button")).map(box => box.y)
-  expect rows == List.filled(4, rows[0])
+  expect rows == List.filled(5, rows[0])
   expect phone.tab.bounding_box(css("#board")).width >= 354.0
   phone.swipe((11, 0), (0, 11))
   phone.swipe((1, 1), (7, 10))
   expect phone.tab.texts(css(".caption")) == ["Olga 1/4", "Vera 0/1"]
   expect phone.shows(css(".member.olga, .member.vera")) and phone.shows("Puzzles")
+}
+
+test "a phone has room for the pencil, and using it neither scrolls nor zooms" {
+  set_time_limit(120s)
+
+  // These are the board's sizes from before there was a pencil.
+  (width, height, size) = each((390, 740, 354.15), (320, 568, 288.0), (667, 375, 337.65))
+  phone = open_screen(width, height, "24")
+  expect_playable(phone)
+  expect phone.tab.count(css(".toolbar button")) == 5
+  expect phone.tab.bounding_box(css("#board")).width >= size
+  before = phone.tab.bounding_boxes(css("header, #board, .toolbar"))
+  phone.tab.tap("Pencil")
+  phone.swipe((0, 1), (2, 11))
+  for _ in 0..8 { phone.swipe((12, 0), (12, 0)) }
+  expect player.reach_of(phone.tab, "vera") == (0, 1, 2, 11)
+  expect player.penciled(phone.tab, (12, 0)) == 7
+  phone.swipe((12, 0), (12, 9))
+  expect phone.shows(css(".refusal"))
+  expect phone.tab.bounding_boxes(css("header, #board, .toolbar")) == before
 }
 
 // Phones both ways up, tablets and desktop windows, with some on each side of a change of layout.
@@ -68,6 +88,7 @@ fn expect_playable(screen: Screen) {
   rows = screen.tab.bounding_boxes(css(".toolbar button")).map(box => box.y)
   expect rows.all(row => row == rows[0])
   expect not screen.tab.overflows_horizontally(css("html"))
+  expect not screen.tab.overflows_horizontally(css(".toolbar"))
   boxes = screen.tab.bounding_boxes(css("header, #title, #board, #status, .toolbar, .portrait"))
   for index, box in boxes { expect not boxes[..index].any(other => other.overlaps(box)) }
 }

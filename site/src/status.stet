@@ -17,7 +17,11 @@ pub view Status(game: game, pen: pen, opening: opening, tip: Str) {
       {words.opened(game.board, doll)}
     } else if pen.anchor is some(corner) and not pen.is_dragging {
       if game.board.puzzle.doll_at(corner) is some(doll) {
-        "Now pick {dolls.name(doll)}'s far corner, or her face for a doll of one cell."
+        if pen.is_pencil {
+          "Now pick a cell that {dolls.name(doll)} reaches."
+        } else {
+          "Now pick {dolls.name(doll)}'s far corner, or her face for a doll of one cell."
+        }
       } else {
         "Now pick the opposite corner."
       }

@@ -1,8 +1,13 @@
-.toolbar { display: flex; flex-wrap: wrap; align-self: start; justify-content: center; gap: 6px; container-type: inline-size }
+.toolbar { display: flex; align-self: start; justify-content: center; gap: min(6px, 1.6%); container-type: inline-size }
 button { min-height: 38px }
+button[aria-pressed="true"] { background: var(--ink); color: var(--paper) }
 
 /* Where it's narrow, the words alone keep the buttons in one row. A touch screen has larger ones. */
-@container (width < 25em) {
+@container (width < 33em) {
   button { flex: auto; padding-inline: 4px }
   button :global(svg) { display: none }
+}
+
+@container (width < 21em) {
+  button { padding-inline: 2px; font-size: 5.4cqi }
 }

@@ -3,15 +3,16 @@ import icons { Icon }
 import widgets/shortcuts
 import ./game { game }
 
-pub type Order = undo | redo | start_over | hint | open_again | next_puzzle
+pub type Order = undo | redo | start_over | pencil | hint | open_again | next_puzzle
 
 pub const commands: List<shortcuts.Command<Order>> = [
   shortcuts.Command { id: Order.undo, label: "Undo", keys: "mod+z" },
   shortcuts.Command { id: Order.redo, label: "Redo", keys: "mod+shift+z" },
+  shortcuts.Command { id: Order.pencil, label: "Pencil", keys: "p" },
   shortcuts.Command { id: Order.hint, label: "Hint", keys: "h" },
 ]
 
-pub view Toolbar(game: game, on.order: Order) {
+pub view Toolbar(game: game, is_pencil_on: Bool, on.order: Order) {
   <div class="toolbar">
     if game.is_solved {
       <button on.click={on.order(:open_again)}><Icon name={icons.sparkles}/>"Open again"</button>
@@ -31,6 +32,9 @@ pub view Toolbar(game: game, on.order: Order) {
         "Next puzzle"<Icon name={icons.arrow_right}/>
       </button>
     } else {
+      <button aria-pressed={is_pencil_on} on.click={on.order(:pencil)}>
+        <Icon name={icons.pencil}/>"Pencil"
+      </button>
       <button on.click={on.order(:hint)}><Icon name={icons.lightbulb}/>"Hint"</button>
     }
   </div>

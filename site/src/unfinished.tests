@@ -155,6 +155,28 @@ test "other tabs' moves count, even while Puzzles is open" {
   expect tab.texts(css(".unfinished .tile")) == [small(1, 1), small(3, 1)]
 }
 
+test "a family with only a mark is listed, tabs share the mark, and it doesn't stop a solve" {
+  set_time_limit(120s)
+  tab = open_tab("/?puzzle=small-7")
+  tab.click("Pencil")
+  tap(tab, (6, 6))
+  expect listed(tab) == ["A small family small-7 0 of 5 dolls drawn"]
+  other = open_tab("/?puzzle=small-7")
+  expect player.penciled(other, (6, 6)) == 0
+  drag(other, (0, 0), (6, 6))
+  expect player.penciled(tab, (6, 6)) == 0 and player.outline(tab, "olga") == (0, 0, 6, 6)
+  tab.click("Pencil")
+  drag(tab, (3, 1), (5, 5))
+  drag(tab, (4, 3), (4, 4))
+  tap(tab, (1, 1))
+  tap(tab, (1, 1))
+  drag(tab, (1, 5), (1, 3))
+  expect status(tab).starts_with("Solved!") and tab.count(css(".penciled")) == 0
+  expect listed(tab).is_empty()
+  tab.press("ctrl+z")
+  expect player.penciled(tab, (6, 6)) == 0 and listed(tab) == [small(7, 4)]
+}
+
 test "a family that the older page saved keeps its outlines, and is listed at its next move" {
   tab = open_tab("/")
   player.store(tab, "small-7", [box(0, 0, 6, 6)])

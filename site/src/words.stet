@@ -4,9 +4,18 @@ import ./dolls { name }
 import ./grid { Cell }
 import ./hints { Hint }
 import ./nesting
+import ./sheet { Objection }
 import ./unfinished { Count }
 
-pub fn refusal(why: Refusal) -> Text {
+pub fn refusal(objection: Objection) -> Text {
+  match objection {
+    :outline(why) => broken_rule(why)
+    :not_a_face => "The pencil is on, and a reach has to start at a sleeping face."
+    :already_drawn(doll) => "{name(doll)} is already drawn. Switch the pencil off to change her."
+  }
+}
+
+fn broken_rule(why: Refusal) -> Text {
   match why {
     :off_the_board => "A doll has to fit on the board."
     :no_face => "A doll needs a face in one of her corners."
