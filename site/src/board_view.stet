@@ -24,7 +24,11 @@ pub view BoardView(game: game, pen: pen, opening: opening, is_first_lesson: Bool
       " " | "Enter" => if not event.repeat { pen.tap() }
       "Delete" | "Backspace" => if not event.repeat { pen.rub_out() }
       "Escape" => pen.lift()
-      else => return
+      else => {
+        if not pen.is_pencil { return }
+        digit = event.key.parse_digits(10) else return
+        if not event.repeat { pen.write(digit) }
+      }
     }
 
     event.prevent_default()
@@ -37,7 +41,13 @@ pub view BoardView(game: game, pen: pen, opening: opening, is_first_lesson: Bool
       viewBox="0 0 {@side * cell_size} {@side * cell_size}"
       tabindex="0"
       role="application"
-      aria-label="The board. Arrows move, Space picks a corner, and Delete rubs out a doll."
+      aria-label={
+        if pen.is_pencil {
+          "The board, with the pencil on. Arrows move, Space or a digit marks, and Delete rubs out."
+        } else {
+          "The board. Arrows move, Space picks a corner, and Delete rubs out a doll."
+        }
+      }
       on.keydown={press_key(event)}
       on.blur={pen.lift()}
       on.pointerdown={if event.button == 0 { pen.press_down(event.id, cell_under(event, @side)) }}
@@ -64,7 +74,7 @@ pub view BoardView(game: game, pen: pen, opening: opening, is_first_lesson: Bool
       if opening.is_showing { <Lids board={game.board} shut={opening.shut}/> }
       <Frame class="cursor" outline={Outline.between(pen.cursor, pen.cursor)} inset={2}/>
     </svg>
-    <p id="cursor-words" aria-live="polite" class="sr-only">{words.cell(game.board, pen.cursor)}</p>
+    <p id="cursor-words" aria-live="polite" class="sr-only">{words.cell(game.sheet, pen.cursor)}</p>
   </div>
 }
 

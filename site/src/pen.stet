@@ -73,14 +73,17 @@ pub helper pen(game: game) {
     }
   }
 
-  // Rubs out the innermost doll around the cursor.
+  // Rubs out the innermost doll around the cursor, or with the pencil, the cursor's mark.
   pub fn rub_out() {
     lift()
     if game.is_solved { return }
+    if @is_pencil { return game.pencil(@cursor, :rub_out) }
     drawn = nesting.outermost_first(game.board)
     (doll, _) = drawn.last_where(((_, outline)) => outline.covers(@cursor)) else return
     game.erase(doll)
   }
+
+  pub fn write(depth: Int) { game.pencil(@cursor, :write(depth)) }
 
   pub fn tap() {
     if game.is_solved { return }

@@ -1,8 +1,8 @@
 // The pencil, as a player uses it. In puzzle 2, Olga's face is at (4, 1), Vera's at (2, 3), and
 // Nina's at (5, 5).
 import test_tabs { BrowserTab, css, open_tab }
-import ./helpers { at, box, depth }
-import ./player { drag, frame, outline, penciled, point, reach_of, status, tap }
+import ./helpers { at, box, depth, reach }
+import ./player { drag, frame, outline, penciled, point, press_keys, reach_of, status, tap }
 
 with test_tabs
 
@@ -160,4 +160,48 @@ test "a save from before the pencil opens, and takes marks" {
   expect outline(tab, "nina") == (0, 0, 5, 5) and penciled(tab, (2, 2)) == 2
   tab.click("Puzzles")
   expect tab.texts(css("#count-2")) == ["1 of 3 dolls drawn"]
+}
+
+fn heard(tab: BrowserTab) -> Text { tab.texts(css("#cursor-words")).join("") }
+
+test "a digit in range pencils a depth, and Delete rubs out just the cursor's mark" {
+  tab = open_with_pencil("2")
+  tab.focus(css("#board"))
+  press_keys(tab, "right right down down down space up left space right 2")
+  cell = "Row 3, column 3: empty. Inside 0 dolls."
+  expect penciled(tab, (2, 2)) == 2 and heard(tab) == "{cell} Penciled depth 2. In Vera's reach."
+  press_keys(tab, "4 ctrl+1 p 3 p")
+  expect penciled(tab, (2, 2)) == 2
+  press_keys(tab, "delete delete")
+  expect penciled(tab, (2, 2)) is none and heard(tab) == "{cell} In Vera's reach."
+  press_keys(tab, "down 1")
+  expect reach_of(tab, "vera") == (1, 2, 2, 3) and tab.count(css(".penciled")) == 0
+  press_keys(tab, "delete down space space")
+  expect reach_of(tab, "vera") is none and penciled(tab, (2, 4)) == 1
+}
+
+test "with the pencil on, Delete spares an outline and the reach that it hides" {
+  tab = open_with_pencil("1")
+  player.store_marked(tab, "1", [box(0, 0, 4, 4)], [reach(at(0, 0), at(2, 2))])
+  tab.focus(css("#board"))
+  press_keys(tab, "right delete left delete")
+  expect outline(tab, "olga") == (0, 0, 4, 4) and status(tab).starts_with("Olga is already drawn.")
+  press_keys(tab, "p delete")
+  expect reach_of(tab, "olga") == (0, 0, 2, 2)
+}
+
+test "a screen reader hears whether the pencil is on, and only of the marks that show" {
+  tab = open_tab("/?puzzle=2")
+  expect not tab.name_of(css("#board")).contains("pencil")
+  tab.focus(css("#board"))
+  press_keys(tab, "p")
+  expect tab.name_of(css("#board")).starts_with("The board, with the pencil on.")
+  notes = [at(5, 5), at(2, 3), at(4, 1)].map(face => reach(face, at(0, 0))) + [depth(at(0, 0), 0)]
+  player.store_marked(tab, "2", [box(1, 1, 2, 3)], notes)
+  expect heard(tab).ends_with("0 dolls. Penciled depth 0. In Olga's reach. In Nina's reach.")
+  press_keys(tab, "down down")
+  expect heard(tab).ends_with("0 dolls. In Nina's reach.")
+  press_keys(tab, "up up")
+  player.store_marked(tab, "2", [box(1, 1, 2, 3), box(4, 1, 4, 3), box(0, 0, 5, 5)], notes)
+  expect heard(tab) == "Row 1, column 1: empty. Inside 1 doll."
 }

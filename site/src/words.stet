@@ -4,7 +4,7 @@ import ./dolls { name }
 import ./grid { Cell }
 import ./hints { Hint }
 import ./nesting
-import ./sheet { Objection }
+import ./sheet { Objection, Sheet }
 import ./unfinished { Count }
 
 pub fn refusal(objection: Objection) -> Text {
@@ -38,7 +38,8 @@ pub fn hint(advice: Hint) -> Text {
 }
 
 // Describes a cell for someone who can't see the board.
-pub fn cell(board: Board, place: Cell) -> Text {
+pub fn cell(sheet: Sheet, place: Cell) -> Text {
+  board = sheet.board
   clue = if board.puzzle.doll_at(place) is some(doll) {
     "{name(doll)}'s face, {board.puzzle.faces[doll].children}"
   } else if board.puzzle.numbers.first_where(it => it.cell == place) is some(number) {
@@ -48,7 +49,20 @@ pub fn cell(board: Board, place: Cell) -> Text {
   }
 
   around = nesting.depth_at(board, place).with_noun("doll", "dolls")
-  "Row {place.row + 1}, column {place.column + 1}: {clue}. Inside {around}."
+  "Row {place.row + 1}, column {place.column + 1}: {clue}. Inside {around}.{marks(sheet, place)}"
+}
+
+fn marks(sheet: Sheet, place: Cell) -> Text {
+  var said = ""
+  if sheet.visible().first_where(it => it.cell == place)?.mark is some(:depth(count)) {
+    said.add(" Penciled depth {count}.")
+  }
+
+  for (doll, reach) in sheet.visible_reaches().sorted_by(it => it.0) {
+    if reach.covers(place) { said.add(" In {name(doll)}'s reach.") }
+  }
+
+  said
 }
 
 // Describes a doll's place in the family tree.
