@@ -127,7 +127,7 @@ fn verdict(board: Board, outline: Outline) -> Verdict {
   :owned_by(doll)
 }
 
-// Rings the doll that a refusal or a hint names, and the clues that a hint rests on.
+// Rings the doll or mark that a refusal or a hint names, and the clues that a hint rests on.
 view Spotlights(game: game) {
   puzzle = game.board.puzzle
 
@@ -135,6 +135,8 @@ view Spotlights(game: game) {
     if why is :outline(:clashes(_, doll)) { <Spotlight kind="subject" cell={puzzle.faces[doll].cell}/> }
   } else if game.hint is some(:mistake(doll)) {
     <Spotlight kind="subject" cell={puzzle.faces[doll].cell}/>
+  } else if game.hint is some(:wrong_mark(note)) {
+    <Spotlight kind="subject" cell={note.cell}/>
   } else if game.hint is some(:forced(doll, _, reasons)) {
     <Spotlight kind="subject" cell={puzzle.faces[doll].cell}/>
     for index, reason in reasons key index {

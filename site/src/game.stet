@@ -48,7 +48,7 @@ pub helper game(id: PuzzleId, puzzle: Puzzle, on.move, on.solve) {
   pub fn forget_refusal() { @refusal = none }
 
   var wants_hint = false
-  pub live hint = if @wants_hint { hints.hint(@board) } else { none }
+  pub live hint = if @wants_hint { hints.hint(@sheet) } else { none }
 
   pub fn ask_for_hint() {
     @refusal = none
@@ -59,6 +59,11 @@ pub helper game(id: PuzzleId, puzzle: Puzzle, on.move, on.solve) {
     advice = @hint else return
     match advice {
       :mistake(doll) => erase(doll)
+      :wrong_mark(note) => {
+        // Another tab may have put a different mark in its place.
+        catch_up()
+        if @sheet.visible().has(note) { pencil(note.cell, :rub_out) }
+      }
       :forced(_, outline, _) => draw(outline)
     }
   }

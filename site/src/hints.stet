@@ -1,48 +1,62 @@
 // Finds the next thing that a player could work out, and the clues that show it.
 import ./board { Board }
-import ./grid { Outline }
+import ./grid { Outline, encloses }
+import ./nesting
 import ./puzzle { Puzzle }
+import ./sheet { Note, Sheet }
 import ./solver { Options, Reason, allow, are_among, excludes, is_answer, is_spent }
 
 part proofs/hints
 
-pub type Hint = mistake(doll: Int) | forced(doll: Int, outline: Outline, reasons: List<Reason>)
+pub type Hint =
+  | mistake(doll: Int)
+  | wrong_mark(Note)
+  | forced(doll: Int, outline: Outline, reasons: List<Reason>)
 
-// A wrong outline comes first, since nothing can be worked out from it. There's no hint for a board
-// that's solved.
-pub fn hint(board: Board) -> Hint? {
+// A wrong outline comes first, since nothing can be worked out from it, and then a wrong mark.
+// There's no hint for a board that's solved.
+pub fn hint(sheet: Sheet) -> Hint? {
   claim if result is some(advice) {
-    solver.has_one_answer(board.puzzle) and every answer: Board {
-      if is_answer(answer, board.puzzle) { is_sound(advice, board, answer) }
+    solver.has_one_answer(sheet.board.puzzle) and every answer: Board {
+      if is_answer(answer, sheet.board.puzzle) { is_sound(advice, sheet, answer) }
     }
   }
 
+  // Marks that aren't wrong make no difference to the doll that's asked for, or to her rings.
+  claim if result is some(:forced(_, _, _)) { result == next_step(sheet.board) }
+
   // The player could do without every number that isn't ringed.
   claim if result is some(:forced(doll, outline, reasons)) {
-    are_enough(reasons, board, doll, outline)
+    are_enough(reasons, sheet.board, doll, outline)
   }
 
   // Nor is a sleeping doll needed as an obstacle, unless she's ringed or is the one asked for.
   claim if result is some(:forced(doll, outline, reasons)) {
-    lead_to(reasons, board, doll, outline)
+    lead_to(reasons, sheet.board, doll, outline)
   }
 
+  board = sheet.board
   answer = try solver.solve(board.puzzle)
   for doll, drawn in board.outlines {
     if drawn is not none and drawn != answer.outlines[doll] { return :mistake(doll) }
   }
 
+  if first_wrong_mark(sheet, answer) is some(note) { return :wrong_mark(note) }
   proof rings_are_enough(board)
   next_step(board)
 }
 
-// A mistake is an outline that isn't the answer's. Any other hint is for a board with no mistake,
-// and gives a sleeping doll the outline that she has in the answer.
-spec fn is_sound(advice: Hint, board: Board, answer: Board) -> Bool {
+// A mistake is an outline that isn't the answer's. Any other hint is for a board with no mistake.
+// It points out the first wrong mark, or if none is showing, gives a sleeping doll the outline that
+// she has in the answer.
+spec fn is_sound(advice: Hint, sheet: Sheet, answer: Board) -> Bool {
+  spec board = sheet.board
   match advice {
     :mistake(doll) =>
       board.outlines.get(doll) is some(some(hers)) and answer.outlines.get(doll) != some(some(hers))
+    :wrong_mark(note) => completes(answer, board) and is_first_wrong(note, sheet, answer)
     :forced(doll, outline, _) => completes(answer, board)
+      and shows_nothing_wrong(sheet, answer)
       and board.outlines.get(doll) is some(none)
       and answer.outlines.get(doll) == some(some(outline))
   }
@@ -51,6 +65,56 @@ spec fn is_sound(advice: Hint, board: Board, answer: Board) -> Bool {
 // Whether the answer has every outline that's on the board.
 spec fn completes(answer: Board, board: Board) -> Bool {
   every doll, drawn in board.outlines { drawn is none or answer.outlines.get(doll) == some(drawn) }
+}
+
+fn first_wrong_mark(sheet: Sheet, answer: Board) -> Note? {
+  claim (result is none) == shows_nothing_wrong(sheet, answer)
+  claim if result is some(note) { is_first_wrong(note, sheet, answer) }
+
+  wrong = sheet.visible().filter(note => is_wrong(note, answer))
+  wrong.min_by(note => (note.mark is :depth(_), note.cell.row, note.cell.column))
+}
+
+fn is_wrong(note: Note, answer: Board) -> Bool {
+  claim result == contradicts(answer, note)
+
+  match note.mark {
+    :reach(end) => answer.puzzle.doll_at(note.cell) is some(doll)
+      and answer.outlines[doll] is some(hers)
+      and not hers.contains(Outline.between(note.cell, end))
+    :depth(dolls) => nesting.depth_at(answer, note.cell) != dolls
+  }
+}
+
+// A reach is wrong if it has a cell that her outline lacks, and a depth if it's the wrong count.
+spec fn contradicts(answer: Board, note: Note) -> Bool {
+  spec cell = note.cell
+  match note.mark {
+    :reach(end) => answer.puzzle.doll_at(cell) is some(doll)
+      and answer.outlines.get(doll) is some(some(hers))
+      and any x: Int, y: Int {
+        min(cell.column, end.column) <= x <= max(cell.column, end.column)
+          and min(cell.row, end.row) <= y <= max(cell.row, end.row)
+          and not encloses(hers, x, y)
+      }
+    :depth(dolls) => answer.outlines.count(drawn => nesting.is_around(drawn, cell)) != dolls
+  }
+}
+
+spec fn shows_nothing_wrong(sheet: Sheet, answer: Board) -> Bool {
+  every note: Note { not (sheet.shows(note) and contradicts(answer, note)) }
+}
+
+spec fn is_first_wrong(note: Note, sheet: Sheet, answer: Board) -> Bool {
+  sheet.shows(note) and contradicts(answer, note) and every other: Note {
+    if sheet.shows(other) and contradicts(answer, other) { not comes_before(other, note) }
+  }
+}
+
+// Reaches come before depths, and each kind is in reading order.
+spec fn comes_before(a: Note, b: Note) -> Bool {
+  if (a.mark is :reach(_)) != (b.mark is :reach(_)) { return a.mark is :reach(_) }
+  a.cell.row < b.cell.row or (a.cell.row == b.cell.row and a.cell.column < b.cell.column)
 }
 
 // A doll who's drawn has no other option.

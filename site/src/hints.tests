@@ -1,27 +1,29 @@
 import ./catalog { PuzzleId, Span }
-import ./helpers { box, sample, sample_answer }
+import ./helpers { at, box, depth, reach, sample, sample_answer }
 import ./model
 import ./nesting
 
 test "a wrong outline is pointed out, even if no clue objects to it yet" {
-  expect hint(Board.of(sample(), [box(0, 0, 6, 5), box(5, 3, 5, 4)])) == :mistake(3)
+  expect hint(Sheet(Board.of(sample(), [box(0, 0, 6, 5), box(5, 3, 5, 4)]))) == :mistake(3)
 }
 
 test "a hint names the clues that settle its doll" {
   // With her mother drawn, Vera has to reach the 2, and stop short of the 1 below it.
   board = Board.of(catalog.shelf[0].puzzle, [box(0, 0, 4, 4)])
   :forced(doll, outline, reasons) =
-    (hint(board) else panic("there's a hint")) else panic("it's right")
+    (hint(Sheet(board)) else panic("there's a hint")) else panic("it's right")
   expect doll == 1 and outline == box(1, 1, 3, 2)
   expect Set.of(reasons) == Set.of([Reason.number(0), Reason.number(1), Reason.doll(0)])
 }
 
-test "a solved board has no hint" { expect hint(Board.of(sample(), sample_answer())) is none }
+test "a solved board has no hint" {
+  expect hint(Sheet(Board.of(sample(), sample_answer()))) is none
+}
 
 test "hints alone solve every puzzle on the shelf, one doll at a time" {
   var board = Board(catalog.shelf[each(0..24)].puzzle)
   for _ in board.dolls() {
-    some(:forced(doll, outline, _)) = hint(board) else panic("there's a next step")
+    some(:forced(doll, outline, _)) = hint(Sheet(board)) else panic("there's a next step")
     expect board.outlines[doll] is none
     expect board.draw(outline) == doll
   }
@@ -44,7 +46,7 @@ test "whichever dolls are already right, there's a hint until none is left" (
     if not is_drawn[doll] { board.erase(doll) }
   }
 
-  expect (hint(board) is some(:forced(_, _, _))) == (board != answers[index])
+  expect (hint(Sheet(board)) is some(:forced(_, _, _))) == (board != answers[index])
 }
 
 test "a wrong outline is always pointed out" {
@@ -52,7 +54,7 @@ test "a wrong outline is always pointed out" {
   for doll, face in answer.puzzle.faces {
     speck = Outline.between(face.cell, face.cell)
     if answer.outlines[doll] == speck { continue }
-    expect hint(Board.of(answer.puzzle, answer.drawn() + [speck])) == :mistake(doll)
+    expect hint(Sheet(Board.of(answer.puzzle, answer.drawn() + [speck]))) == :mistake(doll)
   }
 }
 
@@ -61,7 +63,7 @@ test "with the numbers that aren't ringed rubbed out, a hint's doll still has ju
 
   // With so few numbers, the exhaustive search takes too long on the larger boards.
   var board = Board(catalog.shelf[each(0..12)].puzzle)
-  while hint(board) is some(:forced(doll, outline, reasons)) {
+  while hint(Sheet(board)) is some(:forced(doll, outline, reasons)) {
     ringed = reasons.filter_map(it => if it is :number(index) {
       some(board.puzzle.numbers[index])
     } else {
@@ -90,7 +92,7 @@ fn player_finds(rings: [Reason], board: Board, doll: Int, outline: Outline) -> B
 }
 
 fn expect_rings_are_enough(take board: Board) {
-  while hint(board) is some(:forced(doll, outline, reasons)) {
+  while hint(Sheet(board)) is some(:forced(doll, outline, reasons)) {
     expect player_finds(reasons, board, doll, outline)
     expect Set.of(reasons).size == reasons.size and not reasons.has(:doll(doll))
     _ = board.draw(outline)
@@ -148,10 +150,26 @@ test "the shelf's hints keep their order, and gain no rings" {
   set_time_limit(120s)
   index = each(0..24)
   var board = Board(catalog.shelf[index].puzzle), given = List<Text>()
-  while hint(board) is some(:forced(doll, outline, reasons)) {
+  while hint(Sheet(board)) is some(:forced(doll, outline, reasons)) {
     given.push("{doll}:{reasons.size}")
     _ = board.draw(outline)
   }
 
   expect given.join(" ") == shelf_hints[index]
+}
+
+test "wrong reaches come before wrong depths, each in reading order, and hidden ones are spared" {
+  wrong = [
+    reach(at(0, 0), at(0, 6)), reach(at(5, 3), at(4, 3)),
+    depth(at(2, 0), 0), depth(at(6, 0), 2), depth(at(1, 6), 1),
+  ]
+  spared = [reach(at(1, 1), at(6, 6)), reach(at(2, 2), at(2, 3)), depth(at(1, 0), 1)]
+  board = Board.of(sample(), [box(1, 1, 3, 4)])
+  var sheet = Sheet.of(board, spared + wrong.reversed())
+  for note in wrong {
+    expect hint(sheet) == :wrong_mark(note)
+    sheet.pencil(note.cell, :rub_out)
+  }
+
+  expect hint(sheet) == hint(Sheet(board))
 }

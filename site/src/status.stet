@@ -28,9 +28,9 @@ pub view Status(game: game, pen: pen, opening: opening, tip: Str) {
     } else if game.refusal is some(why) {
       <span class="refusal">{words.refusal(why)}</span>
     } else if game.hint is some(hint) {
-      "{words.hint(hint)} "
+      "{words.hint(game.board.puzzle, hint)} "
       <button class="link" on.click={game.follow_hint()}>
-        if hint is :mistake(_) { "Rub it out" } else { "Draw it for me" }
+        if hint is :forced(_, _, _) { "Draw it for me" } else { "Rub it out" }
       </button>
     } else if not progress.was_address_wrong {
       if not tip.is_empty() and game.board.drawn().size < game.board.outlines.size {

@@ -4,6 +4,7 @@ import ./dolls { name }
 import ./grid { Cell }
 import ./hints { Hint }
 import ./nesting
+import ./puzzle { Puzzle }
 import ./sheet { Objection, Sheet }
 import ./unfinished { Count }
 
@@ -26,9 +27,16 @@ fn broken_rule(why: Refusal) -> Text {
   }
 }
 
-pub fn hint(advice: Hint) -> Text {
+pub fn hint(puzzle: Puzzle, advice: Hint) -> Text {
   match advice {
     :mistake(doll) => "{name(doll)}'s outline isn't the right one."
+    :wrong_mark(note) => match note.mark {
+      :reach(_) => {
+        doll = puzzle.doll_at(note.cell) else panic("a reach starts at a face")
+        "{name(doll)} doesn't cover all of her penciled reach."
+      }
+      :depth(count) => "The penciled {count} in row {note.cell.row + 1}, column {note.cell.column + 1} isn't right."
+    }
     :forced(doll, _, []) => "Only one outline suits {name(doll)}. The faces alone will show it."
     :forced(doll, _, reasons) => {
       clues = if reasons.size == 1 { "clue" } else { "clues" }
