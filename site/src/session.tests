@@ -1,7 +1,7 @@
 // Plays generated moves on the page, and compares what it shows with a plain model of the rules.
 // The model works on sets of cells, and calls none of the game's code.
 import test_tabs { BrowserTab, css, open_tab }
-import ./helpers { box }
+import ./helpers { at, box }
 import ./player { outline, status }
 
 with test_tabs
@@ -12,7 +12,16 @@ type Place = (Int, Int)
 type Shape = (Int, Int, Int, Int)
 type Family = List<Shape?>
 
+type Stroke =
+  | reach(Doll, Line, Line)
+  | tap(Line, Line)
+  | digit(Line, Line, depth: Line)
+  | delete_first
+  | follow_hint
+  | elsewhere(Doll, Line, Line, is_heard: Bool)
+
 type Move =
+  | pencil(Stroke)
   | draw(Doll, Line, Line)
   | draw_right(Doll)
   | rub_out(Doll)
@@ -105,41 +114,77 @@ fn is_solved(family: Family) -> Bool {
     and [0, 1, 2].all(doll => children(family, doll).size == counts[doll])
 }
 
-data Model {
+data Paper {
   family: Family = [none, none, none],
-  past: List<Family> = [],
-  future: List<Family> = [],
+  reaches: List<Place?> = [none, none, none],
+  depths: Map<Place, Int> = Map(),
+}
+
+data Model {
+  paper: Paper = Paper {},
+  past: List<Paper> = [],
+  future: List<Paper> = [],
   // What another tab has saved, if this one hasn't heard of it.
-  unheard: Family? = none,
+  unheard: Paper? = none,
+  // The saved text from before that.
+  last_heard: Text? = none,
   // The board on which an outline was last refused.
   refused_on: Family? = none,
 }
 
-fn Model.newest(self) -> Family { @unheard else @family }
+fn Model.newest(self) -> Paper { @unheard else @paper }
 
 // Every move is made on the newest saved board, and Undo never takes back another tab's.
 fn Model.catch_up(edit self) {
-  if @unheard.take() is some(family) and family != @family { self = Model { family } }
+  if @unheard.take() is some(paper) and paper != @paper { self = Model { paper } }
 }
 
-fn Model.change_to(edit self, next: Family) {
-  if next == @family { return }
-  @past.push(@family)
+fn Model.change_to(edit self, next: Paper) {
+  if next == @paper { return }
+  @past.push(@paper)
   @future = []
-  @family = next
+  @paper = next
+}
+
+// Returns the paper that a gesture works on, unless it's solved.
+fn Model.begin(edit self) -> Paper? {
+  if is_solved(@paper.family) { return none }
+  @catch_up()
+  if is_solved(@paper.family) { none } else { @paper }
 }
 
 fn Model.set(edit self, doll: Int, shape: Shape?) {
-  if is_solved(@family) { return }
-  @catch_up()
-  if is_solved(@family) { return }
-  if shape is some(hers) and not is_allowed(@family, doll, hers) {
-    @refused_on = @family
+  var next = @begin() else return
+  if shape is some(hers) and not is_allowed(next.family, doll, hers) {
+    @refused_on = next.family
     return
   }
 
-  var next = copy @family
-  next[doll] = shape
+  next.family[doll] = shape
+  @change_to(next)
+}
+
+fn Model.set_reach(edit self, doll: Int, end: Place?) {
+  var next = @begin() else return
+  if next.family[doll] is not none {
+    @refused_on = next.family
+  } else if end != faces[doll] {
+    next.reaches[doll] = end
+    @change_to(next)
+  }
+}
+
+fn has_clue(place: Place) -> Bool { faces.has(place) or numbers.any(it => it.0 == place) }
+
+// On a board of seven, the highest depth is 4.
+fn Model.set_depth(edit self, place: Place, wanted: Int?) {
+  var next = @begin() else return
+  if wanted is some(count) {
+    if count <= 4 and not has_clue(place) { next.depths[place] = count }
+  } else {
+    _ = next.depths.swap_remove(place)
+  }
+
   @change_to(next)
 }
 
@@ -159,12 +204,12 @@ fn walk(tab: BrowserTab, edit cursor: Place, to: Place) {
 fn draw(tab: BrowserTab, edit cursor: Place, edit model: Model, doll: Int, far: Place) {
   face = faces[doll]
   var start = face
-  if model.family[doll] is some(hers) {
+  if model.paper.family[doll] is some(hers) {
     start = (hers.0 + hers.2 - face.0, hers.1 + hers.3 - face.1)
   }
 
   walk(tab, edit cursor, start)
-  if start == face and model.family[doll] is not none {
+  if start == face and model.paper.family[doll] is not none {
     tab.press("space")
     model.set(doll, none)
   }
@@ -175,12 +220,108 @@ fn draw(tab: BrowserTab, edit cursor: Place, edit model: Model, doll: Int, far: 
   model.set(doll, between(face, far))
 }
 
-fn save_elsewhere(tab: BrowserTab, edit model: Model, family: Family, is_heard: Bool) {
-  if family == model.newest() { return }  // A browser doesn't report a save that changes nothing.
-  outlines = family.filter_map(shape => shape.map(it => box(it.0, it.1, it.2, it.3)))
-  player.store(tab, "3", outlines, is_heard: is_heard)
-  model.unheard = family
+fn save_elsewhere(tab: BrowserTab, edit model: Model, paper: Paper, is_heard: Bool) {
+  if paper == model.newest() { return }  // A browser doesn't report a save that changes nothing.
+  if model.unheard is none { model.last_heard = tab.stored(:local, "sketch-3") }
+  outlines = paper.family.filter_map(shape => shape.map(it => box(it.0, it.1, it.2, it.3)))
+  var notes = paper.depths.map((place, count) => helpers.depth(at(place.0, place.1), count))
+  for doll, (x, y) in faces {
+    if paper.reaches[doll] is some(end) { notes.push(helpers.reach(at(x, y), at(end.0, end.1))) }
+  }
+
+  // A move that's taken back before it's heard of leaves the text as it was.
+  if paper == model.paper {
+    tab.store(:local, "sketch-3", model.last_heard, is_heard: is_heard)
+  } else {
+    player.store_marked(tab, "3", outlines, notes, is_heard: is_heard)
+  }
+
+  model.unheard = paper
   if is_heard { model.catch_up() }
+}
+
+const answer: Family = List.filled_by(3, doll => some(between(faces[doll], far_corners[doll])))
+
+fn follow_hint(tab: BrowserTab, edit model: Model) {
+  paper = copy model.paper
+  if is_solved(paper.family) or model.unheard is not none { return }
+  tab.press("h")
+  said = status(tab)
+  tab.click(css("#status button"))
+  for doll, drawn in paper.family {
+    if drawn is not none and drawn != answer[doll] { return model.set(doll, none) }
+  }
+
+  for doll, face in faces {
+    end = paper.reaches[doll] else continue
+    is_right = is_within(between(face, end), between(face, far_corners[doll]))
+    if paper.family[doll] is none and not is_right { return model.set_reach(doll, none) }
+  }
+
+  for place in paper.depths.keys().sorted_by(it => (it.1, it.0)) {
+    if paper.depths.get(place) != depth(answer, place) { return model.set_depth(place, none) }
+  }
+
+  doll = names.find_where(name => said.starts_with("Only one outline suits {name}."))
+    else panic("nothing is wrong, but the hint was: {said}")
+  model.set(doll, answer[doll])
+}
+
+fn use_pencil(tab: BrowserTab, edit cursor: Place, edit model: Model, stroke: Stroke) {
+  match stroke {
+    :reach(doll, x, y) => {
+      walk(tab, edit cursor, faces[doll])
+      tab.press("space")
+      if model.paper.family[doll] is not none or model.paper.reaches[doll] is not none {
+        return model.set_reach(doll, none)
+      }
+
+      walk(tab, edit cursor, (x, y))
+      tab.press("space")
+      model.set_reach(doll, cursor)
+    }
+    :tap(x, y) => if not faces.has((x, y)) {
+      walk(tab, edit cursor, (x, y))
+      for _ in 0..1 + x {
+        tab.press("space")
+        next = (model.newest().depths.get(cursor) else -1) + 1
+        model.set_depth(cursor, if next <= 4 { next } else { none })
+      }
+    }
+    :digit(x, y, count) => {
+      walk(tab, edit cursor, (x, y))
+      tab.press("{count}")
+      model.set_depth(cursor, count)
+    }
+    :delete_first => if model.paper.depths.keys().first() is some(place) {
+      walk(tab, edit cursor, place)
+      tab.press("delete")
+      model.set_depth(place, none)
+    }
+    :follow_hint => follow_hint(tab, edit model)
+    :elsewhere(doll, x, y, is_heard) => if not has_clue((x, y)) {
+      var paper = model.newest()
+      paper.reaches[doll] = (x, y)
+      paper.depths[(x, y)] = doll
+      save_elsewhere(tab, edit model, paper, is_heard)
+    }
+  }
+}
+
+fn expect_marks_show(tab: BrowserTab, paper: Paper) {
+  if is_solved(paper.family) {
+    expect tab.count(css(".reach, .penciled")) == 0
+    return
+  }
+
+  for doll, name in names {
+    hers = paper.reaches[doll].map(end => between(faces[doll], end))
+    shown = if paper.family[doll] is none { hers } else { none }
+    expect player.reach_of(tab, name.lower_ascii()) == shown
+  }
+
+  expect tab.count(css(".penciled")) == paper.depths.size
+  for place, count in paper.depths { expect player.penciled(tab, place) == count }
 }
 
 fn expect_page_shows(tab: BrowserTab, family: Family) {
@@ -219,10 +360,13 @@ fn play(moves: [Move]) {
   var model = Model {}, cursor: Place = (0, 0)
   for move in moves {
     tab.focus(css("#board"))
+    is_pencil_on = tab.count(css(".toolbar [aria-pressed=true]")) == 1
+    if is_pencil_on != (move is :pencil(_)) { tab.press("p") }
     match move {
+      :pencil(stroke) => use_pencil(tab, edit cursor, edit model, stroke)
       :draw(doll, x, y) => draw(tab, edit cursor, edit model, doll, (x, y))
       :draw_right(doll) => draw(tab, edit cursor, edit model, doll, far_corners[doll])
-      :rub_out(doll) => if model.family[doll] is not none {
+      :rub_out(doll) => if model.paper.family[doll] is not none {
         walk(tab, edit cursor, faces[doll])
         tab.press("delete")
         model.set(doll, none)
@@ -230,43 +374,38 @@ fn play(moves: [Move]) {
       :undo => {
         tab.press("ctrl+z")
         model.catch_up()
-        if model.past.pop() is some(family) {
-          model.future.push(replace(edit model.family, family))
-        }
+        if model.past.pop() is some(paper) { model.future.push(replace(edit model.paper, paper)) }
       }
       :redo => {
         tab.press("ctrl+shift+z")
         model.catch_up()
-        if model.future.pop() is some(family) {
-          model.past.push(replace(edit model.family, family))
-        }
+        if model.future.pop() is some(paper) { model.past.push(replace(edit model.paper, paper)) }
       }
-      :start_over => if model.family.any(it => it is not none) {
+      :start_over => if model.paper != (Paper {}) {
         tab.click("Start over")
         model.catch_up()
-        model.change_to([none, none, none])
+        model.change_to(Paper {})
       }
       :reload => {
         tab.reload()
-        model = Model { family: model.newest() }
+        model = Model { paper: model.newest() }
         cursor = (0, 0)
       }
       :draw_elsewhere(doll, x, y, is_heard) => {
-        var family = model.newest()
+        var paper = model.newest()
         shape = between(faces[doll], (x, y))
-        family[doll] = if is_allowed(family, doll, shape) { shape } else { none }
-        save_elsewhere(tab, edit model, family, is_heard)
+        paper.family[doll] = if is_allowed(paper.family, doll, shape) { shape } else { none }
+        save_elsewhere(tab, edit model, paper, is_heard)
       }
-      :solve_elsewhere(is_heard) => {
-        answer = List.filled_by(3, doll => some(between(faces[doll], far_corners[doll])))
-        save_elsewhere(tab, edit model, answer, is_heard)
-      }
+      :solve_elsewhere(is_heard) =>
+        save_elsewhere(tab, edit model, Paper { ..model.newest(), family: answer }, is_heard)
     }
 
-    expect_page_shows(tab, model.family)
+    expect_page_shows(tab, model.paper.family)
+    expect_marks_show(tab, model.paper)
 
     // A refusal is only true of the board that gave it.
-    if tab.count(css(".refusal, .spotlight")) > 0 { expect model.refused_on == model.family }
+    if tab.count(css(".refusal, .spotlight")) > 0 { expect model.refused_on == model.paper.family }
   }
 }
 
@@ -279,4 +418,12 @@ test "and so it does when they begin on a solved board" (moves: Moves) {
   set_time_limit(120s)
   solution: List<Move> = [:draw_right(1), :draw_right(2), :draw_right(0)]
   play(solution + moves)
+}
+
+type Rounds = List<(Stroke, Stroke, Move)> where 2 <= it.size <= 4
+
+test "and when most of them are the pencil's, and then hints are followed" (rounds: Rounds) {
+  set_time_limit(120s)
+  moves = rounds.flat_map(((one, other, move)) => [Move.pencil(one), :pencil(other), move])
+  play(moves + List.filled(3, Move.pencil(:follow_hint)))
 }
