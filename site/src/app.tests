@@ -42,6 +42,13 @@ test "the help's example is solved, and its colors are those that its caption na
   expect tab.count(css("dialog")) == 0
 }
 
+test "the help explains the pencil, and lists its key" {
+  tab = open_tab("/")
+  tab.click("How to play")
+  expect tab.has_text(css("dialog"), "A reach says") and tab.has_text(css("dialog"), "A depth says")
+  expect tab.has_text(css("dialog dl"), "Pencil")
+}
+
 test "the largest puzzle can be played to its end" {
   set_time_limit(120s)
   tab = open_tab("/?puzzle=24")

@@ -32,6 +32,7 @@ pub view HelpDialog(on.close) {
     </header>
     <div class="halves"><Example/><Rules/></div>
     <div class="halves"><Gestures/><Keys/></div>
+    <Pencil/>
   </dialog.Dialog>
 }
 
@@ -90,4 +91,24 @@ view Keys() {
     </p>
     <shortcuts.Sheet commands={toolbar.commands}/>
   </div>
+}
+
+view Pencil() {
+  <h3>"The pencil"</h3>
+  <p>
+    "Press Pencil, or P, to note what you've only half worked out. "
+    "Marks never count as dolls, but a hint will point out a wrong one."
+  </p>
+  <ul>
+    <li>
+      <b>"A reach"</b>" says that a doll covers at least this rectangle. "
+      "Drag from her sleeping face to another cell, or tap one and then the other. "
+      "Tap her face to rub it out. It's hidden while she's drawn."
+    </li>
+    <li>
+      <b>"A depth"</b>" says how many dolls will surround a cell. "
+      "Tap a cell with no clue for 0, again for 1, and so on until it's gone."
+    </li>
+    <li>"On the keyboard, Space taps, a digit pencils that depth, and Delete rubs out a mark."</li>
+  </ul>
 }
