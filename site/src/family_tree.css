@@ -4,7 +4,8 @@ svg { display: block; width: 100%; height: 100%; overflow: visible; user-select:
 
 .member { transition: translate .6s cubic-bezier(.3, 1.25, .5, 1) }
 .size { transition: scale .6s ease-out }
-.caption { fill: var(--ink); font-weight: 600; text-anchor: middle }
+.name { font-size: 13px }
+.name, .caption { fill: var(--ink); font-weight: 600; text-anchor: middle }
 .caption tspan { fill: var(--faint) }
 .caption.crowded tspan { fill: light-dark(var(--wrong), #ff8f8f) }
 

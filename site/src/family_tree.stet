@@ -92,7 +92,9 @@ view Member(board: Board, doll: Int, layout: Layout, opening: opening) {
     <g class="size" style.scale="{spot.scale}">
       <art.Figure mood={mood} is_opening={opening.latest == doll}/>
     </g>
-    if mood != :asleep {
+    if mood == :asleep {
+      <text class="name" y={-layout.name_rise(doll)}>{dolls.name(doll)}</text>
+    } else {
       (held, wanted) = (nesting.children_of(board, doll).size, board.puzzle.faces[doll].children)
       <text class="caption {mood.name}" y="16" font-size={layout.caption_size()}>
         {dolls.name(doll)}

@@ -1,6 +1,7 @@
 import test_tabs { BrowserTab, css, open_tab }
 import ./catalog
 import ./dolls { Character }
+import ./helpers
 import ./player { drag, tap }
 import ./solver
 
@@ -100,4 +101,29 @@ test "in five generations, each line runs from a doll to her own child" {
 
   in_reading_order = standings(tab).sorted_by(it => (it.y, it.x)).map(it => it.name)
   expect in_reading_order.join(" ") == "Vera Olga Zoya Raya Sonya Nina Mila Lida Anya Dasha Katya"
+}
+
+test "a sleeping doll shows her name" {
+  tab = open_tab("/?puzzle=2")
+  player.store(tab, "2", [helpers.box(0, 0, 5, 5)])
+  expect tab.texts(css(".member .name")) == ["Olga", "Vera"]
+  expect tab.texts(css(".member.vera .name")) == ["Vera"]
+}
+
+test "however crowded the shelf is, no name runs into another or into a doll" {
+  set_time_limit(120s)
+  code = each("24", "large-10")
+  level = (catalog.from_code(code) else panic("it's a puzzle")).level()
+  answer = solver.solve(level.puzzle) else panic("it can be solved")
+  tab = open_tab("/?puzzle={code}")
+  tab.set_reduced_motion(true)
+  for drawn in 0..answer.outlines.size {
+    player.store(tab, code, answer.drawn()[..drawn])
+    names = tab.bounding_boxes(css(".member .name"))
+    expect names.size == answer.outlines.size - drawn
+    others = tab.bounding_boxes(css(".member .figure, .caption, .vacancy"))
+    for index, name in names {
+      expect not (others + names[..index]).any(other => other.overlaps(name))
+    }
+  }
 }

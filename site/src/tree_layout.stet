@@ -15,6 +15,10 @@ pub const doll_height = 160.0
 const caption_height = 26.0
 const sleepers_height = 84.0
 
+// A sleeper's name takes up this much room.
+const name_width = 45.0
+const name_height = 15.0
+
 // A phone has room for two rows of this height under the buttons.
 const compact_row_height = 106.0
 
@@ -177,9 +181,24 @@ pub fn Layout.spot(self, node: Node) -> Spot {
 pub fn Layout.spot_of(self, doll: Int) -> Spot {
   if @nodes.first_where(node => node.doll == doll) is some(node) { return @spot(node) }
   place = @sleepers.find(doll) else panic("a doll who isn't in the tree is asleep")
-
-  // Until there's a tree, the sleepers have the picture to themselves.
-  gap = min((width - 24.0) / F64(@sleepers.size), if @nodes.is_empty() { 170.0 } else { 50.0 })
+  gap = @sleepers_gap()
   x = width / 2.0 + (F64(place) - F64(@sleepers.size - 1) / 2.0) * gap
   Spot { x, y: shelf_top, scale: 0.9 * gap / doll_width }
+}
+
+// Until there's a tree, the sleepers have the picture to themselves.
+fn Layout.sleepers_gap(self) -> F64 {
+  min((width - 24.0) / F64(@sleepers.size), if @nodes.is_empty() { 170.0 } else { 50.0 })
+}
+
+// Returns how far above the shelf a sleeper's name is. On a crowded one, every other name is
+// higher.
+pub fn Layout.name_rise(self, doll: Int) -> F64 {
+  place = @sleepers.find(doll) else panic("only a sleeper has her name over her head")
+  over_her_head = @spot_of(doll).scale * doll_height + 4.0
+  if @sleepers_gap() < name_width and place % 2 == 1 {
+    over_her_head + name_height
+  } else {
+    over_her_head
+  }
 }
