@@ -146,3 +146,18 @@ test "and as any of the shelf's families is drawn, its first two generations are
     }
   }
 }
+
+test "each button's label is in its middle, from top to bottom" {
+  set_time_limit(120s)
+  screen = open_screen(1280, 800, "2")
+  for (width, height) in sizes {
+    screen.tab.resize(width, height)
+    labels = screen.tab.bounding_boxes(css(".toolbar button span"))
+    for index, button in screen.tab.bounding_boxes(css(".toolbar button")) {
+      // A box with room to spare could be in the middle while its letters aren't.
+      label = labels[index]
+      expect label.height <= 14.0
+      expect (label.y + label.height / 2.0 - button.y - button.height / 2.0).abs() <= 0.5
+    }
+  }
+}

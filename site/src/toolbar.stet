@@ -15,27 +15,27 @@ pub const commands: List<shortcuts.Command<Order>> = [
 pub view Toolbar(game: game, is_pencil_on: Bool, on.order: Order) {
   <div class="toolbar">
     if game.is_solved {
-      <button on.click={on.order(:open_again)}><Icon name={icons.sparkles}/>"Open again"</button>
+      <button on.click={on.order(:open_again)}><Icon name={icons.sparkles}/><span>"Open again"</span></button>
     } else {
       <button disabled={not game.can_undo} on.click={on.order(:undo)}>
-        <Icon name={icons.undo_2}/>"Undo"
+        <Icon name={icons.undo_2}/><span>"Undo"</span>
       </button>
       <button disabled={not game.can_redo} on.click={on.order(:redo)}>
-        <Icon name={icons.redo_2}/>"Redo"
+        <Icon name={icons.redo_2}/><span>"Redo"</span>
       </button>
     }
     <button disabled={game.is_blank} on.click={on.order(:start_over)}>
-      <Icon name={icons.eraser}/>"Start over"
+      <Icon name={icons.eraser}/><span>"Start over"</span>
     </button>
     if game.is_solved {
       <button class="primary" on.click={on.order(:next_puzzle)}>
-        "Next puzzle"<Icon name={icons.arrow_right}/>
+        <span>"Next puzzle"</span><Icon name={icons.arrow_right}/>
       </button>
     } else {
       <button aria-pressed={is_pencil_on} on.click={on.order(:pencil)}>
-        <Icon name={icons.pencil}/>"Pencil"
+        <Icon name={icons.pencil}/><span>"Pencil"</span>
       </button>
-      <button on.click={on.order(:hint)}><Icon name={icons.lightbulb}/>"Hint"</button>
+      <button on.click={on.order(:hint)}><Icon name={icons.lightbulb}/><span>"Hint"</span></button>
     }
   </div>
 }
