@@ -10,6 +10,7 @@ h3 { margin: 18px 0 6px; color: var(--faint); font: italic 1.05rem var(--font-he
 .tile svg { flex: none; width: 32px; height: 48px }
 .tile b { display: block; font-weight: 600; line-height: 1.2 }
 .tile small { display: block; color: var(--faint) }
+.tile .word { white-space: nowrap }
 .tile .code { overflow-wrap: anywhere }
 .tile .drawn { color: var(--lacquer) }
 .unpainted { --paint: #dcbd8e; --hair: #c39a62; --gold: #ecd6b0; --leaf: #dcbd8e }

@@ -72,7 +72,13 @@ view FamilyTile(entry: Entry, on.choose) {
       <art.Figure mood={:waiting}/>
     </svg>
     <span>
-      <b>{entry.id.title()}</b>
+      // A line could otherwise break at a date's hyphens.
+      <b>
+        for index, word in entry.id.title().words().list() key index {
+          if index > 0 { " " }
+          <span class="word">{word}</span>
+        }
+      </b>
       if entry.id is :fresh(_, _) { <small class="code">{entry.id.code()}</small> }
       <small class="drawn">{words.count(entry.count)}</small>
     </span>

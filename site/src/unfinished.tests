@@ -210,3 +210,17 @@ test "the order holds after the clock is set back, or the time of the last chang
   for seed in [2, 3, 1] { change(tab, seed) }
   expect listed(tab) == [small(1, 1), small(3, 1), small(2, 1)]
 }
+
+test "a daily family's date stays on one line, inside its tile" {
+  set_time_limit(120s)
+  tab = open_tab("/?puzzle=2027-01-07")
+  drag(tab, (9, 8), (0, 0))
+  tab.set_reduced_motion(true)
+  tab.click("Puzzles")
+  for width in [320, 360, 390, 430, 667, 1280] {
+    tab.resize(width, 740)
+    date = tab.bounding_box(css(".word", text: "2027-01-07"))
+    expect date.height < 1.5 * tab.bounding_box(css(".word", text: "The")).height
+    expect not tab.overflows_horizontally(css(".unfinished .tile"))
+  }
+}
