@@ -12,7 +12,7 @@ pub view Reaches(sheet: Sheet) {
 
 // Reaches may run along the same line of the grid, so the dolls take turns at how far in they go.
 pub view Reach(doll: Int, outline: Outline) {
-  <Frame class="reach {dolls.character(doll).name}" outline={outline} inset={13 + 4 * (doll % 4)}/>
+  <Frame class="reach {dolls.character(doll).name}" outline={outline} inset={9 + 4 * (doll % 4)}/>
 }
 
 pub view Depths(sheet: Sheet) {

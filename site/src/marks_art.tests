@@ -1,6 +1,8 @@
 import test_tabs { css, open_tab }
+import ./catalog
 import ./helpers { at, box, depth, reach }
 import ./player { outline, penciled, reach_of, store_marked }
+import ./puzzle
 
 with test_tabs
 
@@ -24,4 +26,17 @@ test "Start over works when there are only marks, and can be undone" {
   tab.click("Undo")
   tab.reload()
   expect reach_of(tab, "nina") == (2, 3, 5, 5) and penciled(tab, (0, 2)) == 3
+}
+
+test "the largest board can have a mark in every cell that takes one" {
+  set_time_limit(120s)
+  tab = open_tab("/?puzzle=24")
+  cells = puzzle.cells(13)
+  store_marked(tab, "24", [], cells.map(it => depth(it, 7)) + cells.map(it => reach(it, at(3, 12))))
+  full = 169 - catalog.shelf[23].puzzle.numbers.size
+  expect tab.count(css(".reach")) == 11 and tab.count(css(".reach, .penciled")) == full
+  tab.click("Hint")
+  tab.click("Rub it out")
+  tab.reload()
+  expect tab.count(css(".reach")) == 10 and tab.count(css(".reach, .penciled")) == full - 1
 }
