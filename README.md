@@ -27,11 +27,11 @@ It's written in Stet, whose pages are experimental. It has only been tried in Ch
 | Rub her out | Tap her face | Delete |
 
 Escape lets go of an outline. Ctrl+Z and Ctrl+Shift+Z undo and redo, and H gives a hint. A hint
-points out a wrong outline, or else a doll that can be worked out and the clues to start from. It
-rings every number that's needed, even one that first narrows down another doll. It also rings each
+points out a wrong outline or mark, or else a doll that can be worked out and the clues to start from.
+It rings every number that's needed, even one that first narrows down another doll. It also rings each
 sleeping doll who's needed as an obstacle to anyone's outline, unless she's the one asked for.
 The faces' places and counts need no rings, so an outline with another face on its rim is ruled out
-from the start.
+from the start. Sleeping dolls show their names on the shelf under the family tree.
 
 The Pencil button, or P, switches to marks for what you've only half worked out. A *reach* says that
 a doll covers at least a rectangle, and a *depth* says how many dolls will surround a cell.
@@ -119,8 +119,8 @@ don't say that it can't panic or run forever.
 - An outline is accepted exactly when it's on the board, has one face in its corners, and keeps
   rule 2. It changes no other doll. A refused one changes nothing, and the reason is a true one.
   That the page drops the reason once the board changes is only tested.
-- A board that's saved as JSON, read back and drawn again is the same board. The page does that
-  after each move, and page tests check that it then has the board that the move made.
+- A board that's saved as JSON, read back and drawn again has the same outlines and marks. The page
+  does that after each move, and page tests check that it then has the board that the move made.
 - A cell's depth is the number of outlines around it. A drawn doll is content exactly when she has
   as many children as her face says, and crowded when she has more.
 - A board counts as solved exactly when every doll is drawn, and every number and face is exact.
@@ -134,9 +134,20 @@ don't say that it can't panic or run forever.
 - The order of opening has every drawn doll once, and none comes before a doll that holds her.
   A doll is hidden exactly while her parent is shut. Playing the opening out is only tested.
 
+**The pencil**
+
+- Every mark is one that the pencil could make, even if it's loaded from damaged storage. A reach
+  runs from a face to another cell, and a depth is in its range and on a cell with no clue.
+- A stroke of the pencil changes no outline, no other cell's mark and no hidden mark. It's refused,
+  ignored or carried out just as the rules above say. Which reason is given is only tested.
+- Saved marks make no difference to the outlines that open. The code for the board and the family
+  is never given the marks.
+- The visible marks are all but the drawn dolls' reaches, and none on a solved board.
+
 **Unfinished boards**
 
-- A board has a count exactly when it has an outline and isn't solved, and the count is its own.
+- A board has a count exactly when it has an outline or a mark and isn't solved, and the count is
+  its own.
 - What a move saves of a daily or new family gives an entry exactly then, with that count.
 - Of the saves that it's given, the list has the eight latest entries, or all if there are fewer,
   once each and in order. Making it never runs the generator. Reading the saves from the browser,
@@ -149,7 +160,11 @@ don't say that it can't panic or run forever.
   puzzle has just one answer, since the generator tries again until the solver solves it. So has
   each of the shelf's 24, which a test gives to the solver.
 - A hint only calls an outline wrong if it isn't the answer's. Any other hint is for a board with no
-  wrong outline, and gives a sleeping doll her outline in the answer.
+  wrong outline.
+- It only calls a mark wrong if that's visible and the answer contradicts it. It picks the first
+  such reach in reading order, or else the first such depth.
+- It only asks for a doll if no wrong mark is showing. That's the hint that the outlines alone would
+  get, and it gives a sleeping doll her outline in the answer.
 - Such a hint rings enough numbers. With the others rubbed out, the faces and the dolls already
   drawn would still leave her just that outline. That counts on all the faces, ringed or not.
 - It rings enough dolls too. Start from the outlines that the faces allow, and rule them out by the
@@ -166,12 +181,12 @@ don't say that it can't panic or run forever.
   that the solver, which only rules outlines out, gets there.
 - That there's always a hint until the puzzle is solved, which doll it asks for, and that it rings
   few clues.
-- All that's on the screen: turning gestures into outlines, showing the marks on the clues, the
-  messages, the tree's columns, lines and empty places, the steps of the opening, the browser's
-  storage, Undo, that a solved board ignores drawing, the tiles in Puzzles, what's in sight on
-  screens of 19 sizes from 320 pixels up, and playing in two tabs. One test plays generated moves on
-  the page, some of them another tab's, and compares what it shows with a separate model of the
-  rules.
+- All that's on the screen: turning gestures into outlines and marks, drawing the marks and reading
+  them out, showing which clues are met, the messages and a hint's links, the tree's columns, lines,
+  names and empty places, the steps of the opening, the browser's storage, Undo, that a solved board
+  ignores drawing, the tiles in Puzzles, what's in sight on screens of 19 sizes from 320 pixels up,
+  and playing in two tabs. Three tests play generated moves on the page, with the pencil and without,
+  some of them another tab's, and compare what it shows with a separate model of the rules.
 
 The solver and the hints are also compared with a separate, exhaustive search, and the rings with a
 separate, slow player. The sounds, and the motion between one step of an animation and the next,
@@ -183,12 +198,12 @@ It's all in site/src.
 
 | Part | Files |
 |-|-|
-| The rules, with their claims | grid, puzzle, board, nesting, sketch, unfinished |
+| The rules, with their claims | grid, puzzle, board, nesting, sheet, sketch, unfinished |
 | Solving and making puzzles | solver, hints, generator, lessons, collection, catalog |
 | State | game, pen, opening, progress, sketchbook, sound |
 | What to say and where to draw it | dolls, words, tree_layout |
 | The longer proofs | proofs/solver, proofs/hints, proofs/tree_layout |
-| Views, most with a style sheet of their own | app, play, board_view, board_art, lids, family_tree, art, status, toolbar, shelf, help |
+| Views, most with a style sheet of their own | app, play, board_view, board_art, marks_art, lids, family_tree, art, status, toolbar, shelf, help |
 
 Daily and new puzzles are made from a seed, and outlines are saved under a puzzle's address. So a
 change to the generator or to what the solver can solve would put another puzzle under them. If
