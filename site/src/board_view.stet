@@ -132,7 +132,9 @@ view Spotlights(game: game) {
   puzzle = game.board.puzzle
 
   if game.refusal is some(why) {
-    if why is :outline(:clashes(_, doll)) { <Spotlight kind="subject" cell={puzzle.faces[doll].cell}/> }
+    if why is :outline(:clashes(_, doll)) {
+      <Spotlight kind="subject" cell={puzzle.faces[doll].cell}/>
+    }
   } else if game.hint is some(:mistake(doll)) {
     <Spotlight kind="subject" cell={puzzle.faces[doll].cell}/>
   } else if game.hint is some(:wrong_mark(note)) {

@@ -15,7 +15,9 @@ pub const commands: List<shortcuts.Command<Order>> = [
 pub view Toolbar(game: game, is_pencil_on: Bool, on.order: Order) {
   <div class="toolbar">
     if game.is_solved {
-      <button on.click={on.order(:open_again)}><Icon name={icons.sparkles}/><span>"Open again"</span></button>
+      <button on.click={on.order(:open_again)}>
+        <Icon name={icons.sparkles}/><span>"Open again"</span>
+      </button>
     } else {
       <button disabled={not game.can_undo} on.click={on.order(:undo)}>
         <Icon name={icons.undo_2}/><span>"Undo"</span>

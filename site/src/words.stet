@@ -35,7 +35,10 @@ pub fn hint(puzzle: Puzzle, advice: Hint) -> Text {
         doll = puzzle.doll_at(note.cell) else panic("a reach starts at a face")
         "{name(doll)} doesn't cover all of her penciled reach."
       }
-      :depth(count) => "The penciled {count} in row {note.cell.row + 1}, column {note.cell.column + 1} isn't right."
+      :depth(count) => {
+        (row, column) = (note.cell.row + 1, note.cell.column + 1)
+        "The penciled {count} in row {row}, column {column} isn't right."
+      }
     }
     :forced(doll, _, []) => "Only one outline suits {name(doll)}. The faces alone will show it."
     :forced(doll, _, reasons) => {
