@@ -25,7 +25,12 @@ pub fn Puzzle.has_room_for(self, outline: Outline) -> Bool {
   outline.right < @side and outline.bottom < @side
 }
 
-pub fn Puzzle.doll_at(self, cell: Cell) -> Int? { @faces.find_where(face => face.cell == cell) }
+pub fn Puzzle.doll_at(self, cell: Cell) -> Int? {
+  claim (result is none) == every face in @faces { face.cell != cell }
+  claim if result is some(doll) { @faces.get(doll)?.cell == cell }
+
+  @faces.find_where(face => face.cell == cell)
+}
 
 // Lists the cells of a board, in reading order.
 pub fn cells(side: Side) -> List<Cell> {
