@@ -43,6 +43,9 @@ a doll covers at least a rectangle, and a *depth* says how many dolls will surro
 | Mark a depth | Tap a cell with no clue, for 0, then 1, and so on | Space, or the digit |
 | Rub it out | Tap past the highest, which is half the board's side, rounded up | Delete |
 
+Once your reaches have grown into the dolls themselves, "Ink my reaches" under the board, or I, draws
+them all in one move.
+
 The board, the message and the buttons are in sight together, and a puzzle opens at the top of the
 page. A phone on its side has the board on the left. An upright one has it at full width, with the
 tree under the buttons, and at 390×740 the tree's first two generations are in sight too.
@@ -95,6 +98,24 @@ And it works like this:
 - A hint points out a wrong outline first, then a visible reach that sticks out of her outline in the
   answer, and then a depth that isn't the answer's. Of several marks it rings the first in reading
   order, and "Rub it out" removes just that one. Its links work with the pencil on or off.
+
+Inking has two rules that must always hold:
+
+- It gives a doll no outline but her own reach, and never changes a doll who's already drawn.
+- One Undo after it gives back exactly the outlines and marks that were there before.
+
+And it works like this:
+
+- While a reach is showing, the message is the count of dolls drawn and the link, in place of a
+  lesson's tip. Every other message comes first, and I still works under one.
+- It draws the dolls whose reaches are showing, and never looks at the answer. It's one move, which
+  keeps every mark and can solve the puzzle. It plays one note, the deepest new doll's.
+- It works with the pencil on or off, leaves that as it was, and lets go of anything half drawn.
+- With no reach showing, I does nothing at all, so a hint or a half-drawn outline stays.
+- **A reach that would break rule 1 or 2 stays in pencil, and the others are inked.** The ticket
+  didn't say what happens then. They're tried in the faces' reading order, each as if it were drawn
+  by hand, so of two that clash, the first is inked. The message says how many were left, and why the
+  first of those was, and rings her face. If none can be inked, that's a refusal and not a move.
 
 Puzzles lists what you've left unfinished:
 
