@@ -1,7 +1,7 @@
 // A board with the player's pencil marks on it. The marks lie on top of the board, which knows
 // nothing of them, so they can't affect its rules.
 import json { Json }
-import ./board { Board }
+import ./board { Board, Refusal }
 import ./grid { Cell, Outline }
 import ./nesting { meets_the_clues }
 import ./puzzle { Puzzle }
@@ -16,7 +16,10 @@ Note is Json
 // What the pencil can do at a cell.
 pub type Stroke = reach_to(end: Cell) | write(depth: Int) | count_on | rub_out
 
-pub type Objection = outline(board.Refusal) | not_a_face | already_drawn(doll: Int)
+pub type Objection = outline(Refusal) | not_a_face | already_drawn(doll: Int)
+
+// A doll whose reach couldn't be inked, and the rule that it would have broken.
+pub data Misfit { doll: Int, why: Refusal }
 
 pub type Sheet { pub readonly board: Board, pub readonly marks: Map<Cell, Mark> }
   claim every cell, mark in @marks { belongs(@board.puzzle, cell, mark) }
@@ -101,6 +104,16 @@ pub fn Sheet.visible_reaches(self) -> List<(Int, Outline)> {
     :reach(end) = note.mark else return none
     (try @board.puzzle.doll_at(note.cell), Outline.between(note.cell, end))
   })
+}
+
+// Draws each reach that's showing as if by hand, in the faces' order, and returns those refused.
+pub fn Sheet.ink(edit self) -> List<Misfit> {
+  var misfits = List<Misfit>()
+  for (doll, reach) in @visible_reaches().sorted_by(it => it.0) {
+    _ = @board.draw(reach) catch why { misfits.push(Misfit { doll, why }) }
+  }
+
+  misfits
 }
 
 // Puts other outlines under the same marks.

@@ -53,3 +53,40 @@ test "marks that the pencil couldn't have made are left out" {
   ]
   expect Sheet.of(Board(sample()), strays).is_blank()
 }
+
+const sample_reaches: List<Note> = [
+  reach(at(0, 0), at(6, 5)), reach(at(1, 1), at(3, 4)),
+  reach(at(2, 2), at(2, 3)), reach(at(5, 3), at(5, 2)),
+]
+
+test "inking draws every reach, and keeps the marks" {
+  notes = sample_reaches + [depth(at(1, 0), 4)]
+  var sheet = Sheet.of(Board(sample()), notes)
+  expect sheet.ink().is_empty()
+  expect sheet.board.drawn() == sample_answer() and sheet.notes() == notes
+}
+
+test "inking leaves a drawn doll as she is, whatever her hidden reach" {
+  var sheet = Sheet.of(Board.of(sample(), [box(1, 1, 4, 4)]), sample_reaches[..2])
+  expect sheet.ink().is_empty()
+  expect sheet.board.drawn() == [box(0, 0, 6, 5), box(1, 1, 4, 4)]
+}
+
+test "a reach that would break a rule stays in pencil, and those after it are still inked" {
+  (end, why) = each(
+    (at(4, 6), Refusal.clashes(:crossing, 0)),
+    (at(3, 5), Refusal.clashes(:shared_edge, 0)),
+    (at(2, 2), Refusal.two_faces),
+  )
+  var sheet = Sheet.of(Board(sample()), sample_reaches + [reach(at(1, 1), end)])
+  expect sheet.ink() == [Misfit { doll: 1, why }]
+  expect sheet.board.drawn() == [box(0, 0, 6, 5), box(2, 2, 2, 3), box(5, 2, 5, 3)]
+  expect sheet.visible() == [reach(at(1, 1), end)]
+}
+
+test "of two reaches that clash, the first face's is inked, whichever was penciled first" {
+  notes = [reach(at(0, 0), at(3, 3)), reach(at(1, 1), at(4, 4))]
+  var sheet = Sheet.of(Board(sample()), each(notes, notes.reversed()))
+  expect sheet.ink() == [Misfit { doll: 1, why: :clashes(:crossing, 0) }]
+  expect sheet.board.drawn() == [box(0, 0, 3, 3)]
+}
