@@ -21,6 +21,11 @@ fn time_of_change() -> Int {
   @latest_change.value
 }
 
+// The deeper a doll is, the higher her note.
+fn pitch(board: Board, doll: Int) -> Int {
+  2 * nesting.depth_at(board, board.puzzle.faces[doll].cell) - 2
+}
+
 pub helper game(id: PuzzleId, puzzle: Puzzle, on.move, on.solve) {
   var history = undo.History<Sheet>.new()
 
@@ -39,6 +44,7 @@ pub helper game(id: PuzzleId, puzzle: Puzzle, on.move, on.solve) {
   pub live board = @sheet.board
   pub live is_solved = nesting.is_solved(@board)
   pub live is_blank = @sheet.is_blank()
+  pub live can_ink = not @sheet.visible_reaches().is_empty()
   pub live can_undo = @history.can_undo()
   pub live can_redo = @history.can_redo()
 
@@ -80,9 +86,19 @@ pub helper game(id: PuzzleId, puzzle: Puzzle, on.move, on.solve) {
       return
     }
 
-    // The deeper a doll is, the higher her note.
-    sound.chime(2 * nesting.depth_at(next, puzzle.faces[doll].cell) - 2)
+    sound.chime(pitch(next, doll))
     move_to(@sheet.with_board(next))
+  }
+
+  pub fn ink() {
+    catch_up()
+    var next = copy @sheet
+    _ = next.ink()
+    inked = @board.dolls().filter(doll => next.board.outlines[doll] != @board.outlines[doll])
+    if inked.map(doll => pitch(next.board, doll)).max() is some(highest) {
+      sound.chime(highest)
+      move_to(next)
+    }
   }
 
   pub fn erase(doll: Int) {

@@ -2,32 +2,27 @@
 // Nina's at (5, 5).
 import test_tabs { BrowserTab, css, open_tab }
 import ./helpers { at, box, depth, reach }
-import ./player { drag, frame, outline, penciled, point, press_keys, reach_of, status, tap }
+import ./player {
+  drag, frame, is_pencil_on, open_with_pencil, outline, penciled, point, press_keys, reach_of,
+  status, tap,
+}
 
 with test_tabs
 
-fn open_with_pencil(code: Str) -> BrowserTab {
-  tab = open_tab("/?puzzle={code}")
-  tab.click("Pencil")
-  tab
-}
-
-fn is_on(tab: BrowserTab) -> Bool { tab.attribute("Pencil", "aria-pressed") == "true" }
-
 test "the button and P switch the pencil, and it's off whenever a puzzle opens" {
   tab = open_with_pencil("2")
-  expect is_on(tab)
+  expect is_pencil_on(tab)
   tab.press("p")
-  expect not is_on(tab)
+  expect not is_pencil_on(tab)
   tab.key_down("p")
   tab.key_repeat("p")
   tab.key_up("p")
-  expect is_on(tab)
+  expect is_pencil_on(tab)
   tab.click("Skip to the next puzzle")
-  expect not is_on(tab)
+  expect not is_pencil_on(tab)
   tab.press("p")
   tab.back()
-  expect not is_on(tab)
+  expect not is_pencil_on(tab)
 }
 
 test "switching lets go of what's half drawn, and isn't a move" {
@@ -133,7 +128,9 @@ test "marks solve nothing, and share Undo and Start over with the outlines" {
   tab.click("Undo")
   tab.click("Pencil")
   tab.reload()
-  expect reach_of(tab, "olga") == (0, 0, 4, 4) and tab.count(css(".reach")) == 1 and not is_on(tab)
+  expect reach_of(tab, "olga") == (0, 0, 4, 4)
+    and tab.count(css(".reach")) == 1
+    and not is_pencil_on(tab)
 }
 
 test "a solved board hides its marks and ignores the pencil, until Undo" {
@@ -146,7 +143,7 @@ test "a solved board hides its marks and ignores the pencil, until Undo" {
   tab.press("p")
   expect tab.count(css(".penciled, .refusal")) == 0 and not tab.is_visible("Pencil")
   tab.press("ctrl+z")
-  expect penciled(tab, (2, 2)) == 2 and outline(tab, "vera") is none and is_on(tab)
+  expect penciled(tab, (2, 2)) == 2 and outline(tab, "vera") is none and is_pencil_on(tab)
 }
 
 test "a save from before the pencil opens, and takes marks" {
@@ -234,7 +231,7 @@ test "hints rub out a wrong outline, then a reach, then depths, and only then as
   expect status(tab).starts_with("Only one outline suits Vera.") and tab.count(css(".reason")) == 3
   expect [(1, 1), (3, 1), (5, 5)].all(place => is_ringed(tab, "reason", place))
   tab.click("Draw it for me")
-  expect outline(tab, "vera") == (1, 1, 2, 3) and is_on(tab)
+  expect outline(tab, "vera") == (1, 1, 2, 3) and is_pencil_on(tab)
   expect reach_of(tab, "nina") == (1, 1, 5, 5) and penciled(tab, (0, 0)) == 1
 }
 

@@ -32,12 +32,14 @@ pub view Play(id: PuzzleId, masthead: view(game)) {
   }
 
   fn carry_out(order: Order) {
+    if order == :ink and not @session.can_ink { return }
     @drawing.lift()
     match order {
       :undo => @session.step_back()
       :redo => @session.step_forward()
       :start_over => @session.start_over()
       :pencil => @drawing.switch_pencil()
+      :ink => @session.ink()
       :hint => @session.ask_for_hint()
       :open_again => @finale.start()
       :next_puzzle => progress.open(id.next(progress.new_seed()))
@@ -62,7 +64,7 @@ pub view Play(id: PuzzleId, masthead: view(game)) {
           opening={@finale}
           is_first_lesson={id == :on_shelf(1)}
         />
-        <Status game={@session} pen={@drawing} opening={@finale} tip={@level.tip}/>
+        <Status game={@session} pen={@drawing} opening={@finale} tip={@level.tip} on.ink={carry_out(:ink)}/>
         <Toolbar game={@session} is_pencil_on={@drawing.is_pencil} on.order={carry_out(value)}/>
       </section>
       <section class="family" aria-labelledby="family-title">

@@ -1,10 +1,18 @@
 // What a player does to the page and sees on it, for the page tests.
 import json
-import test_tabs { BrowserTab, css }
+import test_tabs { BrowserTab, css, open_tab }
 import ./grid { Outline }
 import ./sheet { Note }
 
 pub type Place = (Int, Int)
+
+pub fn open_with_pencil(code: Str) -> BrowserTab {
+  tab = open_tab("/?puzzle={code}")
+  tab.click("Pencil")
+  tab
+}
+
+pub fn is_pencil_on(tab: BrowserTab) -> Bool { tab.attribute("Pencil", "aria-pressed") == "true" }
 
 // Returns the middle of a cell, in the units of the board's viewBox.
 pub fn middle(place: Place) -> (F64, F64) { (F64(place.0 * 100 + 50), F64(place.1 * 100 + 50)) }

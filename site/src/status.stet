@@ -6,7 +6,7 @@ import ./pen { pen }
 import ./progress
 import ./words
 
-pub view Status(game: game, pen: pen, opening: opening, tip: Str) {
+pub view Status(game: game, pen: pen, opening: opening, tip: Str, on.ink) {
   <p id="status" class.solved={game.is_solved} role="status">
     if progress.was_address_wrong {
       <span class="wrong-address">
@@ -33,7 +33,10 @@ pub view Status(game: game, pen: pen, opening: opening, tip: Str) {
         if hint is :forced(_, _, _) { "Draw it for me" } else { "Rub it out" }
       </button>
     } else if not progress.was_address_wrong {
-      if not tip.is_empty() and game.board.drawn().size < game.board.outlines.size {
+      if game.can_ink {
+        "{words.progress(game.board)} "
+        <button class="link" on.click={on.ink()}>"Ink my reaches"</button>
+      } else if not tip.is_empty() and game.board.drawn().size < game.board.outlines.size {
         {tip}
       } else {
         {words.progress(game.board)}

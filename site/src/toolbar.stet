@@ -3,12 +3,13 @@ import icons { Icon }
 import widgets/shortcuts
 import ./game { game }
 
-pub type Order = undo | redo | start_over | pencil | hint | open_again | next_puzzle
+pub type Order = undo | redo | start_over | pencil | ink | hint | open_again | next_puzzle
 
 pub const commands: List<shortcuts.Command<Order>> = [
   shortcuts.Command { id: Order.undo, label: "Undo", keys: "mod+z" },
   shortcuts.Command { id: Order.redo, label: "Redo", keys: "mod+shift+z" },
   shortcuts.Command { id: Order.pencil, label: "Pencil", keys: "p" },
+  shortcuts.Command { id: Order.ink, label: "Ink my reaches", keys: "i" },
   shortcuts.Command { id: Order.hint, label: "Hint", keys: "h" },
 ]
 
