@@ -134,6 +134,8 @@ view Spotlights(game: game) {
   if game.refusal is some(why) {
     if why is :outline(:clashes(_, doll)) {
       <Spotlight kind="subject" cell={puzzle.faces[doll].cell}/>
+    } else if why is :not_inked(first, _) {
+      <Spotlight kind="subject" cell={puzzle.faces[first.doll].cell}/>
     }
   } else if game.hint is some(:mistake(doll)) {
     <Spotlight kind="subject" cell={puzzle.faces[doll].cell}/>

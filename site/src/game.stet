@@ -93,12 +93,14 @@ pub helper game(id: PuzzleId, puzzle: Puzzle, on.move, on.solve) {
   pub fn ink() {
     catch_up()
     var next = copy @sheet
-    _ = next.ink()
+    misfits = next.ink()
     inked = @board.dolls().filter(doll => next.board.outlines[doll] != @board.outlines[doll])
     if inked.map(doll => pitch(next.board, doll)).max() is some(highest) {
       sound.chime(highest)
       move_to(next)
     }
+
+    if misfits.first() is some(first) { @refusal = :not_inked(first, misfits.size) }
   }
 
   pub fn erase(doll: Int) {

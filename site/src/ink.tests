@@ -2,7 +2,9 @@
 // at (5, 5).
 import test_tabs { BrowserTab, css, open_tab, wait }
 import ./helpers { at, box, reach }
-import ./player { drag, is_pencil_on, open_with_pencil, outline, penciled, reach_of, status, tap }
+import ./player {
+  drag, is_pencil_on, is_ringed, open_with_pencil, outline, penciled, reach_of, status, tap,
+}
 
 with test_tabs
 
@@ -146,4 +148,41 @@ test "a tab that missed another's moves inks the newest board, and Undo gives th
   tab.click("Undo")
   expect reach_of(tab, "olga") == (4, 1, 4, 3) and outline(tab, "vera") == (1, 1, 2, 3)
   expect tab.is_disabled("Undo")
+}
+
+test "a reach that would break a rule is named and ringed, and the others are inked in one move" {
+  (end, fault) = each(
+    ((5, 2), "would cross Olga's outline"),
+    ((3, 2), "would share an edge with Olga"),
+    ((5, 5), "has another face in a corner"),
+  )
+  tab = open_with_pencil("2")
+  drag(tab, (2, 3), end)
+  drag(tab, (4, 1), (4, 3))
+  drag(tab, (5, 5), (0, 5))
+  hers = reach_of(tab, "vera")
+  tab.click(link)
+  expect status(tab) == "One reach wasn't inked. Vera's {fault}."
+  expect is_ringed(tab, "subject", (2, 3)) and tab.count(css(".spotlight")) == 1
+  expect outline(tab, "olga") == (4, 1, 4, 3) and outline(tab, "nina") == (0, 5, 5, 5)
+  expect outline(tab, "vera") is none and reach_of(tab, "vera") == hers
+  tab.click("Undo")
+  expect tab.count(css(".outline, .spotlight")) == 0 and tab.count(css(".reach")) == 3
+  expect status(tab) == "0 of 3 dolls drawn. {link}"
+}
+
+test "if no reach can be inked, that's a refusal, which isn't a move" {
+  tab = open_tab("/?puzzle=2")
+  drag(tab, (5, 5), (1, 1))
+  tab.click("Pencil")
+  drag(tab, (2, 3), (0, 2))
+  drag(tab, (4, 1), (4, 3))
+  tap(tab, (0, 0))
+  tab.click("Undo")
+  saved = tab.stored(:local, "sketch-2")
+  tab.press("i")
+  expect status(tab) == "2 reaches weren't inked. Olga's would share an edge with Nina."
+  expect tab.stored(:local, "sketch-2") == saved and tab.count(css(".reach")) == 2
+  tab.click("Redo")
+  expect penciled(tab, (0, 0)) == 0 and status(tab) == "1 of 3 dolls drawn. {link}"
 }

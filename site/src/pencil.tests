@@ -3,8 +3,8 @@
 import test_tabs { BrowserTab, css, open_tab }
 import ./helpers { at, box, depth, reach }
 import ./player {
-  drag, frame, is_pencil_on, open_with_pencil, outline, penciled, point, press_keys, reach_of,
-  status, tap,
+  drag, frame, is_pencil_on, is_ringed, open_with_pencil, outline, penciled, point, press_keys,
+  reach_of, status, tap,
 }
 
 with test_tabs
@@ -201,10 +201,6 @@ test "a screen reader hears whether the pencil is on, and only of the marks that
   press_keys(tab, "up up")
   player.store_marked(tab, "2", [box(1, 1, 2, 3), box(4, 1, 4, 3), box(0, 0, 5, 5)], notes)
   expect heard(tab) == "Row 1, column 1: empty. Inside 1 doll."
-}
-
-fn is_ringed(tab: BrowserTab, kind: Str, place: player.Place) -> Bool {
-  tab.count(css(".spotlight.{kind}{player.in_cell(place)}")) == 1
 }
 
 test "hints rub out a wrong outline, then a reach, then depths, and only then ask for a doll" {

@@ -70,6 +70,10 @@ pub fn penciled(tab: BrowserTab, place: Place) -> Int? {
   (try tab.texts(css(".penciled{in_cell(place)}")).first()).to_int()
 }
 
+pub fn is_ringed(tab: BrowserTab, kind: Str, place: Place) -> Bool {
+  tab.count(css(".spotlight.{kind}{in_cell(place)}")) == 1
+}
+
 pub fn in_cell(place: Place) -> Text {
   "[transform='translate({place.0 * 100 + 50} {place.1 * 100 + 50})']"
 }

@@ -16,7 +16,11 @@ Note is Json
 // What the pencil can do at a cell.
 pub type Stroke = reach_to(end: Cell) | write(depth: Int) | count_on | rub_out
 
-pub type Objection = outline(Refusal) | not_a_face | already_drawn(doll: Int)
+pub type Objection =
+  | outline(Refusal)
+  | not_a_face
+  | already_drawn(doll: Int)
+  | not_inked(first: Misfit, reaches: Int)
 
 // A doll whose reach couldn't be inked, and the rule that it would have broken.
 pub data Misfit { doll: Int, why: Refusal }

@@ -5,7 +5,7 @@ import ./grid { Cell }
 import ./hints { Hint }
 import ./nesting
 import ./puzzle { Puzzle }
-import ./sheet { Objection, Sheet }
+import ./sheet { Misfit, Objection, Sheet }
 import ./unfinished { Count }
 
 pub fn refusal(objection: Objection) -> Text {
@@ -13,7 +13,20 @@ pub fn refusal(objection: Objection) -> Text {
     :outline(why) => broken_rule(why)
     :not_a_face => "The pencil is on, and a reach has to start at a sleeping face."
     :already_drawn(doll) => "{name(doll)} is already drawn. Switch the pencil off to change her."
+    :not_inked(first, 1) => "One reach wasn't inked. {misfit(first)}"
+    :not_inked(first, reaches) => "{reaches} reaches weren't inked. {misfit(first)}"
   }
+}
+
+fn misfit(it: Misfit) -> Text {
+  fault = match it.why {
+    :two_faces => "has another face in a corner"
+    :clashes(:crossing, doll) => "would cross {name(doll)}'s outline"
+    :clashes(:shared_edge, doll) => "would share an edge with {name(doll)}"
+    :off_the_board | :no_face => panic("a reach is on the board, and starts at a face")
+  }
+
+  "{name(it.doll)}'s {fault}."
 }
 
 fn broken_rule(why: Refusal) -> Text {
