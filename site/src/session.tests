@@ -25,6 +25,7 @@ type Move =
   | draw(Doll, Line, Line)
   | draw_right(Doll)
   | rub_out(Doll)
+  | ink
   | undo
   | redo
   | start_over
@@ -174,6 +175,29 @@ fn Model.set_reach(edit self, doll: Int, end: Place?) {
   }
 }
 
+// Returns the reach that a doll is showing.
+fn Paper.reach(self, doll: Int) -> Shape? {
+  if @family[doll] is not none { return none }
+  between(faces[doll], try @reaches[doll])
+}
+
+fn Paper.shows_a_reach(self) -> Bool { [0, 1, 2].any(doll => @reach(doll) is not none) }
+
+// Returns the dolls whose reaches had to stay in pencil.
+fn Model.ink(edit self) -> List<Int> {
+  if not @paper.shows_a_reach() { return [] }
+  var next = @begin() else return []
+  var left = List<Int>()
+  for doll in 0..3 {
+    hers = next.reach(doll) else continue
+    if is_allowed(next.family, doll, hers) { next.family[doll] = hers } else { left.push(doll) }
+  }
+
+  @change_to(next)
+  if not left.is_empty() { @refused_on = next.family }
+  left
+}
+
 fn has_clue(place: Place) -> Bool { faces.has(place) or numbers.any(it => it.0 == place) }
 
 // On a board of seven, the highest depth is 4.
@@ -315,9 +339,12 @@ fn expect_marks_show(tab: BrowserTab, paper: Paper) {
   }
 
   for doll, name in names {
-    hers = paper.reaches[doll].map(end => between(faces[doll], end))
-    shown = if paper.family[doll] is none { hers } else { none }
-    expect player.reach_of(tab, name.lower_ascii()) == shown
+    expect player.reach_of(tab, name.lower_ascii()) == paper.reach(doll)
+  }
+
+  if tab.count(css(".refusal, .spotlight, .draft")) == 0 {
+    offer = "{paper.family.count(it => it is not none)} of 3 dolls drawn. Ink my reaches"
+    expect (status(tab) == offer) == paper.shows_a_reach()
   }
 
   expect tab.count(css(".penciled")) == paper.depths.size
@@ -361,7 +388,7 @@ fn play(moves: [Move]) {
   for move in moves {
     tab.focus(css("#board"))
     is_pencil_on = tab.count(css(".toolbar [aria-pressed=true]")) == 1
-    if is_pencil_on != (move is :pencil(_)) { tab.press("p") }
+    if move is not :ink and is_pencil_on != (move is :pencil(_)) { tab.press("p") }
     match move {
       :pencil(stroke) => use_pencil(tab, edit cursor, edit model, stroke)
       :draw(doll, x, y) => draw(tab, edit cursor, edit model, doll, (x, y))
@@ -370,6 +397,12 @@ fn play(moves: [Move]) {
         walk(tab, edit cursor, faces[doll])
         tab.press("delete")
         model.set(doll, none)
+      }
+      :ink => {
+        tab.press("i")
+        if model.ink().first() is some(doll) {
+          expect status(tab).contains("n't inked. {names[doll]}'s ")
+        }
       }
       :undo => {
         tab.press("ctrl+z")
@@ -426,4 +459,21 @@ test "and when most of them are the pencil's, and then hints are followed" (roun
   set_time_limit(120s)
   moves = rounds.flat_map(((one, other, move)) => [Move.pencil(one), :pencil(other), move])
   play(moves + List.filled(3, Move.pencil(:follow_hint)))
+}
+
+// Reaches that are picked at random mostly clash, so some are the answer's.
+type Ends = List<(Line, Line)?> where it.size == 3
+
+test "and when every doll has a reach, which is inked, undone and redone" (
+  ends: Ends,
+  before: Move,
+  after: Move,
+) {
+  set_time_limit(120s)
+  reaches = List.filled_by(3, doll => {
+    (x, y) = ends[doll].map(it => (Int(it.0), Int(it.1))) else far_corners[doll]
+    Move.pencil(:reach(doll, x, y))
+  })
+
+  play(reaches + [before, :ink, :undo, :redo, after, :ink, :undo])
 }
