@@ -49,6 +49,16 @@ test "the help explains the pencil, and lists its key" {
   expect tab.has_text(css("dialog dl"), "Pencil")
 }
 
+test "the help tells of the link that inks reaches, and lists its key" {
+  tab = open_tab("/")
+  tab.click("How to play")
+  expect tab.has_text(
+    css("dialog li", showing: "Ink my reaches"),
+    "link under the board, or the I key",
+  )
+  expect tab.has_text(css("dialog dl"), "Ink my reaches")
+}
+
 test "the largest puzzle can be played to its end" {
   set_time_limit(120s)
   tab = open_tab("/?puzzle=24")

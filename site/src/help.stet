@@ -109,6 +109,11 @@ view Pencil() {
       <b>"A depth"</b>" says how many dolls will surround a cell. "
       "Tap a cell with no clue for 0, again for 1, and so on until it's gone."
     </li>
+    <li>
+      <b>"Ink my reaches,"</b>" the link under the board, or the I key, "
+      "draws every doll whose reach is showing, with that reach as her outline. "
+      "It's one move, and doesn't check the answer. A reach that would break a rule stays in pencil."
+    </li>
     <li>"On the keyboard, Space taps, a digit pencils that depth, and Delete rubs out a mark."</li>
   </ul>
 }
