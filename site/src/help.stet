@@ -31,6 +31,7 @@ pub view HelpDialog(on.close) {
       </button>
     </header>
     <div class="halves"><Example/><Rules/></div>
+    <Sum/>
     <div class="halves"><Gestures/><Keys/></div>
     <Pencil/>
   </dialog.Dialog>
@@ -69,6 +70,16 @@ view Rules() {
     </ol>
     <p>"Each puzzle has one answer, and you never need to guess."</p>
   </div>
+}
+
+view Sum() {
+  <h3>"What the faces alone show"</h3>
+  <p>
+    <b>"A doll's count and the counts of all the faces inside her add up to the number of those faces."</b>
+    " In the picture, the red doll's 2 and the 1, 0 and 0 inside her make 3, "
+    "and she has three faces inside her. "
+    "So you can rule out any outline whose sum is wrong, or that has another face on its rim."
+  </p>
 }
 
 view Gestures() {
