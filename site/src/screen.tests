@@ -1,5 +1,5 @@
 // What's in sight without scrolling, on screens of different shapes.
-import test_tabs { BrowserTab, css, open_blank_tab }
+import test_tabs { BrowserTab, css, open_blank_tab, wait }
 import ./catalog
 import ./dolls
 import ./nesting
@@ -73,6 +73,27 @@ test "a phone has room for the pencil, and using it neither scrolls nor zooms" {
   phone.swipe((12, 0), (12, 9))
   expect phone.shows(css(".refusal"))
   expect phone.tab.bounding_boxes(css("header, #board, .toolbar")) == before
+}
+
+test "a phone has room for the link that inks reaches, and for what it has to say" {
+  set_time_limit(120s)
+  (width, height) = each((390, 740), (320, 568), (667, 375))
+  phone = open_screen(width, height, "24")
+  parts = css("header, #board, .toolbar")
+  before = phone.tab.bounding_boxes(parts)
+  phone.tab.tap("Pencil")
+  phone.swipe((0, 1), (2, 12))
+  expect_playable(phone)
+  expect phone.tab.is_visible("Ink my reaches") and phone.shows("Ink my reaches")
+  expect phone.tab.count(css(".toolbar button")) == 5 and phone.tab.bounding_boxes(parts) == before
+  phone.tab.tap("Ink my reaches")
+  expect status(phone.tab) == "1 of 11 dolls drawn."
+  phone.swipe((1, 2), (2, 3))
+  phone.swipe((1, 6), (2, 7))
+  wait(1s)  // With no time between them, the two taps would be one double tap.
+  phone.tab.tap("Ink my reaches")
+  expect status(phone.tab) == "2 reaches weren't inked. Zoya's would share an edge with Vera."
+  expect phone.shows(css(".refusal")) and phone.tab.bounding_boxes(parts) == before
 }
 
 // Phones both ways up, tablets and desktop windows, with some on each side of a change of layout.
