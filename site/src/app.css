@@ -6,8 +6,15 @@ h1 { margin: 0 auto 0 4px; color: var(--lacquer); font-size: clamp(1rem, 4.3vw, 
   header { padding: 6px 0 2px }
 }
 
+/* On the narrowest phones, smaller letters keep the name to two lines. */
+@media (width < 340px) {
+  h1 { font-size: .875rem }
+}
+
 /* Beside the board, there's only room for the name in small letters. */
 @media (width >= 540px) and (height < 500px) {
   .emblem, .wide-only { display: none }
+  header { container-type: inline-size }
   h1 { font-size: 1rem }
+  @container (width < 270px) { h1 { font-size: .875rem } }
 }

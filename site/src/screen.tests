@@ -182,3 +182,15 @@ test "each button's label is in its middle, from top to bottom" {
     }
   }
 }
+
+test "the page's name takes two lines at most" {
+  set_time_limit(120s)
+  screen = open_screen(1280, 800, "24", has_touch: each(true, false))
+  for (width, height) in sizes + [(339, 568), (340, 568)] {
+    screen.tab.resize(width, height)
+
+    // Three lines of the smallest letters are 46 pixels high.
+    expect screen.tab.bounding_box(css("h1")).height <= 40.0
+    expect not screen.tab.overflows_horizontally(css("header"))
+  }
+}
