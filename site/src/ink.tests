@@ -1,10 +1,13 @@
 // Inking, as a player does it. In puzzle 2, Olga's face is at (4, 1), Vera's at (2, 3), and Nina's
 // at (5, 5).
 import test_tabs { BrowserTab, css, open_tab, wait }
-import ./helpers { at, box, reach }
+import ./catalog
+import ./helpers { at, box, depth, reach }
 import ./player {
   drag, is_pencil_on, is_ringed, open_with_pencil, outline, penciled, reach_of, status, tap,
 }
+import ./puzzle
+import ./solver
 
 with test_tabs
 
@@ -185,4 +188,23 @@ test "if no reach can be inked, that's a refusal, which isn't a move" {
   expect tab.stored(:local, "sketch-2") == saved and tab.count(css(".reach")) == 2
   tab.click("Redo")
   expect penciled(tab, (0, 0)) == 0 and status(tab) == "1 of 3 dolls drawn. {link}"
+}
+
+test "the largest family is inked in one move, under a mark in every cell that takes one" {
+  set_time_limit(120s)
+  tab = open_tab("/?puzzle=24")
+  answer = solver.solve(catalog.shelf[23].puzzle) else panic("it can be solved")
+  reaches = answer.dolls().filter_map(doll => {
+    reach(answer.puzzle.faces[doll].cell, try answer.far_corner(doll))
+  })
+
+  // Katya is a doll of one cell, which no reach can be.
+  notes = reaches + puzzle.cells(13).map(cell => depth(cell, 7))
+  player.store_marked(tab, "24", [box(8, 7, 8, 7)], notes)
+  before = tab.count(css(".penciled"))
+  tab.click(link)
+  expect status(tab) == "Solved! Every doll is in her place."
+  tab.press("ctrl+z")
+  expect tab.count(css(".reach")) == 10 and tab.count(css(".penciled")) == before and before > 100
+  expect status(tab) == "1 of 11 dolls drawn. {link}"
 }
