@@ -75,7 +75,9 @@ view Rules() {
 view Sum() {
   <h3>"What the faces alone show"</h3>
   <p>
-    <b>"A doll's count and the counts of all the faces inside her add up to the number of those faces."</b>
+    <b>
+      "A doll's count and the counts of all the faces inside her add up to the number of those faces."
+    </b>
     " In the picture, the red doll's 2 and the 1, 0 and 0 inside her make 3, "
     "and she has three faces inside her. "
     "So you can rule out any outline whose sum is wrong, or that has another face on its rim."

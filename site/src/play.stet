@@ -64,7 +64,13 @@ pub view Play(id: PuzzleId, masthead: view(game)) {
           opening={@finale}
           is_first_lesson={id == :on_shelf(1)}
         />
-        <Status game={@session} pen={@drawing} opening={@finale} tip={@level.tip} on.ink={carry_out(:ink)}/>
+        <Status
+          game={@session}
+          pen={@drawing}
+          opening={@finale}
+          tip={@level.tip}
+          on.ink={carry_out(:ink)}
+        />
         <Toolbar game={@session} is_pencil_on={@drawing.is_pencil} on.order={carry_out(value)}/>
       </section>
       <section class="family" aria-labelledby="family-title">
