@@ -115,7 +115,7 @@ spec fn allows(board: Board, outline: Outline, doll: Int) -> Bool {
     and every other, drawn in board.outlines { other == doll or keep_apart(outline, drawn) }
 }
 
-spec fn is_true_of(board: Board, outline: Outline, why: Refusal) -> Bool {
+pub spec fn is_true_of(board: Board, outline: Outline, why: Refusal) -> Bool {
   spec faces = board.puzzle.faces
   match why {
     :off_the_board => not board.puzzle.has_room_for(outline)

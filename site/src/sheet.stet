@@ -1,7 +1,7 @@
 // A board with the player's pencil marks on it. The marks lie on top of the board, which knows
 // nothing of them, so they can't affect its rules.
 import json { Json }
-import ./board { Board, Refusal }
+import ./board { Board, Refusal, is_true_of }
 import ./grid { Cell, Outline }
 import ./nesting { meets_the_clues }
 import ./puzzle { Puzzle }
@@ -72,6 +72,7 @@ pub fn Sheet.of(board: Board, notes: [Note]) -> Sheet {
 
 pub fn Sheet.notes(self) -> List<Note> {
   claim every note: Note { result.has(note) == (@marks.get(note.cell) == note.mark) }
+  claim result.all_distinct(note => note.cell)
 
   @marks.map((cell, mark) => Note { cell, mark })
 }
@@ -97,13 +98,25 @@ pub spec fn Sheet.shows(self, note: Note) -> Bool {
 
 pub fn Sheet.visible(self) -> List<Note> {
   claim every note: Note { result.has(note) == @shows(note) }
+  claim result.all_distinct(note => note.cell)
 
   if nesting.is_solved(@board) { return [] }
   @notes().filter(note => drawn_at(@board, note.cell) is none)
 }
 
+spec fn Sheet.shows_reach(self, doll: Int, reach: Outline) -> Bool {
+  face = @board.puzzle.faces.get(doll) else return false
+  some(:reach(end)) = @marks.get(face.cell) else return false
+  @board.puzzle.doll_at(face.cell) == doll
+    and @shows(Note { cell: face.cell, mark: :reach(end) })
+    and reach == Outline.between(face.cell, end)
+}
+
 // Lists the reaches that are showing, each with its doll.
 pub fn Sheet.visible_reaches(self) -> List<(Int, Outline)> {
+  claim every doll: Int, reach: Outline { result.has((doll, reach)) == @shows_reach(doll, reach) }
+  claim result.all_distinct(it => it.0)
+
   @visible().filter_map(note => {
     :reach(end) = note.mark else return none
     (try @board.puzzle.doll_at(note.cell), Outline.between(note.cell, end))
@@ -112,12 +125,61 @@ pub fn Sheet.visible_reaches(self) -> List<(Int, Outline)> {
 
 // Draws each reach that's showing as if by hand, in the faces' order, and returns those refused.
 pub fn Sheet.ink(edit self) -> List<Misfit> {
+  spec before = old self
+  claim @marks == before.marks and @board.puzzle == before.board.puzzle
+
+  // It never changes a doll who's drawn, and gives nobody an outline but her own reach.
+  claim adds_only_reaches(before, @board)
+
+  // Every reach that was showing is inked or reported.
+  claim every doll: Int, reach: Outline {
+    if before.shows_reach(doll, reach) {
+      @board.outlines[doll] == reach or result.any(misfit => misfit.doll == doll)
+    }
+  }
+
+  // One that's reported is still in pencil, and does break that rule on the board as it's left.
+  claim every misfit in result { is_left_out(misfit, before, @board) }
+
   var misfits = List<Misfit>()
-  for (doll, reach) in @visible_reaches().sorted_by(it => it.0) {
+  reaches = @visible_reaches().sorted_by(it => it.0)
+  prove reaches.all_distinct(it => it.0)
+  prove every (her, hers) in reaches { before.shows_reach(her, hers) }
+  for at, (doll, reach) in reaches {
+    invariant @marks == before.marks and @board.puzzle == before.board.puzzle
+    invariant adds_only_reaches(before, @board)
+    invariant every later in at..reaches.size {
+      @board.outlines[reaches[later].0] is none
+        and every misfit in misfits { misfit.doll != reaches[later].0 }
+    }
+
+    invariant every (her, hers) in reaches[..at] {
+      @board.outlines[her] == hers or misfits.any(misfit => misfit.doll == her)
+    }
+
+    invariant every misfit in misfits { is_left_out(misfit, before, @board) }
+
+    prove before.shows_reach(doll, reach)
+    prove reach.has_corner(@board.puzzle.faces[doll].cell)
     _ = @board.draw(reach) catch why { misfits.push(Misfit { doll, why }) }
   }
 
   misfits
+}
+
+spec fn adds_only_reaches(before: Sheet, after: Board) -> Bool {
+  every doll, was in before.board.outlines {
+    after.outlines.get(doll) == some(was)
+      or (was is none
+        and after.outlines.get(doll) is some(some(hers))
+        and before.shows_reach(doll, hers))
+  }
+}
+
+spec fn is_left_out(misfit: Misfit, before: Sheet, after: Board) -> Bool {
+  after.outlines.get(misfit.doll) is some(none) and any reach: Outline {
+    before.shows_reach(misfit.doll, reach) and is_true_of(after, reach, misfit.why)
+  }
 }
 
 // Puts other outlines under the same marks.
