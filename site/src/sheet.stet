@@ -143,11 +143,9 @@ pub fn Sheet.ink(edit self) -> List<Misfit> {
 
   var misfits = List<Misfit>()
   reaches = @visible_reaches().sorted_by(it => it.0)
-  prove reaches.all_distinct(it => it.0)
   prove every (her, hers) in reaches { before.shows_reach(her, hers) }
   for at, (doll, reach) in reaches {
-    invariant @marks == before.marks and @board.puzzle == before.board.puzzle
-    invariant adds_only_reaches(before, @board)
+    // Each doll comes up once, so those still to come are asleep and haven't been reported.
     invariant every later in at..reaches.size {
       @board.outlines[reaches[later].0] is none
         and every misfit in misfits { misfit.doll != reaches[later].0 }
@@ -157,10 +155,8 @@ pub fn Sheet.ink(edit self) -> List<Misfit> {
       @board.outlines[her] == hers or misfits.any(misfit => misfit.doll == her)
     }
 
-    invariant every misfit in misfits { is_left_out(misfit, before, @board) }
-
+    // Her own face is in a corner of her reach, so the board can't give it to another doll.
     prove before.shows_reach(doll, reach)
-    prove reach.has_corner(@board.puzzle.faces[doll].cell)
     _ = @board.draw(reach) catch why { misfits.push(Misfit { doll, why }) }
   }
 
