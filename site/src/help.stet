@@ -76,7 +76,8 @@ view Sum() {
   <h3>"What the faces alone show"</h3>
   <p>
     <b>
-      "A doll's count and the counts of all the faces inside her add up to the number of those faces."
+      "A doll's count and the counts of all the faces inside her "
+      "add up to the number of those faces."
     </b>
     " In the picture, the red doll's 2 and the 1, 0 and 0 inside her make 3, "
     "and she has three faces inside her. "
@@ -125,7 +126,8 @@ view Pencil() {
     <li>
       <b>"Ink my reaches,"</b>" the link under the board, or the I key, "
       "draws every doll whose reach is showing, with that reach as her outline. "
-      "It's one move, and doesn't check the answer. A reach that would break a rule stays in pencil."
+      "It's one move, and doesn't check the answer. "
+      "A reach that would break a rule stays in pencil."
     </li>
     <li>"On the keyboard, Space taps, a digit pencils that depth, and Delete rubs out a mark."</li>
   </ul>
