@@ -31,7 +31,9 @@ points out a wrong outline or mark, or else a doll that can be worked out and th
 It rings every number that's needed, even one that first narrows down another doll. It also rings each
 sleeping doll who's needed as an obstacle to anyone's outline, unless she's the one asked for.
 The faces' places and counts need no rings, so an outline with another face on its rim is ruled out
-from the start. Sleeping dolls show their names on the shelf under the family tree.
+from the start. So is one whose sum is wrong: a doll's count and the counts of all the faces inside
+her add up to the number of those faces. Sleeping dolls show their names on the shelf under the
+family tree.
 
 The Pencil button, or P, switches to marks for what you've only half worked out. A *reach* says that
 a doll covers at least a rectangle, and a *depth* says how many dolls will surround a cell.
@@ -48,7 +50,8 @@ them all in one move.
 
 The board, the message and the buttons are in sight together, and a puzzle opens at the top of the
 page. A phone on its side has the board on the left. An upright one has it at full width, with the
-tree under the buttons, and at 390×740 the tree's first two generations are in sight too.
+tree under the buttons, and at 390×740 the tree's first two generations are in sight too. From
+320 pixels up, the page's name takes two lines at most.
 
 ## The rules
 
@@ -165,6 +168,14 @@ don't say that it can't panic or run forever.
   is never given the marks.
 - The visible marks are all but the drawn dolls' reaches, and none on a solved board.
 
+**Inking**
+
+- It changes no mark and no doll who's already drawn, and gives a doll no outline but the reach that
+  she was showing.
+- Every reach that was showing is inked or reported. One that's reported stays in pencil, and does
+  break the rule that's given, on the board as it's left. Which of two clashing reaches is inked,
+  the message's count, and that one Undo takes it all back are only tested.
+
 **Unfinished boards**
 
 - A board has a count exactly when it has an outline or a mark and isn't solved, and the count is
@@ -203,11 +214,12 @@ don't say that it can't panic or run forever.
 - That there's always a hint until the puzzle is solved, which doll it asks for, and that it rings
   few clues.
 - All that's on the screen: turning gestures into outlines and marks, drawing the marks and reading
-  them out, showing which clues are met, the messages and a hint's links, the tree's columns, lines,
+  them out, showing which clues are met, the messages and their links, the tree's columns, lines,
   names and empty places, the steps of the opening, the browser's storage, Undo, that a solved board
   ignores drawing, the tiles in Puzzles, what's in sight on screens of 19 sizes from 320 pixels up,
-  and playing in two tabs. Three tests play generated moves on the page, with the pencil and without,
-  some of them another tab's, and compare what it shows with a separate model of the rules.
+  and playing in two tabs. Four tests play generated moves on the page, with the pencil and without,
+  some of them inkings and some another tab's, and compare what it shows with a separate model of
+  the rules.
 
 The solver and the hints are also compared with a separate, exhaustive search, and the rings with a
 separate, slow player. The sounds, and the motion between one step of an animation and the next,
