@@ -133,18 +133,18 @@ Puzzles lists what you've left unfinished:
 
 ## What's proved
 
-These hold for every puzzle and every sequence of moves. They're about what a call returns, and
-don't say that it can't panic or run forever.
+These hold for every puzzle and every sequence of moves. They're about the answers that the rules
+give, and don't say that working one out can't crash or run forever. The page around the rules is
+only tested: turning a tap or a key into a move, showing the result, saving it in the browser, Undo,
+and sharing it between tabs.
 
 **The board**
 
-- No board has two outlines that cross or share an edge, even one loaded from damaged storage. The
-  claims define those words cell by cell, apart from the code that tests for them.
+- No board has two outlines that cross or share an edge, even one loaded from damaged storage.
 - An outline is accepted exactly when it's on the board, has one face in its corners, and keeps
   rule 2. It changes no other doll. A refused one changes nothing, and the reason is a true one.
   That the page drops the reason once the board changes is only tested.
-- A board that's saved as JSON, read back and drawn again has the same outlines and marks. The page
-  does that after each move, and page tests check that it then has the board that the move made.
+- A save that's read back as it was written gives the same outlines and marks.
 - A cell's depth is the number of outlines around it. A drawn doll is content exactly when she has
   as many children as her face says, and crowded when she has more.
 - A board counts as solved exactly when every doll is drawn, and every number and face is exact.
@@ -156,52 +156,52 @@ don't say that it can't panic or run forever.
 - The tree's layout has each drawn doll once, under that parent, with a row above her for each
   outline that contains her. The rest are asleep. Turning that into places and lines is only tested.
 - The order of opening has every drawn doll once, and none comes before a doll that holds her.
-  A doll is hidden exactly while her parent is shut. Playing the opening out is only tested.
+  In the tree, a doll is hidden exactly while her parent is shut.
 
 **The pencil**
 
 - Every mark is one that the pencil could make, even if it's loaded from damaged storage. A reach
   runs from a face to another cell, and a depth is in its range and on a cell with no clue.
-- A stroke of the pencil changes no outline, no other cell's mark and no hidden mark. It's refused,
-  ignored or carried out just as the rules above say. Which reason is given is only tested.
-- Saved marks make no difference to the outlines that open. The code for the board and the family
-  is never given the marks.
+- Making or rubbing out a mark changes no outline, no other cell's mark and no hidden mark.
+- The pencil refuses only a reach that doesn't start at a sleeping face, and rubbing out at a drawn
+  doll's face. It ignores a solved board, and a mark that doesn't suit its cell. Otherwise it does
+  what was asked. Which reason a refusal gives is only tested.
+- Saved marks make no difference to the outlines that open.
 - The visible marks are all but the drawn dolls' reaches, and none on a solved board.
 
 **Inking**
 
 - It changes no mark and no doll who's already drawn, and gives a doll no outline but the reach that
   she was showing.
-- Every reach that was showing is inked or reported. One that's reported stays in pencil, and does
-  break the rule that's given, on the board as it's left. Which of two clashing reaches is inked,
-  the message's count, and that one Undo takes it all back are only tested.
+- Every reach that was showing is inked, unless it would break rule 1 or 2 on the board that inking
+  leaves. Then it stays in pencil, and the reason found for that is a true one.
+- Which of two clashing reaches is inked, what the message says of those left, and that one Undo
+  takes it all back are only tested.
 
 **Unfinished boards**
 
-- A board has a count exactly when it has an outline or a mark and isn't solved, and the count is
-  its own.
-- What a move saves of a daily or new family gives an entry exactly then, with that count.
-- Of the saves that it's given, the list has the eight latest entries, or all if there are fewer,
-  once each and in order. Making it never runs the generator. Reading the saves from the browser,
-  and the times that moves are given, are only tested. Clues that were edited by hand in storage
-  are believed.
+- A board counts as unfinished exactly when it has an outline or a mark and isn't solved, and its
+  count, such as "2 of 5 dolls drawn", is right.
+- After a move, a daily or new family qualifies for "Unfinished" exactly if it's unfinished, and
+  with that count. Clues that were edited by hand in storage are believed, and can make it wrong.
+- "Unfinished" has the eight that qualify and were changed last, or all if there are fewer, once
+  each and with the latest first. Listing them never makes a puzzle again. Finding the saves, and
+  recording when each was changed, are only tested.
 
 **Puzzles and hints**
 
 - If the solver solves a puzzle, that's an answer and there's no other. So every daily and new
   puzzle has just one answer, since the generator tries again until the solver solves it. So has
   each of the shelf's 24, which a test gives to the solver.
-- A hint only calls an outline wrong if it isn't the answer's. Any other hint is for a board with no
-  wrong outline.
+- A hint only calls an outline wrong if it isn't the answer's. While an outline is wrong, there's no
+  other kind of hint.
 - It only calls a mark wrong if that's visible and the answer contradicts it. It picks the first
   such reach in reading order, or else the first such depth.
-- It only asks for a doll if no wrong mark is showing. That's the hint that the outlines alone would
-  get, and it gives a sleeping doll her outline in the answer.
-- Such a hint rings enough numbers. With the others rubbed out, the faces and the dolls already
-  drawn would still leave her just that outline. That counts on all the faces, ringed or not.
-- It rings enough dolls too. Start from the outlines that the faces allow, and rule them out by the
-  ringed numbers, and by a doll in the way only if she's ringed, drawn or the one asked for. You
-  can't get stuck while that doll has another outline left.
+- It only asks for a doll if no wrong mark is showing. She's asleep, and the outline that it offers
+  is hers in the answer. Other marks make no difference to who's asked for, or to what's ringed.
+- Its rings are enough to find her outline by ruling the others out. You may need every face's place
+  and count, and the dolls already drawn. But you need no number without a ring, and no other
+  sleeping doll as an obstacle unless she's ringed.
 
 ## What's only tested
 
