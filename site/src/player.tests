@@ -1,6 +1,6 @@
 // What a player does to the page and sees on it, for the page tests.
 import json
-import test_tabs { BrowserTab, css, open_tab }
+import test_tabs { BrowserTab, css, open_blank_tab, open_tab }
 import ./grid { Outline }
 import ./sheet { Note }
 
@@ -9,6 +9,14 @@ pub type Place = (Int, Int)
 pub fn open_with_pencil(code: Str) -> BrowserTab {
   tab = open_tab("/?puzzle={code}")
   tab.click("Pencil")
+  tab
+}
+
+pub fn open_on_phone(code: Str) -> BrowserTab {
+  tab = open_blank_tab()
+  tab.add_touch_screen()
+  tab.resize(390, 740)
+  tab.visit("/?puzzle={code}")
   tab
 }
 
@@ -30,6 +38,38 @@ pub fn drag(tab: BrowserTab, from: Place, to: Place) {
 }
 
 pub fn tap(tab: BrowserTab, place: Place) { drag(tab, place, place) }
+
+// What the player presses with. Its steps take points in the window, in pixels.
+pub type Pointer = mouse | finger
+pub type Pixel = (F64, F64)
+
+pub fn Pointer.down(self, tab: BrowserTab, at: Pixel) {
+  (target, x, y) = aim(tab, at)
+  if self == :finger { return tab.finger_down(target, x, y) }
+  tab.point_at(target, x, y)
+  tab.pointer_down()
+}
+
+pub fn Pointer.up(self, tab: BrowserTab) {
+  if self == :finger { tab.finger_up() } else { tab.pointer_up() }
+}
+
+pub fn Pointer.press(self, tab: BrowserTab, at: Pixel) {
+  @down(tab, at)
+  @up(tab)
+}
+
+// A step has to name an element, and an open dialog is the only one that it can reach.
+fn aim(tab: BrowserTab, at: Pixel) -> (Text, F64, F64) {
+  target = css(if tab.count(css("dialog")) > 0 { "dialog" } else { "html" })
+  box = tab.bounding_box(target)
+  (target, at.0 - box.x, at.1 - box.y)
+}
+
+pub fn center_of(tab: BrowserTab, target: Str) -> Pixel {
+  box = tab.bounding_box(target)
+  (box.x + box.width / 2.0, box.y + box.height / 2.0)
+}
 
 // Puts outlines on a puzzle as another tab would, which is quicker than drawing them. A tab that's
 // frozen at the time doesn't hear of it.
