@@ -1,5 +1,6 @@
-import test_tabs { BrowserTab, css, open_tab, wait }
+import test_tabs { BrowserTab, css, open_blank_tab, open_tab, wait }
 import ./catalog
+import ./helpers { box }
 import ./player { Pixel, Pointer, center_of, drag, open_on_phone, outline, reach_of, status }
 
 with test_tabs
@@ -50,4 +51,91 @@ test "a double click on a tile picks no corner and makes no mark, but a drag els
   tab.click("2. Side by side")
   drag(tab, (2, 3), (1, 1))
   expect reach_of(tab, "vera") == (1, 1, 2, 3)
+}
+
+// Each press that puts something else under the pointer.
+type Exit =
+  | tile(Int)
+  | unfinished_tile
+  | today
+  | close(dialog: Text)
+  | outside(dialog: Text)
+  | next_puzzle
+
+// Sets the page up for that press, and returns where to make it.
+fn lead_up_to(tab: BrowserTab, exit: Exit) -> Pixel {
+  tab.visit("/?puzzle=small-1")
+  if tab.is_disabled("Start over") {
+    player.press_keys(tab, "h")
+    tab.click("Draw it for me")
+  }
+
+  tab.visit("/?puzzle=1")
+  if exit == :next_puzzle {
+    player.store(tab, "1", [box(0, 0, 4, 4), box(1, 1, 3, 2)])
+    tab.scroll_by(css("#status"), 0.0, 200.0)
+  } else {
+    tab.click(if exit is :close(name) | :outside(name) { name } else { "Puzzles" })
+  }
+
+  match exit {
+    :tile(number) => center_of(tab, "{number}. {catalog.shelf[number - 1].title}")
+    :unfinished_tile => center_of(tab, css(".unfinished .tile"))
+    :today => center_of(tab, "Today's family")
+    :close(_) => center_of(tab, "Close")
+    :outside(_) => (tab.bounding_box(css("dialog")).x - 5.0, 300.0)
+    :next_puzzle => center_of(tab, "Next puzzle")
+  }
+}
+
+// All that a press could have changed.
+fn outcome(tab: BrowserTab) -> (Text, Int, Bool, Bool) {
+  parts = tab.count(css("dialog, #board .outline, .reach, .penciled, .draft"))
+  (tab.screen(), parts, tab.is_focused(css("main")), tab.is_focused(css("#board")))
+}
+
+test "a double press that closes a dialog or opens a puzzle does just what a single one does" {
+  set_time_limit(240s)
+  (pointer, width, height, gap, drift) = each(
+    (Pointer.mouse, 1280, 800, 40ms, 0.0),
+    (Pointer.mouse, 900, 520, 490ms, 3.0),
+    (Pointer.finger, 320, 568, 250ms, 16.0),
+  )
+
+  (once, twice) = (open_blank_tab(browser: "once"), open_blank_tab(browser: "twice"))
+  for tab in [once, twice] {
+    if pointer == :finger { tab.add_touch_screen() }
+    tab.resize(width, height)
+  }
+
+  exits: List<Exit> = [
+    :tile(1), :tile(2), :tile(3), :unfinished_tile, :today, :close("Puzzles"),
+    :close("How to play"), :outside("Puzzles"), :outside("How to play"), :next_puzzle,
+  ]
+
+  var differing = List<Exit>()
+  for exit in exits {
+    pointer.press(once, lead_up_to(once, exit))
+    (x, y) = lead_up_to(twice, exit)
+    pointer.press(twice, (x, y))
+    wait(gap)
+    pointer.press(twice, (x + drift, y + drift))
+    expect once.count(css("dialog")) == 0
+    if outcome(twice) != outcome(once) { differing.push(exit) }
+  }
+
+  expect differing == []
+}
+
+test "no corner stays picked behind a dialog, even if the board never had the focus" {
+  tab = open_on_phone("1")
+
+  // A finger that wanders inside one cell picks it, but the browser doesn't take that for a tap.
+  tab.finger_down(css("#board"), 110.0, 110.0)
+  tab.finger_move(css("#board"), 190.0, 190.0)
+  tab.finger_up()
+  expect tab.count(css(".draft")) == 1
+  tab.tap(each("Puzzles", "How to play"))
+  tab.press("escape")
+  expect tab.count(css("dialog, .draft")) == 0
 }
