@@ -53,6 +53,15 @@ page. A phone on its side has the board on the left. An upright one has it at fu
 tree under the buttons, and at 390×740 the tree's first two generations are in sight too. From
 320 pixels up, the page's name takes two lines at most.
 
+### Clicks and touches
+
+Choosing a puzzle or closing a dialog never changes any puzzle's outlines or marks, and never leaves
+anything half drawn.
+
+- After a click or tap that closes a dialog, or one on "Next puzzle", a second press within half a
+  second and 24 pixels does nothing. A press elsewhere works at once, and so does any key.
+- Opening a dialog lets go of anything half drawn.
+
 ## The rules
 
 1. A doll is a rectangle with exactly one face in its corners.
@@ -233,7 +242,7 @@ It's all in site/src.
 |-|-|
 | The rules, with their claims | grid, puzzle, board, nesting, sheet, sketch, unfinished |
 | Solving and making puzzles | solver, hints, generator, lessons, collection, catalog |
-| State | game, pen, opening, progress, sketchbook, sound |
+| State | game, pen, double_press, opening, progress, sketchbook, sound |
 | What to say and where to draw it | dolls, words, tree_layout |
 | The longer proofs | proofs/solver, proofs/hints, proofs/tree_layout |
 | Views, most with a style sheet of their own | app, play, board_view, board_art, marks_art, lids, family_tree, art, status, toolbar, shelf, help |

@@ -1,6 +1,7 @@
 // The frame of the page, around whichever puzzle is open.
 import icons { Icon }
 import ./art
+import ./double_press
 import ./help { HelpDialog }
 import ./play { Play }
 import ./progress
@@ -11,12 +12,17 @@ type Popup = shelf | help
 
 var popup: Popup? = none
 
+fn close_popup() {
+  @popup = none
+  double_press.drop_second_half()
+}
+
 view Page() {
-  <Play key={progress.current.code()} id={progress.current}>
+  <Play key={progress.current.code()} id={progress.current} is_covered={@popup is not none}>
     view masthead(session) {
       <Masthead/>
-      if @popup == :shelf { <ShelfDialog game={session} on.close={@popup = none}/> }
-      if @popup == :help { <HelpDialog on.close={@popup = none}/> }
+      if @popup == :shelf { <ShelfDialog game={session} on.close={close_popup()}/> }
+      if @popup == :help { <HelpDialog on.close={close_popup()}/> }
     }
   </Play>
 }

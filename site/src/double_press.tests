@@ -78,14 +78,17 @@ fn lead_up_to(tab: BrowserTab, exit: Exit) -> Pixel {
     tab.click(if exit is :close(name) | :outside(name) { name } else { "Puzzles" })
   }
 
-  match exit {
-    :tile(number) => center_of(tab, "{number}. {catalog.shelf[number - 1].title}")
-    :unfinished_tile => center_of(tab, css(".unfinished .tile"))
-    :today => center_of(tab, "Today's family")
-    :close(_) => center_of(tab, "Close")
-    :outside(_) => (tab.bounding_box(css("dialog")).x - 5.0, 300.0)
-    :next_puzzle => center_of(tab, "Next puzzle")
+  target = match exit {
+    :tile(number) => "{number}. {catalog.shelf[number - 1].title}"
+    :unfinished_tile => css(".unfinished .tile")
+    :today => "Today's family"
+    :close(_) => "Close"
+    :outside(_) => return (tab.bounding_box(css("dialog")).x - 5.0, 300.0)
+    :next_puzzle => "Next puzzle"
   }
+
+  tab.focus(target)  // This scrolls it into view.
+  center_of(tab, target)
 }
 
 // All that a press could have changed.
@@ -120,6 +123,9 @@ test "a double press that closes a dialog or opens a puzzle does just what a sin
     pointer.press(twice, (x, y))
     wait(gap)
     pointer.press(twice, (x + drift, y + drift))
+
+    // The board's cursor follows a mouse, whether or not it's pressed.
+    if pointer == :mouse { pointer.move(once, (x + drift, y + drift)) }
     expect once.count(css("dialog")) == 0
     if outcome(twice) != outcome(once) { differing.push(exit) }
   }
@@ -138,4 +144,29 @@ test "no corner stays picked behind a dialog, even if the board never had the fo
   tab.tap(each("Puzzles", "How to play"))
   tab.press("escape")
   expect tab.count(css("dialog, .draft")) == 0
+}
+
+test "only a press that's both soon and near is dropped, and none after a key" {
+  tab = open_tab("/?puzzle=2")
+  for (gap, across) in [(510ms, 0.0), (0ms, 25.0)] {
+    tab.click("Puzzles")
+    Pointer.mouse.press(tab, (464.0, 240.0))
+    wait(gap)
+    Pointer.mouse.press(tab, (464.0 + across, 240.0))
+    expect tab.count(css(".draft")) == 1
+  }
+
+  tab.click("How to play")
+  Pointer.mouse.press(tab, (464.0, 240.0))
+  tab.press("escape")
+  Pointer.mouse.press(tab, (464.0, 240.0))
+  expect tab.count(css(".draft")) == 1
+}
+
+test "a key works at once after a double click" {
+  tab = open_tab("/?puzzle=2")
+  tab.click("Puzzles")
+  press_twice(tab, :mouse, (464.0, 240.0))
+  tab.press_in("Pencil", "enter")
+  expect player.is_pencil_on(tab)
 }

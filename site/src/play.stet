@@ -12,7 +12,7 @@ import ./status { Status }
 import ./toolbar { Order, Toolbar }
 
 // The masthead is passed in, because only the outermost element hears every shortcut.
-pub view Play(id: PuzzleId, masthead: view(game)) {
+pub view Play(id: PuzzleId, is_covered: Bool, masthead: view(game)) {
   live level = id.level()
   live session =
     game(id, @level.puzzle, on.move: progress.forget_wrong_address(), on.solve: celebrate())
@@ -24,6 +24,12 @@ pub view Play(id: PuzzleId, masthead: view(game)) {
   task open_at_the_top {
     await next_draw()
     Window.scroll("html", 0, 0)
+  }
+
+  task lift_if_covered {
+    run while is_covered
+
+    @drawing.lift()
   }
 
   fn celebrate() {

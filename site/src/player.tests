@@ -50,6 +50,11 @@ pub fn Pointer.down(self, tab: BrowserTab, at: Pixel) {
   tab.pointer_down()
 }
 
+pub fn Pointer.move(self, tab: BrowserTab, to: Pixel) {
+  (target, x, y) = aim(tab, to)
+  if self == :finger { tab.finger_move(target, x, y) } else { tab.point_at(target, x, y) }
+}
+
 pub fn Pointer.up(self, tab: BrowserTab) {
   if self == :finger { tab.finger_up() } else { tab.pointer_up() }
 }

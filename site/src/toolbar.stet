@@ -1,6 +1,7 @@
 // The commands under the board, and their shortcuts.
 import icons { Icon }
 import widgets/shortcuts
+import ./double_press
 import ./game { game }
 
 pub type Order = undo | redo | start_over | pencil | ink | hint | open_again | next_puzzle
@@ -14,6 +15,12 @@ pub const commands: List<shortcuts.Command<Order>> = [
 ]
 
 pub view Toolbar(game: game, is_pencil_on: Bool, on.order: Order) {
+  // The next puzzle opens at the top of the page, which can bring its board under the pointer.
+  fn go_on() {
+    double_press.drop_second_half()
+    on.order(:next_puzzle)
+  }
+
   <div class="toolbar">
     if game.is_solved {
       <button on.click={on.order(:open_again)}>
@@ -31,7 +38,7 @@ pub view Toolbar(game: game, is_pencil_on: Bool, on.order: Order) {
       <Icon name={icons.eraser}/><span>"Start over"</span>
     </button>
     if game.is_solved {
-      <button class="primary" on.click={on.order(:next_puzzle)}>
+      <button class="primary" on.click={go_on()}>
         <span>"Next puzzle"</span><Icon name={icons.arrow_right}/>
       </button>
     } else {
