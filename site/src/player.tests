@@ -43,20 +43,20 @@ pub fn tap(tab: BrowserTab, place: Place) { drag(tab, place, place) }
 pub type Pointer = mouse | finger
 pub type Pixel = (F64, F64)
 
-pub fn Pointer.down(self, tab: BrowserTab, at: Pixel) {
+pub fn Pointer.down(self, tab: BrowserTab, at: Pixel, finger: Int = 1) {
   (target, x, y) = aim(tab, at)
-  if self == :finger { return tab.finger_down(target, x, y) }
+  if self == :finger { return tab.finger_down(target, x, y, finger: finger) }
   tab.point_at(target, x, y)
   tab.pointer_down()
 }
 
-pub fn Pointer.move(self, tab: BrowserTab, to: Pixel) {
+pub fn Pointer.move(self, tab: BrowserTab, to: Pixel, finger: Int = 1) {
   (target, x, y) = aim(tab, to)
-  if self == :finger { tab.finger_move(target, x, y) } else { tab.point_at(target, x, y) }
+  if self == :finger { tab.finger_move(target, x, y, finger: finger) } else { tab.point_at(target, x, y) }
 }
 
-pub fn Pointer.up(self, tab: BrowserTab) {
-  if self == :finger { tab.finger_up() } else { tab.pointer_up() }
+pub fn Pointer.up(self, tab: BrowserTab, finger: Int = 1) {
+  if self == :finger { tab.finger_up(finger: finger) } else { tab.pointer_up() }
 }
 
 pub fn Pointer.press(self, tab: BrowserTab, at: Pixel) {
