@@ -55,12 +55,19 @@ tree under the buttons, and at 390×740 the tree's first two generations are in 
 
 ### Clicks and touches
 
-Choosing a puzzle or closing a dialog never changes any puzzle's outlines or marks, and never leaves
-anything half drawn.
+These two rules must always hold:
+
+- Choosing a puzzle, closing a dialog or zooming never changes any puzzle's outlines or marks, and
+  never leaves anything half drawn.
+- However the page is zoomed, fingers can get back to the message and the buttons.
+
+And they work like this:
 
 - After a click or tap that closes a dialog, or one on "Next puzzle", a second press within half a
   second and 24 pixels does nothing. A press elsewhere works at once, and so does any key.
-- Opening a dialog lets go of anything half drawn.
+- One finger on the board draws, zoomed or not. Two zoom and move the page, and from when the second
+  lands anywhere until the last one lifts, none of them draws, rubs out or marks.
+- Opening a dialog, a second finger and any other way of zooming all let go of anything half drawn.
 
 ## The rules
 

@@ -102,6 +102,13 @@ try {
   await slide([{ x: 75, y: 20 }, { x: 75, y: 130 }], [{ x: 75, y: 270 }, { x: 75, y: 160 }])
   await expectSoon(`visualViewport.scale < 1.01 && ${allInSight}`)
   assert.equal(await ask(drawn), "outline zoya 292")
+
+  // A trackpad's pinch, which is the wheel with Ctrl, lets go of a corner.
+  const corner = await cell(8, 9)
+  await slide([corner, corner])
+  await expectSoon(`${drawn}.includes("draft")`)
+  await send("Input.dispatchMouseEvent", { type: "mouseWheel", ...corner, deltaX: 0, deltaY: -10, modifiers: 2 })
+  await expectSoon(`${drawn} === "outline zoya 292"`)
 } finally {
   const closed = once(chromium, "close")
   chromium.kill()

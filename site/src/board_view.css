@@ -8,7 +8,9 @@
 }
 
 svg { display: block; width: 100%; overflow: visible; user-select: none }
-svg.playing { cursor: crosshair; touch-action: none }
+
+/* One finger draws, and two are left to the browser, to zoom and move the page. */
+svg.playing { cursor: crosshair; touch-action: pinch-zoom }
 
 .draft { fill: var(--paint); fill-opacity: .16; stroke: var(--paint); stroke-width: 8 }
 .draft.faceless { --paint: var(--faint); stroke-dasharray: 16 12 }

@@ -1,5 +1,6 @@
 // Turns drags and taps into outlines, or into marks while it's a pencil. An outline or a reach is
 // drawn by one drag, or by tapping two corners.
+import browser
 import ./game { game }
 import ./grid { Cell, Outline }
 import ./nesting
@@ -24,8 +25,22 @@ pub helper pen(game: game) {
     lift()
   }
 
+  var pixel_ratio = window.device_pixel_ratio
+
+  task lift_for_zooming {
+    // A finger is only primary if it lands alone. This hears it anywhere, and after the board has.
+    window.on_pointerdown(event => if not event.is_primary { lift() })
+
+    // A pinch on a trackpad comes as Ctrl and the wheel, and the browser's own zoom as a new size.
+    window.on_wheel(event => if event.ctrl_key { lift() }, passive: true)
+    window.on_resize(_ => {
+      if window.device_pixel_ratio != @pixel_ratio { lift() }
+      @pixel_ratio = window.device_pixel_ratio
+    })
+  }
+
   pub fn press_down(pointer: Int, cell: Cell) {
-    // A second finger is more likely to be a slip or a pinch than a corner.
+    // A finger and a mouse at once are more likely to be a slip than two corners.
     if @press is some(held) and held.pointer != pointer { return lift() }
     if game.is_solved { return }
     @press = Press { pointer, cell }

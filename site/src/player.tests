@@ -52,7 +52,11 @@ pub fn Pointer.down(self, tab: BrowserTab, at: Pixel, finger: Int = 1) {
 
 pub fn Pointer.move(self, tab: BrowserTab, to: Pixel, finger: Int = 1) {
   (target, x, y) = aim(tab, to)
-  if self == :finger { tab.finger_move(target, x, y, finger: finger) } else { tab.point_at(target, x, y) }
+  if self == :finger {
+    tab.finger_move(target, x, y, finger: finger)
+  } else {
+    tab.point_at(target, x, y)
+  }
 }
 
 pub fn Pointer.up(self, tab: BrowserTab, finger: Int = 1) {

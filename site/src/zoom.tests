@@ -1,6 +1,6 @@
 // Two fingers are the browser's. A test's zoom ends when the last one lifts, so test/zoom.mjs has
-// what a page that stays zoomed does.
-import test_tabs { BrowserTab, css }
+// what a page that stays zoomed does. It has a trackpad too, since a test's wheel has no Ctrl.
+import test_tabs { BrowserTab, css, open_tab }
 import ./helpers { box }
 import ./player { Pixel, Pointer, open_on_phone, outline }
 
@@ -99,4 +99,14 @@ test "from when a second finger lands until the last one lifts, nothing is drawn
   }
 
   expect harmful == []
+}
+
+test "the browser's own zoom lets go of a corner, but scrolling or resizing doesn't" {
+  tab = open_tab("/")
+  player.tap(tab, (1, 1))
+  tab.scroll_by(css("#board"), 0.0, 10.0)
+  tab.resize(1000, 800)
+  expect tab.count(css(".draft")) == 1
+  tab.resize(800, 640, pixel_ratio: 1.25)
+  expect tab.count(css(".draft")) == 0
 }
