@@ -65,6 +65,9 @@ And they work like this:
 
 - After a click or tap that closes a dialog, or one on "Next puzzle", a second press within half a
   second and 24 pixels does nothing. A press elsewhere works at once, and so does any key.
+- A press that never strays more than 8 pixels from where it began is a tap on the cell where it
+  began, by finger or mouse, with the pencil on or off. So is one that never leaves that cell. Those
+  are the page's own pixels, which grow as it's zoomed.
 - One finger on the board draws, zoomed or not. Two zoom and move the page, and from when the second
   lands anywhere until the last one lifts, none of them draws, rubs out or marks.
 - Opening a dialog, a second finger and any other way of zooming all let go of anything half drawn.

@@ -7,7 +7,7 @@ import ./grid { Cell, Coordinate, Outline }
 import ./lids { Lids }
 import ./marks_art
 import ./opening { opening }
-import ./pen { pen }
+import ./pen { Spot, pen }
 import ./puzzle { Side }
 import ./words
 
@@ -50,8 +50,8 @@ pub view BoardView(game: game, pen: pen, opening: opening, is_first_lesson: Bool
       }
       on.keydown={press_key(event)}
       on.blur={pen.lift()}
-      on.pointerdown={if event.button == 0 { pen.press_down(event.id, cell_under(event, @side)) }}
-      on.pointermove={pen.move_to(event.id, cell_under(event, @side))}
+      on.pointerdown={if event.button == 0 { pen.press_down(event.id, spot_under(event, @side)) }}
+      on.pointermove={pen.move_to(event.id, spot_under(event, @side))}
       on.pointerup={pen.release(event.id)}
       on.pointercancel={pen.lift()}
     >
@@ -79,8 +79,9 @@ pub view BoardView(game: game, pen: pen, opening: opening, is_first_lesson: Bool
 }
 
 // A drag that leaves the board stays on its edge.
-fn cell_under(event: PointerEvent, side: Side) -> Cell {
-  Cell { column: line_at(event.x, event.width, side), row: line_at(event.y, event.height, side) }
+fn spot_under(event: PointerEvent, side: Side) -> Spot {
+  (column, row) = (line_at(event.x, event.width, side), line_at(event.y, event.height, side))
+  Spot { cell: Cell { column, row }, x: event.x, y: event.y }
 }
 
 fn line_at(offset: F64, extent: F64, side: Side) -> Coordinate {

@@ -5,7 +5,23 @@ import ./game { game }
 import ./grid { Cell, Outline }
 import ./nesting
 
-data Press { pointer: Int, cell: Cell, has_moved: Bool = false }
+// A press can stray this many pixels from where it began, and still be a tap there.
+const slip_pixels = 8.0
+
+// Where a pointer is, both as a cell and in pixels from the board's corner.
+pub data Spot { cell: Cell, x: F64, y: F64 }
+
+data Press { pointer: Int, start: Spot, has_strayed: Bool = false, has_left_cell: Bool = false }
+
+fn Press.is_drag(self) -> Bool { @has_strayed and @has_left_cell }
+
+fn Press.moved_to(self, spot: Spot) -> Press {
+  Press {
+    ..self,
+    has_strayed: @has_strayed or (spot.x - @start.x).hypot(spot.y - @start.y) > slip_pixels,
+    has_left_cell: @has_left_cell or spot.cell != @start.cell,
+  }
+}
 
 pub helper pen(game: game) {
   pub var is_pencil = false
@@ -16,7 +32,7 @@ pub helper pen(game: game) {
   var press: Press? = none
 
   pub live draft = @anchor.map(corner => Outline.between(corner, @cursor))
-  pub live is_dragging = @press?.has_moved else false
+  pub live is_dragging = @press is some(held) and held.is_drag()
 
   // Another tab can solve the puzzle in the middle of an outline.
   task lift_if_solved {
@@ -39,31 +55,31 @@ pub helper pen(game: game) {
     })
   }
 
-  pub fn press_down(pointer: Int, cell: Cell) {
+  pub fn press_down(pointer: Int, spot: Spot) {
     // A finger and a mouse at once are more likely to be a slip than two corners.
     if @press is some(held) and held.pointer != pointer { return lift() }
     if game.is_solved { return }
-    @press = Press { pointer, cell }
-    @cursor = cell
+    @press = Press { pointer, start: spot }
+    @cursor = spot.cell
   }
 
-  pub fn move_to(pointer: Int, cell: Cell) {
+  pub fn move_to(pointer: Int, spot: Spot) {
     if @press is some(held) {
       if held.pointer != pointer { return }
-      if not held.has_moved and cell != held.cell {
-        begin_at(held.cell)
-        @press = Press { ..held, has_moved: true }
-      }
+      moved = held.moved_to(spot)
+      @press = moved
+      if not moved.is_drag() { return }
+      if not held.is_drag() { begin_at(held.start.cell) }
     }
 
-    @cursor = cell
+    @cursor = spot.cell
   }
 
   pub fn release(pointer: Int) {
     held = @press else return
     if held.pointer != pointer { return }
     @press = none
-    if held.has_moved { finish() } else { tap() }
+    if held.is_drag() { finish() } else { tap() }
   }
 
   // Gives up the outline that's being drawn.
