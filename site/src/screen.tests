@@ -194,3 +194,16 @@ test "the page's name takes two lines at most" {
     expect not screen.tab.overflows_horizontally(css("header"))
   }
 }
+
+test "a window that's narrow and low has room for a refusal, a hint and the five buttons" {
+  set_time_limit(120s)
+  (width, height) = each((533, 320), (480, 320), (412, 390), (360, 390), (320, 480))
+  phone = open_screen(width, height, "24")
+  phone.swipe((2, 5), (3, 6))
+  expect status(phone.tab) == "A doll needs a face in one of her corners."
+  expect phone.shows(css("#board, .refusal, .toolbar button"))
+  expect phone.tab.count(css(".toolbar button")) == 5
+  phone.tab.click("Hint")
+  expect phone.shows("Draw it for me")
+  expect_playable(phone)
+}
