@@ -207,3 +207,51 @@ test "a window that's narrow and low has room for a refusal, a hint and the five
   expect phone.shows("Draw it for me")
   expect_playable(phone)
 }
+
+fn is_promised(width: Int, height: Int) -> Bool {
+  [(480, 320), (360, 390), (320, 480)].any(least => width >= least.0 and height >= least.1)
+}
+
+test "every window that's promised shows the board, the whole message and the five buttons" {
+  set_time_limit(240s)
+  screen = open_screen(1280, 800, "2", has_touch: each(true, false))
+
+  // The longest message of all is a hint that comes after a wrong address.
+  if each(false, true) {
+    screen.tab.visit("/?puzzle=none")
+    screen.tab.press("h")
+    expect status(screen.tab).starts_with("The address") and screen.tab.is_visible("Draw it for me")
+  }
+
+  var cramped = List<(Int, Int)>()
+  for width in [320, 360, 420, 479, 480, 539, 540, 759, 760, 1280] {
+    for height in [320, 389, 390, 401, 449, 480, 499, 500, 620] {
+      if not is_promised(width, height) { continue }
+      screen.tab.resize(width, height)
+      parts = css("#board, #status, .toolbar button")
+      boxes = screen.tab.bounding_boxes(parts)
+      if not (Screen { ..screen, width, height }).shows(parts) { cramped.push((width, height)) }
+      for index, box in boxes { expect not boxes[..index].any(other => other.overlaps(box)) }
+      expect boxes.size == 7 and boxes[0].width >= 130.0
+      expect (boxes[0].width - boxes[0].height).abs() < 1.0
+    }
+  }
+
+  expect cramped == []
+}
+
+test "the board doesn't shrink in a window that has just enough room for it" {
+  set_time_limit(120s)
+  (width, height, has_touch, size) = each(
+    (480, 490, true, 278.6),
+    (412, 461, false, 263.4),
+    (539, 499, true, 282.1),
+    (759, 500, true, 275.7),
+    (760, 500, true, 235.6),
+    (540, 320, true, 242.7),
+  )
+
+  screen = open_screen(width, height, "24", has_touch: has_touch)
+  expect_playable(screen)
+  expect screen.tab.bounding_box(css("#board")).width >= size
+}
