@@ -48,10 +48,11 @@ a doll covers at least a rectangle, and a *depth* says how many dolls will surro
 Once your reaches have grown into the dolls themselves, "Ink my reaches" under the board, or I, draws
 them all in one move.
 
-The board, the message and the buttons are in sight together, and a puzzle opens at the top of the
-page. A phone on its side has the board on the left. An upright one has it at full width, with the
-tree under the buttons, and at 390×740 the tree's first two generations are in sight too. From
-320 pixels up, the page's name takes two lines at most.
+The whole board, the whole message and the five buttons are in sight together in every window that's
+at least 480×320, 360×390 or 320×480, and a puzzle opens at the top of the page. The board shrinks
+only as far as that needs. A phone on its side has it on the left. An upright one has it at full
+width if there's room, with the tree under the buttons, and at 390×740 the tree's first two
+generations are in sight too. From 320 pixels up, the page's name takes two lines at most.
 
 ### Clicks and touches
 

@@ -1,6 +1,7 @@
 .tray {
-  justify-self: center;
-  width: var(--board-size);
+  height: 100%;
+  aspect-ratio: 1;
+  margin: 0 auto;
   padding: clamp(6px, 1.6vw, 14px);
   border-radius: 20px;
   background: var(--paper);

@@ -64,12 +64,14 @@ pub view Play(id: PuzzleId, is_covered: Bool, masthead: view(game)) {
     <main tabindex="-1" autofocus>
       <section class="play" aria-label="The puzzle">
         <Heading id={id} title={@level.title} on.skip={carry_out(:next_puzzle)}/>
-        <BoardView
-          game={@session}
-          pen={@drawing}
-          opening={@finale}
-          is_first_lesson={id == :on_shelf(1)}
-        />
+        <div class="board-room">
+          <BoardView
+            game={@session}
+            pen={@drawing}
+            opening={@finale}
+            is_first_lesson={id == :on_shelf(1)}
+          />
+        </div>
         <Status
           game={@session}
           pen={@drawing}
