@@ -1,6 +1,10 @@
 // What a screen reader is told of the rings.
 import test_tabs { BrowserTab, css, open_tab }
-import ./player { Place, point, status }
+import ./catalog
+import ./dolls
+import ./helpers { at, box, depth }
+import ./player { Place, drag, is_ringed, point, status, tap }
+import ./puzzle { Puzzle }
 
 with test_tabs
 
@@ -33,4 +37,66 @@ test "several clues are told in reading order, and the message doesn't show them
   expect announced(tab) == "{message} The ringed clues are {clues}."
   expect status(tab) == message
   expect tab.has_text(css(".play [role=status] .sr-only"), clues)
+}
+
+// Compares what's read out with the rings in the picture. Only the dashed ones are a hint's clues.
+fn expect_rings_are_told(tab: BrowserTab, clues: Puzzle) {
+  var names = clues.numbers.map(it => (it.cell, "the {it.depth}"))
+  for doll, face in clues.faces { names.push((face.cell, "{dolls.name(doll)}'s face")) }
+  said = announced(tab).strip_prefix(status(tab)) else panic("the message comes first")
+  var told = 0
+  for (cell, name) in names {
+    is_told = said.contains("{name} in row {cell.row + 1}, column {cell.column + 1}.")
+      or said.contains("{name} in row {cell.row + 1}, column {cell.column + 1};")
+    expect is_told == is_ringed(tab, "reason", (cell.column, cell.row))
+    told += Int(is_told)
+  }
+
+  expect told == tab.count(css(".spotlight.reason"))
+    and told == said.words().list().count(it => it == "row")
+}
+
+fn expect_rings_are_read(tab: BrowserTab, places: [Place]) {
+  for place in places {
+    has_ring = tab.count(css(".spotlight{player.in_cell(place)}")) > 0
+    expect read_at(tab, place).contains("Ringed.") == has_ring
+  }
+}
+
+test "at every hint of a game, a screen reader is told of exactly the clues that are ringed" {
+  set_time_limit(120s)
+  number = each(1, 2, 3, 4, 9, 16, 22, 24)
+  clues = catalog.shelf[number - 1].puzzle
+  tab = open_tab("/?puzzle={number}")
+  tab.click("Sound")  // With no sound to make, the page can run in the simulated browser.
+  for _ in clues.faces {
+    tab.press("h")
+    expect_rings_are_told(tab, clues)
+    tab.click("Draw it for me")
+    expect announced(tab) == status(tab)
+  }
+}
+
+test "a cell is read as ringed for just as long as it has a ring, whatever that's for" {
+  set_time_limit(120s)
+  tab = open_tab("/?puzzle=2")
+  places: List<Place> = [(1, 1), (3, 1), (4, 1), (2, 3), (4, 3), (4, 4), (5, 5), (0, 0)]
+  for step, rings in [4, 4, 0, 1, 1, 1, 0] {
+    match step {
+      0 => tab.press("h")
+      1 => tap(tab, (2, 3))           // A hint's rings stay while a corner is picked.
+      2 => drag(tab, (0, 2), (0, 3))  // A refusal hides them.
+      3 => player.store(tab, "2", [box(4, 1, 4, 2)])
+      4 => player.store_marked(tab, "2", [], [depth(at(0, 0), 0)])
+      5 => {
+        drag(tab, (4, 1), (4, 3))
+        drag(tab, (2, 3), (3, 2))
+      }
+      else => tab.click("Undo")
+    }
+
+    expect tab.count(css(".spotlight")) == rings
+    expect_rings_are_read(tab, places)
+    expect_rings_are_told(tab, catalog.shelf[1].puzzle)
+  }
 }
