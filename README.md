@@ -35,6 +35,11 @@ from the start. So is one whose sum is wrong: a doll's count and the counts of a
 her add up to the number of those faces. Sleeping dolls show their names on the shelf under the
 family tree.
 
+A screen reader is told of exactly the clues that a hint rings, after the message and in reading
+order: each one's number or whose face it is, and its row and column. The doll or mark that a hint is
+about has a ring too, but the message names it, so it isn't one of those clues. Any cell that has a
+ring, even for a refusal, is read as "Ringed" for as long as that shows.
+
 The Pencil button, or P, switches to marks for what you've only half worked out. A *reach* says that
 a doll covers at least a rectangle, and a *depth* says how many dolls will surround a cell.
 
@@ -222,6 +227,8 @@ and sharing it between tabs.
 - Its rings are enough to find her outline by ruling the others out. You may need every face's place
   and count, and the dolls already drawn. But you need no number without a ring, and no other
   sleeping doll as an obstacle unless she's ringed.
+- The list of ringed clues, which both the picture and a screen reader go by, has all of a hint's
+  clues and no others. Finding their cells, and drawing and saying them, are only tested.
 
 ## What's only tested
 
@@ -254,7 +261,7 @@ It's all in site/src.
 | The rules, with their claims | grid, puzzle, board, nesting, sheet, sketch, unfinished |
 | Solving and making puzzles | solver, hints, generator, lessons, collection, catalog |
 | State | game, pen, double_press, opening, progress, sketchbook, sound |
-| What to say and where to draw it | dolls, words, tree_layout |
+| What to say and where to draw it | dolls, rings, words, tree_layout |
 | The longer proofs | proofs/solver, proofs/hints, proofs/tree_layout |
 | Views, most with a style sheet of their own | app, play, board_view, board_art, marks_art, lids, family_tree, art, status, toolbar, shelf, help |
 

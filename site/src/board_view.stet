@@ -9,6 +9,7 @@ import ./marks_art
 import ./opening { opening }
 import ./pen { Spot, pen }
 import ./puzzle { Side }
+import ./rings { Rings }
 import ./words
 
 pub view BoardView(game: game, pen: pen, opening: opening, is_first_lesson: Bool) {
@@ -67,14 +68,14 @@ pub view BoardView(game: game, pen: pen, opening: opening, is_first_lesson: Bool
       }
       if is_first_lesson and game.is_blank and pen.draft is none { <Demo/> }
       if not game.is_solved { <Handles board={game.board}/> }
-      <Spotlights game={game}/>
+      <Spotlights ringed={game.ringed}/>
       <marks_art.Depths sheet={game.sheet}/>
       <board_art.Numbers board={game.board}/>
       <board_art.Faces board={game.board}/>
       if opening.is_showing { <Lids board={game.board} shut={opening.shut}/> }
       <Frame class="cursor" outline={Outline.between(pen.cursor, pen.cursor)} inset={2}/>
     </svg>
-    <p id="cursor-words" aria-live="polite" class="sr-only">{words.cell(game.sheet, pen.cursor)}</p>
+    <p id="cursor-words" aria-live="polite" class="sr-only">{words.cell(game.sheet, game.ringed, pen.cursor)}</p>
   </div>
 }
 
@@ -128,30 +129,9 @@ fn verdict(board: Board, outline: Outline) -> Verdict {
   :owned_by(doll)
 }
 
-// Rings the doll or mark that a refusal or a hint names, and the clues that a hint rests on.
-view Spotlights(game: game) {
-  puzzle = game.board.puzzle
-
-  if game.refusal is some(why) {
-    if why is :outline(:clashes(_, doll)) {
-      <Spotlight kind="subject" cell={puzzle.faces[doll].cell}/>
-    } else if why is :not_inked(first, _) {
-      <Spotlight kind="subject" cell={puzzle.faces[first.doll].cell}/>
-    }
-  } else if game.hint is some(:mistake(doll)) {
-    <Spotlight kind="subject" cell={puzzle.faces[doll].cell}/>
-  } else if game.hint is some(:wrong_mark(note)) {
-    <Spotlight kind="subject" cell={note.cell}/>
-  } else if game.hint is some(:forced(doll, _, reasons)) {
-    <Spotlight kind="subject" cell={puzzle.faces[doll].cell}/>
-    for index, reason in reasons key index {
-      cell = match reason {
-        :number(number) => puzzle.numbers[number].cell
-        :doll(other) => puzzle.faces[other].cell
-      }
-      <Spotlight kind="reason" cell={cell}/>
-    }
-  }
+view Spotlights(ringed: Rings) {
+  if ringed.subject is some(cell) { <Spotlight kind="subject" cell={cell}/> }
+  for index, clue in ringed.clues key index { <Spotlight kind="reason" cell={clue.cell}/> }
 }
 
 view Spotlight(kind: Literal, cell: Cell) {

@@ -7,6 +7,7 @@ import ./grid { Cell, Outline }
 import ./hints
 import ./nesting
 import ./puzzle { Puzzle }
+import ./rings { Rings }
 import ./sheet { Objection, Sheet, Stroke }
 import ./sketch { Sketch, key_for }
 import ./sound
@@ -55,6 +56,14 @@ pub helper game(id: PuzzleId, puzzle: Puzzle, on.move, on.solve) {
 
   var wants_hint = false
   pub live hint = if @wants_hint { hints.hint(@sheet) } else { none }
+
+  pub live ringed = if @refusal is some(why) {
+    rings.for_refusal(puzzle, why)
+  } else if @hint is some(advice) {
+    rings.for_hint(puzzle, advice)
+  } else {
+    Rings {}
+  }
 
   pub fn ask_for_hint() {
     @refusal = none

@@ -7,7 +7,14 @@ import ./progress
 import ./words
 
 pub view Status(game: game, pen: pen, opening: opening, tip: Str, on.ink) {
-  <p id="status" class.solved={game.is_solved} role="status">
+  <div role="status">
+    <Message game={game} pen={pen} opening={opening} tip={tip} on.ink={on.ink()}/>
+    <p class="sr-only">{words.ringed_clues(game.board.puzzle, game.ringed)}</p>
+  </div>
+}
+
+view Message(game: game, pen: pen, opening: opening, tip: Str, on.ink) {
+  <p id="status" class.solved={game.is_solved}>
     if progress.was_address_wrong {
       <span class="wrong-address">
         "The address given names no puzzle, so this one has opened instead. "

@@ -5,6 +5,7 @@ import ./grid { Cell }
 import ./hints { Hint }
 import ./nesting
 import ./puzzle { Puzzle }
+import ./rings { Rings }
 import ./sheet { Misfit, Objection, Sheet }
 import ./unfinished { Count }
 
@@ -61,8 +62,24 @@ pub fn hint(puzzle: Puzzle, advice: Hint) -> Text {
   }
 }
 
+// Says which clues a hint rings, for someone who can't see the board.
+pub fn ringed_clues(puzzle: Puzzle, ringed: Rings) -> Text {
+  var clues = ringed.clues.map(clue => {
+    what = match clue.reason {
+      :number(number) => "the {puzzle.numbers[number].depth}"
+      :doll(doll) => "{name(doll)}'s face"
+    }
+
+    "{what} in row {clue.cell.row + 1}, column {clue.cell.column + 1}"
+  })
+
+  last = clues.pop() else return ""
+  if clues.is_empty() { return "The ringed clue is {last}." }
+  "The ringed clues are {clues.join("; ")}; and {last}."
+}
+
 // Describes a cell for someone who can't see the board.
-pub fn cell(sheet: Sheet, place: Cell) -> Text {
+pub fn cell(sheet: Sheet, ringed: Rings, place: Cell) -> Text {
   board = sheet.board
   clue = if board.puzzle.doll_at(place) is some(doll) {
     "{name(doll)}'s face, {board.puzzle.faces[doll].children}"
@@ -73,7 +90,9 @@ pub fn cell(sheet: Sheet, place: Cell) -> Text {
   }
 
   around = nesting.depth_at(board, place).with_noun("doll", "dolls")
-  "Row {place.row + 1}, column {place.column + 1}: {clue}. Inside {around}.{marks(sheet, place)}"
+  ring = if ringed.has(place) { " Ringed." } else { "" }
+  (row, column) = (place.row + 1, place.column + 1)
+  "Row {row}, column {column}: {clue}.{ring} Inside {around}.{marks(sheet, place)}"
 }
 
 fn marks(sheet: Sheet, place: Cell) -> Text {
