@@ -3,7 +3,8 @@
 import assert from "node:assert/strict"
 import { spawn } from "node:child_process"
 import { once } from "node:events"
-import { existsSync, mkdtempSync, readFileSync, rmSync } from "node:fs"
+import { existsSync, mkdtempSync, readFileSync } from "node:fs"
+import { rm } from "node:fs/promises"
 import { createServer } from "node:http"
 import { tmpdir } from "node:os"
 import { extname, join } from "node:path"
@@ -114,5 +115,5 @@ try {
   chromium.kill()
   await closed
   server.close()
-  rmSync(profile, { recursive: true, force: true, maxRetries: 10 })
+  await rm(profile, { recursive: true, force: true, maxRetries: 10 })
 }
