@@ -11,7 +11,7 @@ and says so until your next move or another puzzle. Your outlines and pencil mar
 browser as you draw.
 
     stet run --watch    # serves it at http://127.0.0.1:8080
-    stet test           # needs Node 22.15 or later, and Chromium
+    stet test --scripts # needs Node 22.15 or later, and Chromium
     stet prove
     stet release        # writes the site to site/dist
 
@@ -77,6 +77,14 @@ And they work like this:
 - One finger on the board draws, zoomed or not. Two zoom and move the page, and from when the second
   lands anywhere until the last one lifts, none of them draws, rubs out or marks.
 - Opening a dialog, a second finger and any other way of zooming all let go of anything half drawn.
+
+### Limits
+
+- The notice of a failed save doesn't come back in that puzzle once it's dismissed.
+- A save that can't be read opens blank.
+- "Your last puzzle" is the last one opened in any tab.
+- P, H and I need a Latin keyboard layout.
+- What's promised to be in sight is for the browser's default font size.
 
 ## The rules
 
@@ -243,10 +251,11 @@ and sharing it between tabs.
 - All that's on the screen: turning gestures into outlines and marks, drawing the marks and reading
   them out, showing which clues are met, the messages and their links, the tree's columns, lines,
   names and empty places, the steps of the opening, the browser's storage, Undo, that a solved board
-  ignores drawing, the tiles in Puzzles, what's in sight on screens of 19 sizes from 320 pixels up,
-  and playing in two tabs. Four tests play generated moves on the page, with the pencil and without,
-  some of them inkings and some another tab's, and compare what it shows with a separate model of
-  the rules.
+  ignores drawing, the tiles in Puzzles, what's in sight in about 100 sizes of window, and playing
+  in two tabs. Four tests play generated moves on the page, with the pencil and without, some of
+  them inkings and some another tab's, and compare what it shows with a separate model of the rules.
+- Double presses, taps that slip and zooming, with emulated touch, and the text that a screen reader
+  is given. No real phone or screen reader has been tried.
 
 The solver and the hints are also compared with a separate, exhaustive search, and the rings with a
 separate, slow player. The sounds, and the motion between one step of an animation and the next,
@@ -254,7 +263,7 @@ aren't tested.
 
 ## The code
 
-It's all in site/src.
+It's all in site/src, apart from test/zoom.mjs, which plays the built page while it's zoomed in.
 
 | Part | Files |
 |-|-|
@@ -274,4 +283,5 @@ The page uses Stet's look, icons, dialog, shortcuts and extra/undo. It leaves th
 
 - extra/tree_view draws rows to open and select, and the family tree is a picture whose dolls move.
 - toasts would put a message in the window's corner, and these belong under the board until the next move.
-- extra/zoomable pans with drags and arrow keys, which here draw. The largest board fits a phone.
+- extra/zoomable pans with drags and arrow keys, which here draw. The browser zooms the page.
+- extra/gestures moves a picture under the fingers, and here two fingers are the browser's.
