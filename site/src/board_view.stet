@@ -75,7 +75,9 @@ pub view BoardView(game: game, pen: pen, opening: opening, is_first_lesson: Bool
       if opening.is_showing { <Lids board={game.board} shut={opening.shut}/> }
       <Frame class="cursor" outline={Outline.between(pen.cursor, pen.cursor)} inset={2}/>
     </svg>
-    <p id="cursor-words" aria-live="polite" class="sr-only">{words.cell(game.sheet, game.ringed, pen.cursor)}</p>
+    <p id="cursor-words" aria-live="polite" class="sr-only">
+      {words.cell(game.sheet, game.ringed, pen.cursor)}
+    </p>
   </div>
 }
 
