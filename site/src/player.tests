@@ -1,6 +1,6 @@
 // What a player does to the page and sees on it, for the page tests.
 import json
-import test_tabs { BrowserTab, css, open_blank_tab, open_tab }
+import test_tabs { BoundingBox, BrowserTab, css, open_blank_tab, open_tab }
 import ./grid { Outline }
 import ./sheet { Note }
 
@@ -68,9 +68,18 @@ pub fn Pointer.press(self, tab: BrowserTab, at: Pixel) {
   @up(tab)
 }
 
-// A step has to name an element, and an open dialog is the only one that it can reach.
+// A step has to name an element, which it scrolls into view. An open dialog is the only one that it
+// can reach, and naming the whole page would scroll it to the top.
 fn aim(tab: BrowserTab, at: Pixel) -> (Text, F64, F64) {
-  target = css(if tab.count(css("dialog")) > 0 { "dialog" } else { "html" })
+  spot = BoundingBox { x: at.0, y: at.1, width: 1.0, height: 1.0 }
+  target = if tab.count(css("dialog")) > 0 {
+    css("dialog")
+  } else if tab.bounding_box(css(".toolbar")).overlaps(spot) {
+    css(".toolbar")
+  } else {
+    css("html")
+  }
+
   box = tab.bounding_box(target)
   (target, at.0 - box.x, at.1 - box.y)
 }
