@@ -203,3 +203,30 @@ test "a hint rings a sleeping doll who's in another's way, but only if she's nee
   tab.click("Hint")
   expect status(tab).starts_with("Only one outline suits Olga.") and rings(tab, 5) == ["4,4"]
 }
+
+test "a save that has an outline, a reach and a depth opens with all three" {
+  tab = open_tab("/")
+  saved = `{"outlines":[{"left":0,"top":0,"right":5,"bottom":5}],"notes":[`
+    + `{"cell":{"column":2,"row":3},"mark":{"reach":{"column":1,"row":2}}},`
+    + `{"cell":{"column":3,"row":3},"mark":{"depth":1}}]}`
+  tab.store(:local, "sketch-2", saved)
+  tab.visit("/?puzzle=2")
+  expect outline(tab, "nina") == (0, 0, 5, 5) and player.reach_of(tab, "vera") == (1, 2, 2, 3)
+  expect player.penciled(tab, (3, 3)) == 1
+  expect status(tab) == "1 of 3 dolls drawn. Ink my reaches"
+}
+
+test "the notice of a failed save stays dismissed until another puzzle can't be saved" {
+  notice = "Your changes couldn't be saved on this device."
+  tab = open_tab("/?puzzle=2")
+  tab.set_storage_full(true)
+  drag(tab, (5, 5), (0, 0))
+  expect tab.has_text(css("body"), notice)
+  tab.click("Dismiss")
+  drag(tab, (4, 1), (4, 3))
+  expect outline(tab, "nina") == (0, 0, 5, 5) and outline(tab, "olga") == (4, 1, 4, 3)
+  expect not tab.has_text(css("body"), notice)
+  tab.click("Skip to the next puzzle")
+  drag(tab, (0, 6), (6, 0))
+  expect tab.has_text(css("body"), notice)
+}

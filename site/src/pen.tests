@@ -180,3 +180,30 @@ test "a corner that's been picked is let go when another tab solves the puzzle" 
   player.store(tab, "1", [box(0, 0, 4, 4), box(1, 1, 3, 2)])
   expect status(tab) == "Solved! Every doll is in her place." and tab.count(css(".draft")) == 0
 }
+
+test "Backspace rubs out the innermost doll too, and the lesson's tip comes back" {
+  tab = open_tab("/?puzzle=1")
+  tip = status(tab)
+  drag(tab, (0, 0), (4, 4))
+  drag(tab, (1, 1), (2, 2))
+  expect status(tab) == "Every doll is drawn, but 1 number disagrees."
+  tab.press("backspace")
+  expect outline(tab, "vera") is none and outline(tab, "olga") == (0, 0, 4, 4)
+  expect status(tab) == tip and tip.starts_with("Drag from a face")
+}
+
+test "a drag with no face is faint while it's held, but the pencil's shows that it will be refused" {
+  tab = open_tab("/?puzzle=2")
+  for (look, said) in [
+    ("faceless", "A doll needs a face in one of her corners."),
+    ("refused", "The pencil is on, and a reach has to start at a sleeping face."),
+  ] {
+    point(tab, (0, 0))
+    tab.pointer_down()
+    point(tab, (1, 2))
+    expect frame(tab, ".draft.{look}") == (0, 0, 1, 2) and tab.count(css(".draft")) == 1
+    tab.pointer_up()
+    expect status(tab) == said
+    tab.click("Pencil")
+  }
+}

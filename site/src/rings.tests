@@ -100,3 +100,12 @@ test "a cell is read as ringed for just as long as it has a ring, whatever that'
     expect_rings_are_told(tab, catalog.shelf[1].puzzle)
   }
 }
+
+test "a hint that needs no clue rings only her face, and tells a screen reader of none" {
+  tab = open_tab("/?puzzle=6")
+  tab.press("h")
+  expect status(tab) == "Only one outline suits Olga. The faces alone will show it. Draw it for me"
+  expect is_ringed(tab, "subject", (0, 0)) and tab.count(css(".spotlight")) == 1
+  expect announced(tab) == status(tab)
+  expect read_at(tab, (0, 0)) == "Row 1, column 1: Olga's face, 2. Ringed. Inside 0 dolls."
+}

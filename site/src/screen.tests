@@ -255,3 +255,34 @@ test "the board doesn't shrink in a window that has just enough room for it" {
   expect_playable(screen)
   expect screen.tab.bounding_box(css("#board")).width >= size
 }
+
+test "the board is to the left of the message in a low window, and above it in a taller one" {
+  set_time_limit(120s)
+  tab = open_screen(1280, 800, "2").tab
+  for (width, height) in [(480, 400), (539, 449), (540, 499), (760, 499)] {
+    tab.resize(width, height)
+    expect is_left_of(tab, "#board", "#status")
+  }
+
+  for (width, height) in [(480, 401), (539, 450), (540, 500)] {
+    tab.resize(width, height)
+    expect is_above(tab, "#board", "#status")
+  }
+}
+
+test "the family tree is under the buttons until the window is 760 pixels wide" {
+  tab = open_screen(759, 500, "2").tab
+  expect is_above(tab, ".toolbar", ".portrait")
+  tab.resize(760, 500)
+  expect is_left_of(tab, "#board", ".portrait") and not is_above(tab, "#board", ".portrait")
+}
+
+fn is_left_of(tab: BrowserTab, one: Str, other: Str) -> Bool {
+  box = tab.bounding_box(css(one))
+  box.x + box.width <= tab.bounding_box(css(other)).x
+}
+
+fn is_above(tab: BrowserTab, one: Str, other: Str) -> Bool {
+  box = tab.bounding_box(css(one))
+  box.y + box.height <= tab.bounding_box(css(other)).y
+}

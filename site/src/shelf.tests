@@ -216,3 +216,25 @@ test "however a puzzle was reached, the address names it" (start: Address, trips
     expect (status(tab) == no_such_puzzle) == is_misled
   }
 }
+
+test "a wrong address stays in front of a picked corner, and of the hint that comes back after it" {
+  tab = open_tab("/?puzzle=2")
+  tab.visit("/?puzzle=25")
+  tab.press("h")
+  player.tap(tab, (2, 3))
+  expect status(tab)
+    == "{no_such_puzzle} Now pick Vera's far corner, or her face for a doll of one cell."
+  tab.press("escape")
+  hint = "Only one outline suits Vera. Start from her count and the ringed clues."
+  expect status(tab) == "{no_such_puzzle} {hint} Draw it for me"
+}
+
+test "a daily family has no previous puzzle, and skips to a new medium one" {
+  set_time_limit(120s)
+  tab = open_tab("/?puzzle=2027-01-08")
+  expect tab.is_disabled("Previous puzzle")
+  tab.click("Skip to the next puzzle")
+  expect title(tab) == "A medium family" and tab.address().starts_with("/?puzzle=medium-")
+  tab.back()
+  expect title(tab) == "The family of 2027-01-08"
+}
