@@ -6,9 +6,9 @@ import ./player { Pixel, Pointer, center_of, drag, open_on_phone, outline, reach
 with test_tabs
 
 fn press_twice(tab: BrowserTab, pointer: Pointer, at: Pixel, gap: Duration = 150ms) {
-  pointer.press(tab, at)
+  pointer.press(tab, :pixel(at))
   wait(gap)
-  pointer.press(tab, at)
+  pointer.press(tab, :pixel(at))
 }
 
 test "a double click on a puzzle's tile spares the doll whose face comes under it" {
@@ -23,7 +23,7 @@ test "a double click on a puzzle's tile spares the doll whose face comes under i
   expect outline(other, "olga") == (4, 1, 4, 3)
   other.close()
   wait(1s)
-  Pointer.mouse.press(tab, (464.0, 240.0))
+  Pointer.mouse.press(tab, :pixel((464.0, 240.0)))
   expect outline(tab, "olga") is none
 }
 
@@ -118,14 +118,14 @@ test "a double press that closes a dialog or opens a puzzle does just what a sin
 
   var differing = List<Exit>()
   for exit in exits {
-    pointer.press(once, lead_up_to(once, exit))
+    pointer.press(once, :pixel(lead_up_to(once, exit)))
     (x, y) = lead_up_to(twice, exit)
-    pointer.press(twice, (x, y))
+    pointer.press(twice, :pixel((x, y)))
     wait(gap)
-    pointer.press(twice, (x + drift, y + drift))
+    pointer.press(twice, :pixel((x + drift, y + drift)))
 
     // The board's cursor follows a mouse, whether or not it's pressed.
-    if pointer == :mouse { pointer.move(once, (x + drift, y + drift)) }
+    if pointer == :mouse { pointer.move(once, :pixel((x + drift, y + drift))) }
     expect once.count(css("dialog")) == 0
     if outcome(twice) != outcome(once) { differing.push(exit) }
   }
@@ -137,9 +137,10 @@ test "no corner stays picked behind a dialog, even if the board never had the fo
   tab = open_on_phone("1")
 
   // A finger that wanders inside one cell picks it, but the browser doesn't take that for a tap.
-  tab.finger_down(css("#board"), 110.0, 110.0)
-  tab.finger_move(css("#board"), 190.0, 190.0)
-  tab.finger_up()
+  (x, y) = center_of(tab, css(".face.vera"))
+  Pointer.finger.down(tab, :pixel((x - 28.0, y - 28.0)))
+  Pointer.finger.move(tab, :pixel((x + 28.0, y + 28.0)))
+  Pointer.finger.up(tab)
   expect tab.count(css(".draft")) == 1
   tab.tap(each("Puzzles", "How to play"))
   tab.press("escape")
@@ -150,16 +151,16 @@ test "only a press that's both soon and near is dropped, and none after a key" {
   tab = open_tab("/?puzzle=2")
   for (gap, across) in [(510ms, 0.0), (0ms, 25.0)] {
     tab.click("Puzzles")
-    Pointer.mouse.press(tab, (464.0, 240.0))
+    Pointer.mouse.press(tab, :pixel((464.0, 240.0)))
     wait(gap)
-    Pointer.mouse.press(tab, (464.0 + across, 240.0))
+    Pointer.mouse.press(tab, :pixel((464.0 + across, 240.0)))
     expect tab.count(css(".draft")) == 1
   }
 
   tab.click("How to play")
-  Pointer.mouse.press(tab, (464.0, 240.0))
+  Pointer.mouse.press(tab, :pixel((464.0, 240.0)))
   tab.press("escape")
-  Pointer.mouse.press(tab, (464.0, 240.0))
+  Pointer.mouse.press(tab, :pixel((464.0, 240.0)))
   expect tab.count(css(".draft")) == 1
 }
 

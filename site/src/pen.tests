@@ -1,6 +1,6 @@
-import test_tabs { css, open_blank_tab, open_tab }
+import test_tabs { css, open_tab }
 import ./helpers { box }
-import ./player { drag, frame, middle, outline, point, press_keys, status, tap }
+import ./player { Pointer, drag, drag_and_hold, frame, outline, point, press_keys, status, tap }
 
 with test_tabs
 
@@ -83,21 +83,17 @@ test "the clues show whether they're met" {
 }
 
 test "a finger draws, unless it's interrupted or another lands" {
-  tab = open_blank_tab()
-  tab.add_touch_screen()
-  tab.visit("/")
-  (from, to) = (middle((1, 1)), middle((3, 2)))
+  tab = player.open_in_window("1", 1280, 800)
   for ending in ["canceled", "second finger", "lifted"] {
     expect outline(tab, "vera") is none
-    tab.finger_down(css("#board"), from.0, from.1)
-    tab.finger_move(css("#board"), to.0, to.1)
+    drag_and_hold(tab, (1, 1), (3, 2), pointer: :finger)
     expect tab.count(css(".draft")) == 1
     if ending == "second finger" {
-      tab.finger_down(css("#board"), from.0, to.1, finger: 2)
-      tab.finger_up(finger: 2)
+      Pointer.finger.down(tab, :cell((1, 2)), finger: 2)
+      Pointer.finger.up(tab, finger: 2)
     }
 
-    if ending == "canceled" { tab.cancel_touch() } else { tab.finger_up() }
+    if ending == "canceled" { tab.cancel_touch() } else { Pointer.finger.up(tab) }
     expect tab.count(css(".draft")) == 0
   }
 
@@ -127,12 +123,10 @@ test "Delete rubs out only the innermost doll" {
 
 test "Escape gives up a drag" {
   tab = open_tab("/")
-  point(tab, (1, 1))
-  tab.pointer_down()
-  point(tab, (3, 2))
+  drag_and_hold(tab, (1, 1), (3, 2))
   tab.press("escape")
   point(tab, (3, 3))
-  tab.pointer_up()
+  Pointer.mouse.up(tab)
   expect outline(tab, "vera") is none and tab.count(css(".draft")) == 0
 }
 
@@ -164,11 +158,9 @@ test "a right click doesn't begin an outline" {
 
 test "an outline that's let go after another tab has solved the puzzle is ignored" {
   tab = open_tab("/")
-  point(tab, (1, 1))
-  tab.pointer_down()
-  point(tab, (2, 2))
+  drag_and_hold(tab, (1, 1), (2, 2))
   player.store(tab, "1", [box(0, 0, 4, 4), box(1, 1, 3, 2)])
-  tab.pointer_up()
+  Pointer.mouse.up(tab)
   expect outline(tab, "vera") == (1, 1, 3, 2) and tab.count(css(".draft")) == 0
   expect status(tab) == "Solved! Every doll is in her place."
 }
@@ -198,11 +190,9 @@ test "a drag with no face is faint while it's held, but the pencil's shows that 
     ("faceless", "A doll needs a face in one of her corners."),
     ("refused", "The pencil is on, and a reach has to start at a sleeping face."),
   ] {
-    point(tab, (0, 0))
-    tab.pointer_down()
-    point(tab, (1, 2))
+    drag_and_hold(tab, (0, 0), (1, 2))
     expect frame(tab, ".draft.{look}") == (0, 0, 1, 2) and tab.count(css(".draft")) == 1
-    tab.pointer_up()
+    Pointer.mouse.up(tab)
     expect status(tab) == said
     tab.click("Pencil")
   }

@@ -3,8 +3,8 @@
 import test_tabs { BrowserTab, css, open_tab }
 import ./helpers { at, box, depth, reach }
 import ./player {
-  drag, frame, is_pencil_on, is_ringed, open_with_pencil, outline, penciled, point, press_keys,
-  reach_of, status, tap,
+  Pointer, drag, drag_and_hold, frame, is_pencil_on, is_ringed, open_with_pencil, outline, penciled,
+  point, press_keys, reach_of, status, tap,
 }
 
 with test_tabs
@@ -31,11 +31,10 @@ test "switching lets go of what's half drawn, and isn't a move" {
   tap(tab, (2, 3))
   tab.press("p")
   expect tab.count(css(".draft")) == 0
-  tab.pointer_down()
-  point(tab, (1, 1))
+  drag_and_hold(tab, (2, 3), (1, 1))
   expect frame(tab, ".draft .reach.vera") == (1, 1, 2, 3)
   tab.press("p")
-  tab.pointer_up()
+  Pointer.mouse.up(tab)
   expect tab.count(css(".draft, .reach, .penciled, .outline")) == 0
   expect tab.is_disabled("Undo") and tab.is_visible("Draw it for me")
 }
@@ -74,11 +73,9 @@ test "a drag replaces a reach, a tap rubs it out, and ending on her own face cha
   expect tab.count(css(".reach, .outline")) == 0 and tab.is_disabled("Undo")
   drag(tab, (2, 3), (0, 0))
   drag(tab, (2, 3), (4, 4))
+  drag_and_hold(tab, (2, 3), (1, 1))
   point(tab, (2, 3))
-  tab.pointer_down()
-  point(tab, (1, 1))
-  point(tab, (2, 3))
-  tab.pointer_up()
+  Pointer.mouse.up(tab)
   expect reach_of(tab, "vera") == (2, 3, 4, 4)
   tap(tab, (2, 3))
   expect tab.count(css(".reach")) == 0

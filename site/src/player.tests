@@ -4,7 +4,9 @@ import test_tabs { BoundingBox, BrowserTab, css, open_blank_tab, open_tab }
 import ./grid { Outline }
 import ./sheet { Note }
 
+// A place is a cell's column and row, and a pixel is a point in the window.
 pub type Place = (Int, Int)
+pub type Pixel = (F64, F64)
 
 pub fn open_with_pencil(code: Str) -> BrowserTab {
   tab = open_tab("/?puzzle={code}")
@@ -12,46 +14,34 @@ pub fn open_with_pencil(code: Str) -> BrowserTab {
   tab
 }
 
-pub fn open_on_phone(code: Str) -> BrowserTab {
+pub fn open_in_window(code: Str, width: Int, height: Int, has_touch: Bool = true) -> BrowserTab {
   tab = open_blank_tab()
-  tab.add_touch_screen()
-  tab.resize(390, 740)
+  if has_touch { tab.add_touch_screen() }
+  tab.resize(width, height)
   tab.visit("/?puzzle={code}")
   tab
 }
 
+pub fn open_on_phone(code: Str) -> BrowserTab { open_in_window(code, 390, 740) }
+
 pub fn is_pencil_on(tab: BrowserTab) -> Bool { tab.attribute("Pencil", "aria-pressed") == "true" }
 
-// Returns the middle of a cell, in the units of the board's viewBox.
-pub fn middle(place: Place) -> (F64, F64) { (F64(place.0 * 100 + 50), F64(place.1 * 100 + 50)) }
-
-pub fn point(tab: BrowserTab, place: Place) {
-  (x, y) = middle(place)
-  tab.point_at(css("#board"), x, y)
-}
-
-pub fn drag(tab: BrowserTab, from: Place, to: Place) {
-  point(tab, from)
-  tab.pointer_down()
-  point(tab, to)
-  tab.pointer_up()
-}
-
-pub fn tap(tab: BrowserTab, place: Place) { drag(tab, place, place) }
-
-// What the player presses with. Its steps take points in the window, in pixels.
+// Every press is made with one of these.
 pub type Pointer = mouse | finger
-pub type Pixel = (F64, F64)
 
-pub fn Pointer.down(self, tab: BrowserTab, at: Pixel, finger: Int = 1) {
-  (target, x, y) = aim(tab, at)
+// A pointer goes to the middle of a cell, or to a pixel of the window. Finding a pixel takes
+// layout, which moves the test to Chromium.
+pub type Aim = cell(Place) | pixel(Pixel)
+
+pub fn Pointer.down(self, tab: BrowserTab, at: Aim, finger: Int = 1) {
+  (target, x, y) = locate(tab, at)
   if self == :finger { return tab.finger_down(target, x, y, finger: finger) }
   tab.point_at(target, x, y)
   tab.pointer_down()
 }
 
-pub fn Pointer.move(self, tab: BrowserTab, to: Pixel, finger: Int = 1) {
-  (target, x, y) = aim(tab, to)
+pub fn Pointer.move(self, tab: BrowserTab, to: Aim, finger: Int = 1) {
+  (target, x, y) = locate(tab, to)
   if self == :finger {
     tab.finger_move(target, x, y, finger: finger)
   } else {
@@ -63,14 +53,43 @@ pub fn Pointer.up(self, tab: BrowserTab, finger: Int = 1) {
   if self == :finger { tab.finger_up(finger: finger) } else { tab.pointer_up() }
 }
 
-pub fn Pointer.press(self, tab: BrowserTab, at: Pixel) {
+pub fn Pointer.press(self, tab: BrowserTab, at: Aim) {
   @down(tab, at)
   @up(tab)
 }
 
+// The usual gestures on the board's cells are those steps put together.
+
+pub fn point(tab: BrowserTab, place: Place) { Pointer.mouse.move(tab, :cell(place)) }
+
+pub fn tap(tab: BrowserTab, place: Place, pointer: Pointer = :mouse) {
+  drag(tab, place, place, pointer: pointer)
+}
+
+pub fn drag(tab: BrowserTab, from: Place, to: Place, pointer: Pointer = :mouse) {
+  drag_and_hold(tab, from, to, pointer: pointer)
+  pointer.up(tab)
+}
+
+pub fn drag_and_hold(tab: BrowserTab, from: Place, to: Place, pointer: Pointer = :mouse) {
+  pointer.down(tab, :cell(from))
+  pointer.move(tab, :cell(to))
+}
+
+// Returns the middle of a cell, in the units of the board's viewBox.
+fn middle(place: Place) -> (Int, Int) { (place.0 * 100 + 50, place.1 * 100 + 50) }
+
+// Returns the element that a step names, and a point in it.
+fn locate(tab: BrowserTab, aim: Aim) -> (Text, F64, F64) {
+  match aim {
+    :cell(place) => (css("#board"), F64(middle(place).0), F64(middle(place).1))
+    :pixel(at) => locate_pixel(tab, at)
+  }
+}
+
 // A step has to name an element, which it scrolls into view. An open dialog is the only one that it
 // can reach, and naming the whole page would scroll it to the top.
-fn aim(tab: BrowserTab, at: Pixel) -> (Text, F64, F64) {
+fn locate_pixel(tab: BrowserTab, at: Pixel) -> (Text, F64, F64) {
   spot = BoundingBox { x: at.0, y: at.1, width: 1.0, height: 1.0 }
   target = if tab.count(css("dialog")) > 0 {
     css("dialog")
@@ -133,7 +152,8 @@ pub fn is_ringed(tab: BrowserTab, kind: Str, place: Place) -> Bool {
 }
 
 pub fn in_cell(place: Place) -> Text {
-  "[transform='translate({place.0 * 100 + 50} {place.1 * 100 + 50})']"
+  (x, y) = middle(place)
+  "[transform='translate({x} {y})']"
 }
 
 fn measure(tab: BrowserTab, selector: Str, attribute: Str) -> Int? {

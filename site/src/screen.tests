@@ -1,21 +1,18 @@
 // What's in sight without scrolling, on screens of different shapes.
-import test_tabs { BrowserTab, css, open_blank_tab, wait }
+import test_tabs { BrowserTab, css, wait }
 import ./catalog
 import ./dolls
 import ./nesting
-import ./player { middle, status }
+import ./player { drag, open_in_window, status, tap }
 import ./solver
 
 with test_tabs
 
+// A tab, with the size of its window.
 data Screen { tab: BrowserTab, width: Int, height: Int }
 
-fn open_screen(width: Int, height: Int, code: Str, has_touch: Bool = true) -> Screen {
-  tab = open_blank_tab()
-  if has_touch { tab.add_touch_screen() }
-  tab.resize(width, height)
-  tab.visit("/?puzzle={code}")
-  Screen { tab, width, height }
+fn Screen.new(code: Str, width: Int, height: Int, has_touch: Bool = true) -> Screen {
+  Screen { tab: open_in_window(code, width, height, has_touch: has_touch), width, height }
 }
 
 fn Screen.shows(self, target: Str) -> Bool {
@@ -24,33 +21,27 @@ fn Screen.shows(self, target: Str) -> Bool {
   })
 }
 
-fn Screen.swipe(self, from: player.Place, to: player.Place) {
-  @tab.finger_down(css("#board"), middle(from).0, middle(from).1)
-  @tab.finger_move(css("#board"), middle(to).0, middle(to).1)
-  @tab.finger_up()
-}
-
 test "on a phone that's on its side, the board, the message and the buttons are in sight" {
-  phone = open_screen(667, 375, "20")
+  phone = Screen("20", 667, 375)
   for target in [css("#board"), css("#status"), "Undo", "Redo", "Start over", "Pencil", "Hint"] {
     expect phone.shows(target)
   }
 
   before = phone.tab.bounding_boxes(css("header, #board"))
-  phone.swipe((2, 2), (3, 3))
+  drag(phone.tab, (2, 2), (3, 3), pointer: :finger)
   expect status(phone.tab) == "A doll needs a face in one of her corners."
   expect phone.shows(css(".refusal")) and phone.tab.bounding_boxes(css("header, #board")) == before
 }
 
 test "an upright phone opens at the top, with a row of buttons and room for two generations" {
-  phone = open_screen(390, 740, "22")
+  phone = Screen("22", 390, 740)
   phone.tab.set_reduced_motion(true)
   expect phone.shows("How to play") and phone.shows("Puzzles")
   rows = phone.tab.bounding_boxes(css(".toolbar button")).map(box => box.y)
   expect rows == List.filled(5, rows[0])
   expect phone.tab.bounding_box(css("#board")).width >= 354.0
-  phone.swipe((11, 0), (0, 11))
-  phone.swipe((1, 1), (7, 10))
+  drag(phone.tab, (11, 0), (0, 11), pointer: :finger)
+  drag(phone.tab, (1, 1), (7, 10), pointer: :finger)
   expect phone.tab.texts(css(".caption")) == ["Olga 1/4", "Vera 0/1"]
   expect phone.shows(css(".member.olga, .member.vera")) and phone.shows("Puzzles")
 }
@@ -60,17 +51,17 @@ test "a phone has room for the pencil, and using it neither scrolls nor zooms" {
 
   // These are the board's sizes from before there was a pencil.
   (width, height, size) = each((390, 740, 354.15), (320, 568, 288.0), (667, 375, 337.65))
-  phone = open_screen(width, height, "24")
+  phone = Screen("24", width, height)
   expect_playable(phone)
   expect phone.tab.count(css(".toolbar button")) == 5
   expect phone.tab.bounding_box(css("#board")).width >= size
   before = phone.tab.bounding_boxes(css("header, #board, .toolbar"))
   phone.tab.tap("Pencil")
-  phone.swipe((0, 1), (2, 11))
-  for _ in 0..8 { phone.swipe((12, 0), (12, 0)) }
+  drag(phone.tab, (0, 1), (2, 11), pointer: :finger)
+  for _ in 0..8 { tap(phone.tab, (12, 0), pointer: :finger) }
   expect player.reach_of(phone.tab, "vera") == (0, 1, 2, 11)
   expect player.penciled(phone.tab, (12, 0)) == 7
-  phone.swipe((12, 0), (12, 9))
+  drag(phone.tab, (12, 0), (12, 9), pointer: :finger)
   expect phone.shows(css(".refusal"))
   expect phone.tab.bounding_boxes(css("header, #board, .toolbar")) == before
 }
@@ -78,18 +69,18 @@ test "a phone has room for the pencil, and using it neither scrolls nor zooms" {
 test "a phone has room for the link that inks reaches, and for what it has to say" {
   set_time_limit(120s)
   (width, height) = each((390, 740), (320, 568), (667, 375))
-  phone = open_screen(width, height, "24")
+  phone = Screen("24", width, height)
   parts = css("header, #board, .toolbar")
   before = phone.tab.bounding_boxes(parts)
   phone.tab.tap("Pencil")
-  phone.swipe((0, 1), (2, 12))
+  drag(phone.tab, (0, 1), (2, 12), pointer: :finger)
   expect_playable(phone)
   expect phone.tab.is_visible("Ink my reaches") and phone.shows("Ink my reaches")
   expect phone.tab.count(css(".toolbar button")) == 5 and phone.tab.bounding_boxes(parts) == before
   phone.tab.tap("Ink my reaches")
   expect status(phone.tab) == "1 of 11 dolls drawn."
-  phone.swipe((1, 2), (2, 3))
-  phone.swipe((1, 6), (2, 7))
+  drag(phone.tab, (1, 2), (2, 3), pointer: :finger)
+  drag(phone.tab, (1, 6), (2, 7), pointer: :finger)
   wait(1s)  // With no time between them, the two taps would be one double tap.
   phone.tab.tap("Ink my reaches")
   expect status(phone.tab) == "2 reaches weren't inked. Zoya's would share an edge with Vera."
@@ -118,7 +109,7 @@ test "any screen shows the masthead, the board, the message and a row of buttons
   set_time_limit(240s)
 
   // The second lesson has the longest tip, and a daily family has the longest title.
-  screen = open_screen(1280, 800, "1", has_touch: each(true, false))
+  screen = Screen("1", 1280, 800, has_touch: each(true, false))
   for (width, height) in sizes {
     resized = Screen { ..screen, width, height }
     screen.tab.resize(width, height)
@@ -133,7 +124,7 @@ test "any screen shows the masthead, the board, the message and a row of buttons
 
 test "however a puzzle is reached, it opens at the top" {
   (width, height) = each((390, 740), (667, 375))
-  phone = open_screen(width, height, "22")
+  phone = Screen("22", width, height)
   for clicks in ["Skip to the next puzzle", "Previous puzzle", "Puzzles/24. The empress"] {
     phone.tab.scroll_by(css("#status"), 0.0, 30.0)
     expect not phone.shows(css("header"))
@@ -144,7 +135,7 @@ test "however a puzzle is reached, it opens at the top" {
 }
 
 test "on an upright phone, the board is as wide as the screen allows" {
-  phone = open_screen(390, 740, "22")
+  phone = Screen("22", 390, 740)
   for (width, height) in sizes.filter(size => size.0 <= 430) {
     phone.tab.resize(width, height)
     expect phone.tab.bounding_box(css("#board")).width >= 0.9 * F64(width)
@@ -153,7 +144,7 @@ test "on an upright phone, the board is as wide as the screen allows" {
 
 test "and as any of the shelf's families is drawn, its first two generations are in sight" {
   set_time_limit(240s)
-  phone = open_screen(390, 740, "1")
+  phone = Screen("1", 390, 740)
   phone.tab.set_reduced_motion(true)
   for index, level in catalog.shelf {
     answer = solver.solve(level.puzzle) else panic("it can be solved")
@@ -170,7 +161,7 @@ test "and as any of the shelf's families is drawn, its first two generations are
 
 test "each button's label is in its middle, from top to bottom" {
   set_time_limit(120s)
-  screen = open_screen(1280, 800, "2")
+  screen = Screen("2", 1280, 800)
   for (width, height) in sizes {
     screen.tab.resize(width, height)
     labels = screen.tab.bounding_boxes(css(".toolbar button span"))
@@ -185,7 +176,7 @@ test "each button's label is in its middle, from top to bottom" {
 
 test "the page's name takes two lines at most" {
   set_time_limit(120s)
-  screen = open_screen(1280, 800, "24", has_touch: each(true, false))
+  screen = Screen("24", 1280, 800, has_touch: each(true, false))
   for (width, height) in sizes + [(339, 568), (340, 568)] {
     screen.tab.resize(width, height)
 
@@ -198,8 +189,8 @@ test "the page's name takes two lines at most" {
 test "a window that's narrow and low has room for a refusal, a hint and the five buttons" {
   set_time_limit(120s)
   (width, height) = each((533, 320), (480, 320), (412, 390), (360, 390), (320, 480))
-  phone = open_screen(width, height, "24")
-  phone.swipe((2, 5), (3, 6))
+  phone = Screen("24", width, height)
+  drag(phone.tab, (2, 5), (3, 6), pointer: :finger)
   expect status(phone.tab) == "A doll needs a face in one of her corners."
   expect phone.shows(css("#board, .refusal, .toolbar button"))
   expect phone.tab.count(css(".toolbar button")) == 5
@@ -214,7 +205,7 @@ fn is_promised(width: Int, height: Int) -> Bool {
 
 test "every window that's promised shows the board, the whole message and the five buttons" {
   set_time_limit(240s)
-  screen = open_screen(1280, 800, "2", has_touch: each(true, false))
+  screen = Screen("2", 1280, 800, has_touch: each(true, false))
 
   // The longest message of all is a hint that comes after a wrong address.
   if each(false, true) {
@@ -251,14 +242,14 @@ test "the board doesn't shrink in a window that has just enough room for it" {
     (540, 320, true, 242.7),
   )
 
-  screen = open_screen(width, height, "24", has_touch: has_touch)
+  screen = Screen("24", width, height, has_touch: has_touch)
   expect_playable(screen)
   expect screen.tab.bounding_box(css("#board")).width >= size
 }
 
 test "the board is to the left of the message in a low window, and above it in a taller one" {
   set_time_limit(120s)
-  tab = open_screen(1280, 800, "2").tab
+  tab = open_in_window("2", 1280, 800)
   for (width, height) in [(480, 400), (539, 449), (540, 499), (760, 499)] {
     tab.resize(width, height)
     expect is_left_of(tab, "#board", "#status")
@@ -271,7 +262,7 @@ test "the board is to the left of the message in a low window, and above it in a
 }
 
 test "the family tree is under the buttons until the window is 760 pixels wide" {
-  tab = open_screen(759, 500, "2").tab
+  tab = open_in_window("2", 759, 500)
   expect is_above(tab, ".toolbar", ".portrait")
   tab.resize(760, 500)
   expect is_left_of(tab, "#board", ".portrait") and not is_above(tab, "#board", ".portrait")

@@ -18,8 +18,11 @@ fn just_inside(tab: BrowserTab, place: Place, toward: (Int, Int)) -> Pixel {
 
 // Each point of the path is measured from the start.
 fn slip(tab: BrowserTab, pointer: Pointer, start: Pixel, path: [Pixel]) {
-  pointer.down(tab, start)
-  for (across, down) in path { pointer.move(tab, (start.0 + across, start.1 + down)) }
+  pointer.down(tab, :pixel(start))
+  for (across, down) in path {
+    pointer.move(tab, :pixel((start.0 + across, start.1 + down)))
+  }
+
   pointer.up(tab)
 }
 

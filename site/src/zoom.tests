@@ -13,12 +13,12 @@ test "a pinch on the board zooms the page, and draws and marks nothing" {
   player.store(tab, "24", [box(1, 2, 1, 4)])
   if each(false, true) { tab.tap("Pencil") }
   before = board_width(tab)
-  tab.finger_down(css("#board"), 150.0, 250.0)
-  tab.finger_down(css("#board"), 450.0, 250.0, finger: 2)
-  tab.finger_move(css("#board"), 1150.0, 250.0, finger: 2)
+  Pointer.finger.down(tab, :cell((1, 2)))
+  Pointer.finger.down(tab, :cell((4, 2)), finger: 2)
+  Pointer.finger.move(tab, :cell((11, 2)), finger: 2)
   expect board_width(tab) > 1.5 * before
-  tab.finger_up()
-  tab.finger_up(finger: 2)
+  Pointer.finger.up(tab)
+  Pointer.finger.up(tab, finger: 2)
   expect outline(tab, "zoya") == (1, 2, 1, 4)
   expect tab.count(css("#board .outline, .reach, .penciled, .draft, .refusal")) == 1
 }
@@ -32,9 +32,9 @@ test "two fingers zoom the page from anywhere on it, so no zoom can trap a phone
       tab.reload()
       if not dialog.is_empty() { tab.click(dialog) }
       before = board_width(tab)
-      Pointer.finger.down(tab, (60.0, y))
-      Pointer.finger.down(tab, (160.0, y), finger: 2)
-      Pointer.finger.move(tab, (330.0, y), finger: 2)
+      Pointer.finger.down(tab, :pixel((60.0, y)))
+      Pointer.finger.down(tab, :pixel((160.0, y)), finger: 2)
+      Pointer.finger.move(tab, :pixel((330.0, y)), finger: 2)
       if board_width(tab) < 1.2 * before { dead_ends.push((dialog, (60.0, y))) }
       tab.cancel_touch()
     }
@@ -68,22 +68,22 @@ test "from when a second finger lands until the last one lifts, nothing is drawn
       saved = tab.stored(:local, "sketch-24")
       player.tap(tab, (4, 0))
       expect tab.count(css(".draft")) == 1
-      hand.down(tab, first)
-      hand.down(tab, second, finger: 2)
+      hand.down(tab, :pixel(first))
+      hand.down(tab, :pixel(second), finger: 2)
       match fidget {
         :nothing => {}
-        :spreads => hand.move(tab, (second.0 + 30.0, second.1), finger: 2)
+        :spreads => hand.move(tab, :pixel((second.0 + 30.0, second.1)), finger: 2)
         :third_finger_taps => {
-          hand.down(tab, (300.0, 230.0), finger: 3)
+          hand.down(tab, :pixel((300.0, 230.0)), finger: 3)
           hand.up(tab, finger: 3)
         }
         :first_lands_again => {
           hand.up(tab)
-          hand.down(tab, first)
+          hand.down(tab, :pixel(first))
         }
         :second_lands_again => {
           hand.up(tab, finger: 2)
-          hand.down(tab, second, finger: 2)
+          hand.down(tab, :pixel(second), finger: 2)
         }
       }
 
