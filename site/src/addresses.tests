@@ -7,6 +7,7 @@ import test_tabs { BrowserTab, css, open_tab }
 import time
 import ./catalog { PuzzleId, Span }
 import ./grid { Cell }
+import ./player
 import ./puzzle { Puzzle }
 
 fn opened_by(code: Str) -> Puzzle {
@@ -88,7 +89,7 @@ test "the page shows the family that large-5 always has" with test_tabs {
 }
 
 fn clue_at(tab: BrowserTab, kind: Str, cell: Cell) -> List<Text> {
-  tab.texts(css("{kind}[transform='translate({cell.column * 100 + 50} {cell.row * 100 + 50})']"))
+  tab.texts(player.in_cell(kind, (cell.column, cell.row)))
 }
 
 // So no two puzzles save their outlines under one name.

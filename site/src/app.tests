@@ -1,8 +1,7 @@
 import test_tabs { css, open_tab, wait }
 import ./catalog { PuzzleId }
-import ./helpers { box }
+import ./helpers { answer_to, box }
 import ./player { drag, status }
-import ./solver
 
 with test_tabs
 
@@ -10,7 +9,7 @@ test "the first lesson shows its clues, and its dolls are asleep" {
   tab = open_tab("/")
   expect tab.texts(css(".face")) == ["1", "0"]
   expect tab.texts(css(".depth")) == ["2", "1", "1"]
-  expect tab.attribute(css(".depth", text: "2"), "transform") == "translate(350 250)"
+  expect tab.texts(player.in_cell(".depth", (3, 2))) == ["2"]
   expect tab.count(css(".face .asleep")) == 2
 }
 
@@ -94,11 +93,11 @@ test "deep in a large family, the cells are counted in full and the outer dolls 
   ])
   expect tab.count(css(".outline.olga + .nina + .lida + .dasha + .katya")) == 1
   player.point(tab, (8, 7))
-  expect tab.texts(css("#cursor-words")) == ["Row 8, column 9: Katya's face, 0. Inside 5 dolls."]
+  expect player.cursor_words(tab) == "Row 8, column 9: Katya's face, 0. Inside 5 dolls."
 
   // In this one, the 4 is inside Olga, Nina, Mila and Katya.
   tab.visit("/?puzzle=large-5")
-  answer = solver.solve(PuzzleId.fresh(:large, 5).level().puzzle) else panic("it can be solved")
+  answer = answer_to(PuzzleId.fresh(:large, 5).level().puzzle)
   player.store(tab, "large-5", answer.drawn())
   expect tab.count(css(".depth.exact", text: "4")) == 1
   player.store(tab, "large-5", answer.drawn()[1..])

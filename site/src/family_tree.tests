@@ -1,25 +1,22 @@
 import test_tabs { BrowserTab, css, open_tab }
 import ./catalog
 import ./dolls { Character }
-import ./helpers
-import ./player { drag, tap }
-import ./solver
+import ./helpers { answer_to, box }
+import ./player { drag, tap, tree_label }
 
 with test_tabs
-
-fn label(tab: BrowserTab, name: Str) -> Text? { tab.attribute(css(".member.{name}"), "aria-label") }
 
 test "the tree follows the board" {
   tab = open_tab("/")
   expect tab.is_visible("Everyone is still asleep.")
   drag(tab, (0, 0), (4, 4))
   expect tab.texts(css(".caption")) == ["Olga 0/1"] and tab.count(css(".vacancy")) == 1
-  expect label(tab, "vera") == "Vera isn't drawn yet."
+  expect tree_label(tab, "vera") == "Vera isn't drawn yet."
   drag(tab, (1, 1), (2, 2))
   expect tab.texts(css(".caption")) == ["Olga", "Vera"] and tab.count(css(".vacancy")) == 0
-  expect label(tab, "olga") == "Olga holds Vera." and tab.count(css(".branch.olga")) == 1
+  expect tree_label(tab, "olga") == "Olga holds Vera." and tab.count(css(".branch.olga")) == 1
   tap(tab, (0, 0))
-  expect label(tab, "vera") == "Vera holds nobody." and tab.count(css(".branch")) == 0
+  expect tree_label(tab, "vera") == "Vera holds nobody." and tab.count(css(".branch")) == 0
 }
 
 fn base(tab: BrowserTab, name: Str) -> F64 {
@@ -40,9 +37,10 @@ test "a doll moves to the smallest outline around her, and stands a row below it
   tab.set_reduced_motion(true)
   drag(tab, (2, 2), (4, 3))
   drag(tab, (0, 6), (6, 0))
-  expect label(tab, "nina") == "Nina holds Vera."
+  expect tree_label(tab, "nina") == "Nina holds Vera."
   drag(tab, (5, 1), (1, 5))
-  expect label(tab, "nina") == "Nina holds Olga." and label(tab, "olga") == "Olga holds Vera."
+  expect tree_label(tab, "nina") == "Nina holds Olga."
+    and tree_label(tab, "olga") == "Olga holds Vera."
   expect base(tab, "nina") < base(tab, "olga") < base(tab, "vera")
   expect joins(tab, "nina", "olga") and joins(tab, "olga", "vera")
 }
@@ -53,7 +51,7 @@ test "a doll with too many children says so, on the board and in the tree" {
   drag(tab, (2, 2), (2, 3))
   drag(tab, (5, 1), (5, 2))
   expect tab.texts(css(".caption")) == ["Olga 0/1", "Vera", "Nina 2/1"]
-  expect label(tab, "nina") == "Nina holds Olga, Vera."
+  expect tree_label(tab, "nina") == "Nina holds Olga, Vera."
   expect tab.texts(css(".face .crowded")) == ["1"] and tab.count(css(".face.nina .crowded")) == 1
   expect player.status(tab) == "Every doll is drawn, but 2 numbers and 2 faces disagree."
 }
@@ -85,7 +83,7 @@ fn drawn_branches(tab: BrowserTab) -> List<Text> {
 
 test "in five generations, each line runs from a doll to her own child" {
   tab = open_tab("/?puzzle=24")
-  answer = solver.solve(catalog.shelf[23].puzzle) else panic("it can be solved")
+  answer = answer_to(catalog.shelf[23].puzzle)
   player.store(tab, "24", answer.drawn())
   expect drawn_branches(tab).sorted() == [
     "Dasha > Katya",
@@ -105,7 +103,7 @@ test "in five generations, each line runs from a doll to her own child" {
 
 test "a sleeping doll shows her name" {
   tab = open_tab("/?puzzle=2")
-  player.store(tab, "2", [helpers.box(0, 0, 5, 5)])
+  player.store(tab, "2", [box(0, 0, 5, 5)])
   expect tab.texts(css(".member .name")) == ["Olga", "Vera"]
   expect tab.texts(css(".member.vera .name")) == ["Vera"]
 }
@@ -114,7 +112,7 @@ test "however crowded the shelf is, no name runs into another or into a doll" {
   set_time_limit(120s)
   code = each("24", "large-10")
   level = (catalog.from_code(code) else panic("it's a puzzle")).level()
-  answer = solver.solve(level.puzzle) else panic("it can be solved")
+  answer = answer_to(level.puzzle)
   tab = open_tab("/?puzzle={code}")
   tab.set_reduced_motion(true)
   for drawn in 0..answer.outlines.size {

@@ -1,6 +1,6 @@
 import test_tabs { BrowserTab, css, open_tab }
 import ./helpers { box }
-import ./player { drag, outline, status, tap }
+import ./player { Place, drag, is_only_in, is_ringed, outline, status, tap }
 import ./puzzle
 
 with test_tabs
@@ -106,12 +106,8 @@ test "a hint rings its clues without giving the outline away, until it's asked t
   tab.double_click("Hint")
   expect status(tab)
     == "Only one outline suits Vera. Start from her count and the ringed clues. Draw it for me"
-  expect tab.attribute(css(".spotlight.subject"), "transform") == "translate(150 150)"
-  expect tab.count(css(".spotlight.reason")) == 3 and outline(tab, "vera") is none
-  for place in ["50 50", "350 250", "250 350"] {
-    expect tab.count(css(".spotlight.reason[transform='translate({place})']")) == 1
-  }
-
+  expect is_only_in(tab, ".spotlight.subject", (1, 1))
+  expect ringed_clues(tab, 5) == [(0, 0), (3, 2), (2, 3)] and outline(tab, "vera") is none
   tab.click("Draw it for me")
   expect outline(tab, "vera") == (1, 1, 3, 2) and tab.count(css(".spotlight")) == 0
 }
@@ -129,7 +125,7 @@ test "following a hint rubs out the wrong doll, and leaves the right ones" {
   tab = open_tab("/?puzzle=2")
   player.store(tab, "2", [box(4, 1, 4, 3), box(1, 1, 2, 3), box(5, 5, 5, 5)])
   tab.press("h")
-  expect tab.attribute(css(".spotlight.subject"), "transform") == "translate(550 550)"
+  expect is_only_in(tab, ".spotlight.subject", (5, 5))
   tab.click("Rub it out")
   expect outline(tab, "nina") is none and tab.count(css(".outline")) == 2
 }
@@ -138,7 +134,7 @@ test "a refusal rings the doll who's in the way, until the next outline is begun
   tab = open_tab("/")
   drag(tab, (1, 1), (3, 3))
   drag(tab, (0, 0), (3, 4))
-  expect tab.attribute(css(".spotlight"), "transform") == "translate(150 150)"
+  expect is_only_in(tab, ".spotlight", (1, 1))
   tap(tab, (0, 0))
   expect tab.count(css(".spotlight")) == 0
 }
@@ -165,16 +161,12 @@ test "the shortcuts work wherever the focus is" {
   expect tab.count(css(".outline")) == 0
 }
 
-fn rings(tab: BrowserTab, side: puzzle.Side) -> List<Text> {
-  var places = List<Text>()
-  for cell in puzzle.cells(side) {
-    (x, y) = (cell.column * 100 + 50, cell.row * 100 + 50)
-    if tab.count(css(".spotlight.reason[transform='translate({x} {y})']")) == 1 {
-      places.push("{cell.column},{cell.row}")
-    }
-  }
-
-  places
+// Lists the cells of the clues that a hint rings, in reading order.
+fn ringed_clues(tab: BrowserTab, side: puzzle.Side) -> List<Place> {
+  places: List<Place> = puzzle.cells(side).map(cell => (Int(cell.column), Int(cell.row)))
+  ringed = places.filter(place => is_ringed(tab, "reason", place))
+  expect tab.count(css(".spotlight.reason")) == ringed.size
+  ringed
 }
 
 test "a hint rings every clue that it needs, even one that first narrows down another doll" {
@@ -183,10 +175,10 @@ test "a hint rings every clue that it needs, even one that first narrows down an
   // The 2 is inside Vera only because the 1 shows that Olga can't reach it.
   tab.press("h")
   expect status(tab).starts_with("Only one outline suits Vera.")
-  expect rings(tab, 6) == ["1,1", "3,1", "5,5"]
+  expect ringed_clues(tab, 6) == [(1, 1), (3, 1), (5, 5)]
   player.store(tab, "2", [box(0, 0, 5, 5), box(1, 1, 2, 3)])
   expect status(tab).starts_with("Only one outline suits Olga.")
-  expect rings(tab, 6) == ["3,1", "4,3", "4,4", "5,5"]
+  expect ringed_clues(tab, 6) == [(3, 1), (4, 3), (4, 4), (5, 5)]
 }
 
 test "a hint rings a sleeping doll who's in another's way, but only if she's needed" {
@@ -196,12 +188,13 @@ test "a hint rings a sleeping doll who's in another's way, but only if she's nee
   // Olga, at the top right, keeps Vera off the rim of the board, and Vera and Lida settle Zoya.
   tab.click("Hint")
   expect status(tab).starts_with("Only one outline suits Zoya.")
-  expect rings(tab, 12) == ["11,0", "1,1", "5,6"]
+  expect ringed_clues(tab, 12) == [(11, 0), (1, 1), (5, 6)]
   tab.click("Draw it for me")
   expect outline(tab, "zoya") == (2, 3, 6, 9)
   tab.visit("/?puzzle=1")
   tab.click("Hint")
-  expect status(tab).starts_with("Only one outline suits Olga.") and rings(tab, 5) == ["4,4"]
+  expect status(tab).starts_with("Only one outline suits Olga.")
+    and ringed_clues(tab, 5) == [(4, 4)]
 }
 
 test "a save that has an outline, a reach and a depth opens with all three" {

@@ -1,10 +1,11 @@
+import ./helpers { answer_to }
 import ./model
 
 const small = Recipe { side: 7, fewest_dolls: 4, most_dolls: 6, generations: 3, spare_numbers: 0 }
 
 test "a new puzzle has just one answer, which is the solver's" {
   puzzle = generate(small, each(0..30))
-  answer = solver.solve(puzzle) else panic("it can be solved")
+  answer = answer_to(puzzle)
   expect model.all_answers(puzzle) == [answer.drawn()]
   expect 4 <= puzzle.faces.size <= 6
   expect puzzle.faces.any(face => nesting.depth_at(answer, face.cell) >= 3)

@@ -1,6 +1,8 @@
+import ./board { Board }
 import ./grid { Cell, Coordinate, Outline }
 import ./puzzle { Puzzle }
 import ./sheet { Note }
+import ./solver
 
 pub fn at(column: Coordinate, row: Coordinate) -> Cell { Cell { column, row } }
 
@@ -11,6 +13,8 @@ pub fn box(left: Coordinate, top: Coordinate, right: Coordinate, bottom: Coordin
 pub fn reach(face: Cell, end: Cell) -> Note { Note { cell: face, mark: :reach(end) } }
 
 pub fn depth(cell: Cell, dolls: Int) -> Note { Note { cell, mark: :depth(dolls) } }
+
+pub fn answer_to(clues: Puzzle) -> Board { solver.solve(clues) else panic("it can be solved") }
 
 // Doll 0 holds dolls 1 and 3, and doll 1 holds doll 2.
 pub fn sample() -> Puzzle {

@@ -1,5 +1,5 @@
 import ./catalog { PuzzleId, Span }
-import ./helpers { at, box, depth, reach, sample, sample_answer }
+import ./helpers { answer_to, at, box, depth, reach, sample, sample_answer }
 import ./model
 import ./nesting
 
@@ -31,8 +31,7 @@ test "hints alone solve every puzzle on the shelf, one doll at a time" {
   expect nesting.is_solved(board)
 }
 
-const answers: List<Board> =
-  catalog.shelf.map(level => { solver.solve(level.puzzle) else panic("it can be solved") })
+const answers: List<Board> = catalog.shelf.map(level => answer_to(level.puzzle))
 
 type ShelfIndex = Int where 0 <= it < 24
 
@@ -109,7 +108,7 @@ type Seed = Int where 0 <= it < 1_000_000
 test "nor in a new family, whichever dolls are already right" (seed: Seed, is_drawn: [Bool; 9]) {
   set_time_limit(120s)
   span = if seed % 2 == 0 { Span.small } else { Span.medium }
-  var board = solver.solve(PuzzleId.fresh(span, seed).level().puzzle) else panic("it can be solved")
+  var board = answer_to(PuzzleId.fresh(span, seed).level().puzzle)
   for doll in board.dolls() {
     if not is_drawn[doll] { board.erase(doll) }
   }

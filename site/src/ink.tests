@@ -1,19 +1,17 @@
 // Inking, as a player does it. In puzzle 2, Olga's face is at (4, 1), Vera's at (2, 3), and Nina's
 // at (5, 5).
-import test_tabs { BrowserTab, css, open_tab, wait }
+import test_tabs { css, open_tab, wait }
 import ./catalog
-import ./helpers { at, box, depth, reach }
+import ./helpers { answer_to, at, box, depth, reach }
 import ./player {
   drag, is_pencil_on, is_ringed, open_with_pencil, outline, penciled, reach_of, status, tap,
+  tree_label,
 }
 import ./puzzle
-import ./solver
 
 with test_tabs
 
 const link = "Ink my reaches"
-
-fn label(tab: BrowserTab, name: Str) -> Text? { tab.attribute(css(".member.{name}"), "aria-label") }
 
 test "the link takes the place of a tip while a reach is showing, and inks it" {
   tab = open_with_pencil("1")
@@ -62,8 +60,8 @@ test "inking works with the pencil off, keeps the marks, and is saved like any m
   tab.click(link)
   for each_tab in [tab, second] {
     expect status(each_tab) == "3 of 5 dolls drawn." and not is_pencil_on(each_tab)
-    expect label(each_tab, "olga") == "Olga holds Nina."
-    expect label(each_tab, "nina") == "Nina holds Zoya."
+    expect tree_label(each_tab, "olga") == "Olga holds Nina."
+    expect tree_label(each_tab, "nina") == "Nina holds Zoya."
     expect outline(each_tab, "nina") == (3, 1, 5, 5) and outline(each_tab, "zoya") == (4, 3, 4, 4)
     expect penciled(each_tab, (5, 2)) == 2
   }
@@ -145,7 +143,7 @@ test "a tab that missed another's moves inks the newest board, and Undo gives th
   drag(tab, (4, 1), (4, 2))
   drag(tab, (2, 3), (1, 2))
   notes = [reach(at(4, 1), at(4, 3)), reach(at(2, 3), at(1, 2))]
-  player.store_marked(tab, "2", [box(1, 1, 2, 3)], notes, is_heard: false)
+  player.store(tab, "2", [box(1, 1, 2, 3)], marks: notes, is_heard: false)
   tab.click(link)
   expect outline(tab, "olga") == (4, 1, 4, 3) and outline(tab, "vera") == (1, 1, 2, 3)
   tab.click("Undo")
@@ -193,14 +191,14 @@ test "if no reach can be inked, that's a refusal, which isn't a move" {
 test "the largest family is inked in one move, under a mark in every cell that takes one" {
   set_time_limit(120s)
   tab = open_tab("/?puzzle=24")
-  answer = solver.solve(catalog.shelf[23].puzzle) else panic("it can be solved")
+  answer = answer_to(catalog.shelf[23].puzzle)
   reaches = answer.dolls().filter_map(doll => {
     reach(answer.puzzle.faces[doll].cell, try answer.far_corner(doll))
   })
 
   // Katya is a doll of one cell, which no reach can be.
   notes = reaches + puzzle.cells(13).map(cell => depth(cell, 7))
-  player.store_marked(tab, "24", [box(8, 7, 8, 7)], notes)
+  player.store(tab, "24", [box(8, 7, 8, 7)], marks: notes)
   before = tab.count(css(".penciled"))
   tab.click(link)
   expect status(tab) == "Solved! Every doll is in her place."

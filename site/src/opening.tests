@@ -1,7 +1,7 @@
 import test_tabs { BrowserTab, css, open_tab, wait }
 import ./catalog
+import ./helpers { answer_to }
 import ./player { drag, status }
-import ./solver
 
 with test_tabs
 
@@ -109,7 +109,7 @@ test "Undo in the middle stops the opening, and Redo begins it again" {
 test "in a large family, each doll opens once, and stays hidden until her mother has" {
   set_time_limit(120s)
   tab = open_tab("/?puzzle=24")
-  answer = solver.solve(catalog.shelf[23].puzzle) else panic("it can be solved")
+  answer = answer_to(catalog.shelf[23].puzzle)
   player.store(tab, "24", answer.drawn())
   tab.click("Open again")
   wait(700ms)

@@ -1,6 +1,9 @@
 import test_tabs { css, open_tab }
 import ./helpers { box }
-import ./player { Pointer, drag, drag_and_hold, frame, outline, point, press_keys, status, tap }
+import ./player {
+  Pointer, cursor_words, drag, is_only_in, drag_and_hold, frame, outline, point, press_keys, status,
+  tap,
+}
 
 with test_tabs
 
@@ -70,7 +73,7 @@ test "the clues show whether they're met" {
   expect tab.texts(css(".depth.exact")) == ["1", "1"] and tab.texts(css(".depth.short")) == ["2"]
   expect tab.count(css(".face.olga .waiting")) == 1
   drag(tab, (1, 1), (2, 3))
-  expect tab.attribute(css(".depth.over"), "transform") == "translate(250 350)"
+  expect is_only_in(tab, ".depth.over", (2, 3))
   expect tab.count(css(".face .content")) == 2
   expect status(tab) == "Every doll is drawn, but 2 numbers disagree."
   drag(tab, (0, 0), (0, 4))
@@ -104,9 +107,9 @@ test "the keyboard can solve a puzzle, and each cell is described" {
   tab = open_tab("/")
   tab.focus(css("#board"))
   press_keys(tab, "up left right down space right right down")
-  expect tab.texts(css("#cursor-words")) == ["Row 3, column 4: number 2. Inside 0 dolls."]
+  expect cursor_words(tab) == "Row 3, column 4: number 2. Inside 0 dolls."
   press_keys(tab, "enter up left left")
-  expect tab.texts(css("#cursor-words")) == ["Row 2, column 2: Vera's face, 0. Inside 1 doll."]
+  expect cursor_words(tab) == "Row 2, column 2: Vera's face, 0. Inside 1 doll."
   press_keys(tab, "up left space down down down down down right right right right space")
   expect status(tab) == "Solved! Every doll is in her place."
   press_keys(tab, "delete")
@@ -143,7 +146,7 @@ test "an outline shows that it will be refused before it's let go" {
 test "a doll's bead is on the outside of her far corner" {
   tab = open_tab("/")
   drag(tab, (1, 1), (0, 3))
-  expect tab.attribute(css(".handle"), "transform") == "translate(50 350)"
+  expect is_only_in(tab, ".handle", (0, 3))
   expect tab.attribute(css(".handle circle"), "cx") == "-39"
   expect tab.attribute(css(".handle circle"), "cy") == "39"
 }

@@ -1,10 +1,10 @@
 // The pencil, as a player uses it. In puzzle 2, Olga's face is at (4, 1), Vera's at (2, 3), and
 // Nina's at (5, 5).
-import test_tabs { BrowserTab, css, open_tab }
+import test_tabs { css, open_tab }
 import ./helpers { at, box, depth, reach }
 import ./player {
-  Pointer, drag, drag_and_hold, frame, is_pencil_on, is_ringed, open_with_pencil, outline, penciled,
-  point, press_keys, reach_of, status, tap,
+  Pointer, cursor_words, drag, drag_and_hold, frame, is_pencil_on, is_ringed, open_with_pencil,
+  outline, penciled, point, press_keys, reach_of, status, tap,
 }
 
 with test_tabs
@@ -132,7 +132,7 @@ test "marks solve nothing, and share Undo and Start over with the outlines" {
 
 test "a solved board hides its marks and ignores the pencil, until Undo" {
   tab = open_with_pencil("1")
-  player.store_marked(tab, "1", [box(0, 0, 4, 4)], [depth(at(2, 2), 2)])
+  player.store(tab, "1", [box(0, 0, 4, 4)], marks: [depth(at(2, 2), 2)])
   tab.click("Hint")
   tab.click("Draw it for me")
   tap(tab, (2, 2))
@@ -156,18 +156,17 @@ test "a save from before the pencil opens, and takes marks" {
   expect tab.texts(css("#count-2")) == ["1 of 3 dolls drawn"]
 }
 
-fn heard(tab: BrowserTab) -> Text { tab.texts(css("#cursor-words")).join("") }
-
 test "a digit in range pencils a depth, and Delete rubs out just the cursor's mark" {
   tab = open_with_pencil("2")
   tab.focus(css("#board"))
   press_keys(tab, "right right down down down space up left space right 2")
   cell = "Row 3, column 3: empty. Inside 0 dolls."
-  expect penciled(tab, (2, 2)) == 2 and heard(tab) == "{cell} Penciled depth 2. In Vera's reach."
+  expect penciled(tab, (2, 2)) == 2
+    and cursor_words(tab) == "{cell} Penciled depth 2. In Vera's reach."
   press_keys(tab, "4 ctrl+1 p 3 p")
   expect penciled(tab, (2, 2)) == 2
   press_keys(tab, "delete delete")
-  expect penciled(tab, (2, 2)) is none and heard(tab) == "{cell} In Vera's reach."
+  expect penciled(tab, (2, 2)) is none and cursor_words(tab) == "{cell} In Vera's reach."
   press_keys(tab, "down 1")
   expect reach_of(tab, "vera") == (1, 2, 2, 3) and tab.count(css(".penciled")) == 0
   press_keys(tab, "delete down space space")
@@ -176,7 +175,7 @@ test "a digit in range pencils a depth, and Delete rubs out just the cursor's ma
 
 test "with the pencil on, Delete spares an outline and the reach that it hides" {
   tab = open_with_pencil("1")
-  player.store_marked(tab, "1", [box(0, 0, 4, 4)], [reach(at(0, 0), at(2, 2))])
+  player.store(tab, "1", [box(0, 0, 4, 4)], marks: [reach(at(0, 0), at(2, 2))])
   tab.focus(css("#board"))
   press_keys(tab, "right delete left delete")
   expect outline(tab, "olga") == (0, 0, 4, 4) and status(tab).starts_with("Olga is already drawn.")
@@ -191,13 +190,13 @@ test "a screen reader hears whether the pencil is on, and only of the marks that
   press_keys(tab, "p")
   expect tab.name_of(css("#board")).starts_with("The board, with the pencil on.")
   notes = [at(5, 5), at(2, 3), at(4, 1)].map(face => reach(face, at(0, 0))) + [depth(at(0, 0), 0)]
-  player.store_marked(tab, "2", [box(1, 1, 2, 3)], notes)
-  expect heard(tab).ends_with("0 dolls. Penciled depth 0. In Olga's reach. In Nina's reach.")
+  player.store(tab, "2", [box(1, 1, 2, 3)], marks: notes)
+  expect cursor_words(tab).ends_with("0 dolls. Penciled depth 0. In Olga's reach. In Nina's reach.")
   press_keys(tab, "down down")
-  expect heard(tab).ends_with("0 dolls. In Nina's reach.")
+  expect cursor_words(tab).ends_with("0 dolls. In Nina's reach.")
   press_keys(tab, "up up")
-  player.store_marked(tab, "2", [box(1, 1, 2, 3), box(4, 1, 4, 3), box(0, 0, 5, 5)], notes)
-  expect heard(tab) == "Row 1, column 1: empty. Inside 1 doll."
+  player.store(tab, "2", [box(1, 1, 2, 3), box(4, 1, 4, 3), box(0, 0, 5, 5)], marks: notes)
+  expect cursor_words(tab) == "Row 1, column 1: empty. Inside 1 doll."
 }
 
 test "hints rub out a wrong outline, then a reach, then depths, and only then ask for a doll" {
@@ -230,9 +229,9 @@ test "hints rub out a wrong outline, then a reach, then depths, and only then as
 
 test "Rub it out works with the pencil off, and spares a mark that another tab has put right" {
   tab = open_tab("/?puzzle=2")
-  player.store_marked(tab, "2", [], [depth(at(0, 0), 0), depth(at(1, 0), 0)])
+  player.store(tab, "2", [], marks: [depth(at(0, 0), 0), depth(at(1, 0), 0)])
   tab.click("Hint")
-  player.store_marked(tab, "2", [], [depth(at(0, 0), 1), depth(at(1, 0), 0)], is_heard: false)
+  player.store(tab, "2", [], marks: [depth(at(0, 0), 1), depth(at(1, 0), 0)], is_heard: false)
   tab.click("Rub it out")
   expect tab.count(css(".penciled")) == 2 and is_ringed(tab, "subject", (1, 0))
   tab.click("Rub it out")

@@ -108,25 +108,28 @@ pub fn center_of(tab: BrowserTab, target: Str) -> Pixel {
   (box.x + box.width / 2.0, box.y + box.height / 2.0)
 }
 
-// Puts outlines on a puzzle as another tab would, which is quicker than drawing them. A tab that's
-// frozen at the time doesn't hear of it.
-pub fn store(tab: BrowserTab, code: Str, outlines: List<Outline>, is_heard: Bool = true) {
-  tab.store(:local, "sketch-{code}", "\{\"outlines\":{json.encode(outlines)}}", is_heard: is_heard)
-}
-
-// That writes a save from before there were marks, and this writes one that has them.
-pub fn store_marked(
+// Puts outlines and marks on a puzzle as another tab would, which is quicker than drawing them. A
+// tab that's frozen at the time doesn't hear of it.
+pub fn store(
   tab: BrowserTab,
   code: Str,
   outlines: List<Outline>,
-  notes: List<Note>,
+  marks: List<Note> = [],
   is_heard: Bool = true,
 ) {
-  text = "\{\"outlines\":{json.encode(outlines)},\"notes\":{json.encode(notes)}}"
+  text = "\{\"outlines\":{json.encode(outlines)},\"notes\":{json.encode(marks)}}"
   tab.store(:local, "sketch-{code}", text, is_heard: is_heard)
 }
 
 pub fn status(tab: BrowserTab) -> Text { tab.texts(css("#status")).join("") }
+
+// Returns what a screen reader is told of the cell that the board's cursor is in.
+pub fn cursor_words(tab: BrowserTab) -> Text { tab.texts(css("#cursor-words")).join("") }
+
+// Returns what a screen reader is told of a doll in the family tree.
+pub fn tree_label(tab: BrowserTab, name: Str) -> Text? {
+  tab.attribute(css(".member.{name}"), "aria-label")
+}
 
 // Reads a rectangle back from the picture, as its left, top, right and bottom cells.
 pub fn frame(tab: BrowserTab, selector: Str) -> (Int, Int, Int, Int)? {
@@ -144,16 +147,22 @@ pub fn reach_of(tab: BrowserTab, name: Str) -> (Int, Int, Int, Int)? { frame(tab
 
 // Returns the depth that's penciled in a cell.
 pub fn penciled(tab: BrowserTab, place: Place) -> Int? {
-  (try tab.texts(css(".penciled{in_cell(place)}")).first()).to_int()
+  (try tab.texts(in_cell(".penciled", place)).first()).to_int()
 }
 
 pub fn is_ringed(tab: BrowserTab, kind: Str, place: Place) -> Bool {
-  tab.count(css(".spotlight.{kind}{in_cell(place)}")) == 1
+  tab.count(in_cell(".spotlight.{kind}", place)) == 1
 }
 
-pub fn in_cell(place: Place) -> Text {
+// Whether the page has just one of these, and it's in this cell.
+pub fn is_only_in(tab: BrowserTab, selector: Str, place: Place) -> Bool {
+  tab.count(css(selector)) == 1 and tab.count(in_cell(selector, place)) == 1
+}
+
+// Returns a target for whatever matches the selector in one cell of the board.
+pub fn in_cell(selector: Str, place: Place) -> Text {
   (x, y) = middle(place)
-  "[transform='translate({x} {y})']"
+  css("{selector}[transform='translate({x} {y})']")
 }
 
 fn measure(tab: BrowserTab, selector: Str, attribute: Str) -> Int? {

@@ -3,7 +3,7 @@ import test_tabs { BrowserTab, css, open_tab }
 import ./catalog
 import ./dolls
 import ./helpers { at, box, depth }
-import ./player { Place, drag, is_ringed, point, status, tap }
+import ./player { Place, cursor_words, drag, is_ringed, point, status, tap }
 import ./puzzle { Puzzle }
 
 with test_tabs
@@ -11,21 +11,20 @@ with test_tabs
 // A screen reader is given all of the status, of which only the message is on the screen.
 fn announced(tab: BrowserTab) -> Text { tab.texts(css(".play [role=status]")).join("") }
 
-fn read_at(tab: BrowserTab, place: Place) -> Text {
-  point(tab, place)
-  tab.texts(css("#cursor-words")).join("")
-}
-
 test "a screen reader is told which clue a hint rings, and its cell is read as ringed" {
   tab = open_tab("/?puzzle=3")
   tab.press("h")
   expect announced(tab).starts_with("Only one outline suits Nina.")
   expect announced(tab).ends_with("The ringed clue is Olga's face in row 2, column 6.")
-  expect read_at(tab, (5, 1)) == "Row 2, column 6: Olga's face, 1. Ringed. Inside 0 dolls."
-  expect read_at(tab, (4, 3)) == "Row 4, column 5: number 3. Inside 0 dolls."
+  point(tab, (5, 1))
+  expect cursor_words(tab) == "Row 2, column 6: Olga's face, 1. Ringed. Inside 0 dolls."
+  point(tab, (4, 3))
+  expect cursor_words(tab) == "Row 4, column 5: number 3. Inside 0 dolls."
   tab.click("Draw it for me")
-  expect read_at(tab, (5, 1)) == "Row 2, column 6: Olga's face, 1. Inside 1 doll."
-  expect read_at(tab, (0, 6)) == "Row 7, column 1: Nina's face, 1. Inside 1 doll."
+  point(tab, (5, 1))
+  expect cursor_words(tab) == "Row 2, column 6: Olga's face, 1. Inside 1 doll."
+  point(tab, (0, 6))
+  expect cursor_words(tab) == "Row 7, column 1: Nina's face, 1. Inside 1 doll."
   expect announced(tab) == status(tab)
 }
 
@@ -58,8 +57,9 @@ fn expect_rings_are_told(tab: BrowserTab, clues: Puzzle) {
 
 fn expect_rings_are_read(tab: BrowserTab, places: [Place]) {
   for place in places {
-    has_ring = tab.count(css(".spotlight{player.in_cell(place)}")) > 0
-    expect read_at(tab, place).contains("Ringed.") == has_ring
+    has_ring = tab.count(player.in_cell(".spotlight", place)) > 0
+    point(tab, place)
+    expect cursor_words(tab).contains("Ringed.") == has_ring
   }
 }
 
@@ -87,7 +87,7 @@ test "a cell is read as ringed for just as long as it has a ring, whatever that'
       1 => tap(tab, (2, 3))           // A hint's rings stay while a corner is picked.
       2 => drag(tab, (0, 2), (0, 3))  // A refusal hides them.
       3 => player.store(tab, "2", [box(4, 1, 4, 2)])
-      4 => player.store_marked(tab, "2", [], [depth(at(0, 0), 0)])
+      4 => player.store(tab, "2", [], marks: [depth(at(0, 0), 0)])
       5 => {
         drag(tab, (4, 1), (4, 3))
         drag(tab, (2, 3), (3, 2))
@@ -107,5 +107,6 @@ test "a hint that needs no clue rings only her face, and tells a screen reader o
   expect status(tab) == "Only one outline suits Olga. The faces alone will show it. Draw it for me"
   expect is_ringed(tab, "subject", (0, 0)) and tab.count(css(".spotlight")) == 1
   expect announced(tab) == status(tab)
-  expect read_at(tab, (0, 0)) == "Row 1, column 1: Olga's face, 2. Ringed. Inside 0 dolls."
+  point(tab, (0, 0))
+  expect cursor_words(tab) == "Row 1, column 1: Olga's face, 2. Ringed. Inside 0 dolls."
 }

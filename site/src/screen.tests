@@ -2,9 +2,9 @@
 import test_tabs { BrowserTab, css, wait }
 import ./catalog
 import ./dolls
+import ./helpers { answer_to }
 import ./nesting
 import ./player { drag, open_in_window, status, tap }
-import ./solver
 
 with test_tabs
 
@@ -147,7 +147,7 @@ test "and as any of the shelf's families is drawn, its first two generations are
   phone = Screen("1", 390, 740)
   phone.tab.set_reduced_motion(true)
   for index, level in catalog.shelf {
-    answer = solver.solve(level.puzzle) else panic("it can be solved")
+    answer = answer_to(level.puzzle)
     phone.tab.visit("/?puzzle={index + 1}")
     order = nesting.outermost_first(answer)
     for count in [1, 2, order.size] {

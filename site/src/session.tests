@@ -257,7 +257,7 @@ fn save_elsewhere(tab: BrowserTab, edit model: Model, paper: Paper, is_heard: Bo
   if paper == model.paper {
     tab.store(:local, "sketch-3", model.last_heard, is_heard: is_heard)
   } else {
-    player.store_marked(tab, "3", outlines, notes, is_heard: is_heard)
+    player.store(tab, "3", outlines, marks: notes, is_heard: is_heard)
   }
 
   model.unheard = paper
@@ -361,7 +361,7 @@ fn expect_page_shows(tab: BrowserTab, family: Family) {
       "{name} holds {if held.is_empty() { "nobody" } else { held.join(", ") }}."
     }
 
-    expect tab.attribute(css(".member.{name.lower_ascii()}"), "aria-label") == label
+    expect player.tree_label(tab, name.lower_ascii()) == label
     is_content = family[doll] is not none and held.size == counts[doll]
     expect tab.count(css(".face.{name.lower_ascii()} .content")) == Int(is_content)
   }

@@ -65,7 +65,7 @@ test "whichever way it goes, a press is a drag only if it strays over 8 pixels a
 
     for (distances, expected) in trials {
       if is_pencil {
-        player.store_marked(tab, "24", [], [helpers.reach(face, helpers.at(3, 9))])
+        player.store(tab, "24", [], marks: [helpers.reach(face, helpers.at(3, 9))])
       } else {
         player.store(tab, "24", [box(1, 6, 3, 9)])
       }

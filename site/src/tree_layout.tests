@@ -1,9 +1,8 @@
 import ./catalog
 import ./generator { Recipe }
 import ./grid { Outline }
-import ./helpers { box, sample, sample_answer }
+import ./helpers { answer_to, box, sample, sample_answer }
 import ./puzzle { Puzzle }
-import ./solver
 
 fn summary(board: Board) -> List<(Int?, Int?, Int, F64)> {
   Layout(board).nodes.map(node => (node.doll, node.parent, node.generation, node.column))
@@ -45,18 +44,18 @@ fn expect_tidy_while_drawing(puzzle: Puzzle, outlines: [Outline]) {
 
 test "while a large family is drawn, nobody overlaps or leaves the picture" {
   recipe = Recipe { side: 13, fewest_dolls: 10, most_dolls: 14, generations: 4, spare_numbers: 0 }
-  answer = solver.solve(generator.generate(recipe, each(0..6))) else panic("it can be solved")
+  answer = answer_to(generator.generate(recipe, each(0..6)))
   expect_tidy_while_drawing(answer.puzzle, answer.drawn())
 }
 
 test "nor on the shelf, whether it's drawn from the inside out or all wrong" {
   puzzle = catalog.shelf[each(0..24)].puzzle
-  answer = solver.solve(puzzle) else panic("it can be solved")
+  answer = answer_to(puzzle)
   expect_tidy_while_drawing(puzzle, answer.drawn().sorted_by(it => it.area()))
   expect_tidy_while_drawing(puzzle, puzzle.faces.map(face => Outline.between(face.cell, face.cell)))
 }
 
-const empress = solver.solve(catalog.shelf[23].puzzle) else panic("it can be solved")
+const empress = answer_to(catalog.shelf[23].puzzle)
 
 test "whichever dolls are drawn, each has a place for every child that her face asks for" (
   is_drawn: [Bool; 11],

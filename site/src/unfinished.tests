@@ -30,7 +30,7 @@ test "a puzzle on the shelf has a count while it's part drawn, even if it was on
 
 test "it has one too if it has only marks" {
   tab = open_tab("/")
-  player.store_marked(tab, "2", [], [depth(at(0, 0), 1)])
+  player.store(tab, "2", [], marks: [depth(at(0, 0), 1)])
   expect counted(tab) == ["2. Side by side 6×6, 3 dolls 0 of 3 dolls drawn"]
 }
 
@@ -179,7 +179,7 @@ test "a family with only a mark is listed, tabs share the mark, and it doesn't s
 
 test "a family that the older page saved keeps its outlines, and is listed at its next move" {
   tab = open_tab("/")
-  player.store(tab, "small-7", [box(0, 0, 6, 6)])
+  tab.store(:local, "sketch-small-7", `{"outlines":[{"left":0,"top":0,"right":6,"bottom":6}]}`)
   tab.visit("/?puzzle=small-7")
   expect player.outline(tab, "olga") == (0, 0, 6, 6) and listed(tab).is_empty()
   drag(tab, (3, 1), (5, 5))
