@@ -1,8 +1,10 @@
-// A puzzle with the outlines that have been drawn on it. All of the game's rules are kept here.
+// A puzzle with the outlines that have been drawn on it, and the rules for which ones can be drawn.
+// nesting.stet has the rules for what they add up to, and sheet.stet has the pencil's.
 import ./grid { Cell, Clash, Outline, clash, cross, share_an_edge }
 import ./puzzle { Puzzle }
 
-pub type Refusal = off_the_board | no_face | two_faces | clashes(how: Clash, doll: Int)
+// What keeps an outline off the board.
+pub type BrokenRule = off_the_board | no_face | two_faces | clashes(how: Clash, doll: Int)
 
 // `outlines` has an entry for each face, which is none until her doll is drawn.
 pub type Board { pub readonly puzzle: Puzzle, pub readonly outlines: List<Outline?> }
@@ -97,9 +99,10 @@ fn owner(puzzle: Puzzle, outline: Outline) -> Int {
     0 <= result < puzzle.faces.size and is_only_face(puzzle, outline, result)
   }
 
-  first = puzzle.faces.find_where(face => outline.has_corner(face.cell)) else fail Refusal.no_face
+  first =
+    puzzle.faces.find_where(face => outline.has_corner(face.cell)) else fail BrokenRule.no_face
   last = puzzle.faces.find_last_where(face => outline.has_corner(face.cell))
-  if last != first { fail Refusal.two_faces }
+  if last != first { fail BrokenRule.two_faces }
   first
 }
 
@@ -115,7 +118,7 @@ spec fn allows(board: Board, outline: Outline, doll: Int) -> Bool {
     and every other, drawn in board.outlines { other == doll or keep_apart(outline, drawn) }
 }
 
-pub spec fn is_true_of(board: Board, outline: Outline, why: Refusal) -> Bool {
+pub spec fn is_true_of(board: Board, outline: Outline, why: BrokenRule) -> Bool {
   spec faces = board.puzzle.faces
   match why {
     :off_the_board => not board.puzzle.has_room_for(outline)
@@ -140,11 +143,11 @@ pub fn Board.check(self, outline: Outline) -> Int {
 
   claim if fails why { is_true_of(self, outline, why) }
 
-  if not @puzzle.has_room_for(outline) { fail Refusal.off_the_board }
+  if not @puzzle.has_room_for(outline) { fail BrokenRule.off_the_board }
   doll = owner(@puzzle, outline)
   for other, drawn in @outlines {
     if other != doll and drawn is some(theirs) and clash(outline, theirs) is some(how) {
-      fail Refusal.clashes(how, other)
+      fail BrokenRule.clashes(how, other)
     }
   }
 

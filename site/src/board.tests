@@ -11,11 +11,11 @@ test "an outline goes to the face in its corner, and replaces the one she had" {
 
 test "a refusal says why, and whose outline is in the way" {
   var board = Board.of(sample(), [box(1, 1, 3, 4)])
-  expect board.draw(box(5, 3, 7, 3)) fails Refusal.off_the_board
-  expect board.draw(box(5, 5, 6, 6)) fails Refusal.no_face
-  expect board.draw(box(0, 0, 2, 2)) fails Refusal.two_faces
-  expect board.draw(box(2, 2, 4, 2)) fails Refusal.clashes(:crossing, 1)
-  expect board.draw(box(4, 3, 5, 3)) fails Refusal.clashes(:shared_edge, 1)
+  expect board.draw(box(5, 3, 7, 3)) fails BrokenRule.off_the_board
+  expect board.draw(box(5, 5, 6, 6)) fails BrokenRule.no_face
+  expect board.draw(box(0, 0, 2, 2)) fails BrokenRule.two_faces
+  expect board.draw(box(2, 2, 4, 2)) fails BrokenRule.clashes(:crossing, 1)
+  expect board.draw(box(4, 3, 5, 3)) fails BrokenRule.clashes(:shared_edge, 1)
   expect board.drawn() == [box(1, 1, 3, 4)]
 }
 

@@ -1,5 +1,5 @@
 // The board that the player draws on.
-import ./board { Board, Refusal }
+import ./board { Board, BrokenRule }
 import ./board_art { AtCell, Frame, cell_size }
 import ./dolls
 import ./game { game }
@@ -124,7 +124,7 @@ view DraftReach(board: Board, start: Cell, outline: Outline) {
   }
 }
 
-type Verdict = owned_by(Int) | refused(Refusal)
+type Verdict = owned_by(Int) | refused(BrokenRule)
 
 fn verdict(board: Board, outline: Outline) -> Verdict {
   doll = board.check(outline) catch why { return :refused(why) }

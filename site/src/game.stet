@@ -8,7 +8,7 @@ import ./hints
 import ./nesting
 import ./puzzle { Puzzle }
 import ./rings { Rings }
-import ./sheet { Objection, Sheet, Stroke }
+import ./sheet { Refusal, Sheet, Stroke }
 import ./sketch { Sketch, key_for }
 import ./sound
 
@@ -50,7 +50,7 @@ pub helper game(id: PuzzleId, puzzle: Puzzle, on.move, on.solve) {
   pub live can_redo = @history.can_redo()
 
   // Why the latest outline or mark was refused. It's forgotten when the next one is begun.
-  pub var refusal: Objection? = none
+  pub var refusal: Refusal? = none
 
   pub fn forget_refusal() { @refusal = none }
 
@@ -102,14 +102,14 @@ pub helper game(id: PuzzleId, puzzle: Puzzle, on.move, on.solve) {
   pub fn ink() {
     catch_up()
     var next = copy @sheet
-    misfits = next.ink()
+    uninked = next.ink()
     inked = @board.dolls().filter(doll => next.board.outlines[doll] != @board.outlines[doll])
     if inked.map(doll => pitch(next.board, doll)).max() is some(highest) {
       sound.chime(highest)
       move_to(next)
     }
 
-    if misfits.first() is some(first) { @refusal = :not_inked(first, misfits.size) }
+    if uninked.first() is some(first) { @refusal = :not_inked(first, uninked.size) }
   }
 
   pub fn erase(doll: Int) {

@@ -2,7 +2,7 @@
 import ./grid { Cell }
 import ./hints { Hint }
 import ./puzzle { Puzzle }
-import ./sheet { Objection }
+import ./sheet { Refusal }
 import ./solver { Reason }
 
 pub data Clue { cell: Cell, reason: Reason }
@@ -13,7 +13,7 @@ pub data Rings { subject: Cell? = none, clues: List<Clue> = [] }
 
 pub fn Rings.has(self, cell: Cell) -> Bool { @subject == cell or @clues.any(it => it.cell == cell) }
 
-pub fn for_refusal(puzzle: Puzzle, why: Objection) -> Rings {
+pub fn for_refusal(puzzle: Puzzle, why: Refusal) -> Rings {
   match why {
     :outline(:clashes(_, doll)) => Rings { subject: puzzle.faces[doll].cell }
     :not_inked(first, _) => Rings { subject: puzzle.faces[first.doll].cell }

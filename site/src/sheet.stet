@@ -1,7 +1,7 @@
 // A board with the player's pencil marks on it. The marks lie on top of the board, which knows
 // nothing of them, so they can't affect its rules.
 import json { Json }
-import ./board { Board, Refusal, is_true_of }
+import ./board { Board, BrokenRule, is_true_of }
 import ./grid { Cell, Outline }
 import ./nesting { meets_the_clues }
 import ./puzzle { Puzzle }
@@ -16,14 +16,15 @@ Note is Json
 // What the pencil can do at a cell.
 pub type Stroke = reach_to(end: Cell) | write(depth: Int) | count_on | rub_out
 
-pub type Objection =
-  | outline(Refusal)
+// Why a move wasn't made, or was only made in part.
+pub type Refusal =
+  | outline(BrokenRule)
   | not_a_face
   | already_drawn(doll: Int)
-  | not_inked(first: Misfit, reaches: Int)
+  | not_inked(first: UninkedReach, reaches: Int)
 
 // A doll whose reach couldn't be inked, and the rule that it would have broken.
-pub data Misfit { doll: Int, why: Refusal }
+pub data UninkedReach { doll: Int, why: BrokenRule }
 
 pub type Sheet { pub readonly board: Board, pub readonly marks: Map<Cell, Mark> }
   claim every cell, mark in @marks { belongs(@board.puzzle, cell, mark) }
@@ -124,7 +125,7 @@ pub fn Sheet.visible_reaches(self) -> List<(Int, Outline)> {
 }
 
 // Draws each reach that's showing as if by hand, in the faces' order, and returns those refused.
-pub fn Sheet.ink(edit self) -> List<Misfit> {
+pub fn Sheet.ink(edit self) -> List<UninkedReach> {
   spec before = old self
   claim @marks == before.marks and @board.puzzle == before.board.puzzle
 
@@ -134,33 +135,33 @@ pub fn Sheet.ink(edit self) -> List<Misfit> {
   // Every reach that was showing is inked or reported.
   claim every doll: Int, reach: Outline {
     if before.shows_reach(doll, reach) {
-      @board.outlines[doll] == reach or result.any(misfit => misfit.doll == doll)
+      @board.outlines[doll] == reach or result.any(left => left.doll == doll)
     }
   }
 
   // One that's reported is still in pencil, and does break that rule on the board as it's left.
-  claim every misfit in result { is_left_out(misfit, before, @board) }
+  claim every left in result { is_left_out(left, before, @board) }
 
-  var misfits = List<Misfit>()
+  var uninked = List<UninkedReach>()
   reaches = @visible_reaches().sorted_by(it => it.0)
   prove every (her, hers) in reaches { before.shows_reach(her, hers) }
   for at, (doll, reach) in reaches {
     // Each doll comes up once, so those still to come are asleep and haven't been reported.
     invariant every later in at..reaches.size {
       @board.outlines[reaches[later].0] is none
-        and every misfit in misfits { misfit.doll != reaches[later].0 }
+        and every left in uninked { left.doll != reaches[later].0 }
     }
 
     invariant every (her, hers) in reaches[..at] {
-      @board.outlines[her] == hers or misfits.any(misfit => misfit.doll == her)
+      @board.outlines[her] == hers or uninked.any(left => left.doll == her)
     }
 
     // Her own face is in a corner of her reach, so the board can't give it to another doll.
     prove before.shows_reach(doll, reach)
-    _ = @board.draw(reach) catch why { misfits.push(Misfit { doll, why }) }
+    _ = @board.draw(reach) catch why { uninked.push(UninkedReach { doll, why }) }
   }
 
-  misfits
+  uninked
 }
 
 spec fn adds_only_reaches(before: Sheet, after: Board) -> Bool {
@@ -172,9 +173,9 @@ spec fn adds_only_reaches(before: Sheet, after: Board) -> Bool {
   }
 }
 
-spec fn is_left_out(misfit: Misfit, before: Sheet, after: Board) -> Bool {
-  after.outlines.get(misfit.doll) is some(none) and any reach: Outline {
-    before.shows_reach(misfit.doll, reach) and is_true_of(after, reach, misfit.why)
+spec fn is_left_out(left: UninkedReach, before: Sheet, after: Board) -> Bool {
+  after.outlines.get(left.doll) is some(none) and any reach: Outline {
+    before.shows_reach(left.doll, reach) and is_true_of(after, reach, left.why)
   }
 }
 
@@ -208,10 +209,10 @@ pub fn Sheet.pencil(edit self, cell: Cell, stroke: Stroke) {
 
   if nesting.is_solved(@board) { return }
   if stroke is :reach_to(_) | :rub_out and drawn_at(@board, cell) is some(doll) {
-    fail Objection.already_drawn(doll)
+    fail Refusal.already_drawn(doll)
   }
 
-  if stroke is :reach_to(_) and @board.puzzle.doll_at(cell) is none { fail Objection.not_a_face }
+  if stroke is :reach_to(_) and @board.puzzle.doll_at(cell) is none { fail Refusal.not_a_face }
   wanted: Mark? = match stroke {
     :reach_to(end) => :reach(end)
     :write(depth) => :depth(depth)

@@ -28,15 +28,15 @@ test "a reach replaces her last, unless it ends on her own face" {
   var sheet = Sheet(Board(sample()))
   for end in [at(6, 6), at(0, 0), at(1, 1)] { sheet.pencil(at(1, 1), :reach_to(end)) }
   expect sheet.visible() == [reach(at(1, 1), at(0, 0))]
-  expect sheet.pencil(at(1, 0), :reach_to(at(1, 1))) fails Objection.not_a_face
+  expect sheet.pencil(at(1, 0), :reach_to(at(1, 1))) fails Refusal.not_a_face
 }
 
 test "a drawn doll's reach is hidden, and is kept from the pencil until she's rubbed out" {
   hers = reach(at(1, 1), at(6, 6))
   var sheet = Sheet.of(Board.of(sample(), [box(1, 1, 3, 4)]), [hers])
   expect sheet.visible().is_empty()
-  expect sheet.pencil(at(1, 1), :rub_out) fails Objection.already_drawn(1)
-  expect sheet.pencil(at(1, 1), :reach_to(at(0, 0))) fails Objection.already_drawn(1)
+  expect sheet.pencil(at(1, 1), :rub_out) fails Refusal.already_drawn(1)
+  expect sheet.pencil(at(1, 1), :reach_to(at(0, 0))) fails Refusal.already_drawn(1)
   expect sheet.with_board(Board(sample())).visible() == [hers]
 }
 
@@ -74,12 +74,12 @@ test "inking leaves a drawn doll as she is, whatever her hidden reach" {
 
 test "a reach that would break a rule stays in pencil, and those after it are still inked" {
   (end, why) = each(
-    (at(4, 6), Refusal.clashes(:crossing, 0)),
-    (at(3, 5), Refusal.clashes(:shared_edge, 0)),
-    (at(2, 2), Refusal.two_faces),
+    (at(4, 6), BrokenRule.clashes(:crossing, 0)),
+    (at(3, 5), BrokenRule.clashes(:shared_edge, 0)),
+    (at(2, 2), BrokenRule.two_faces),
   )
   var sheet = Sheet.of(Board(sample()), sample_reaches + [reach(at(1, 1), end)])
-  expect sheet.ink() == [Misfit { doll: 1, why }]
+  expect sheet.ink() == [UninkedReach { doll: 1, why }]
   expect sheet.board.drawn() == [box(0, 0, 6, 5), box(2, 2, 2, 3), box(5, 2, 5, 3)]
   expect sheet.visible() == [reach(at(1, 1), end)]
 }
@@ -87,6 +87,6 @@ test "a reach that would break a rule stays in pencil, and those after it are st
 test "of two reaches that clash, the first face's is inked, whichever was penciled first" {
   notes = [reach(at(0, 0), at(3, 3)), reach(at(1, 1), at(4, 4))]
   var sheet = Sheet.of(Board(sample()), each(notes, notes.reversed()))
-  expect sheet.ink() == [Misfit { doll: 1, why: :clashes(:crossing, 0) }]
+  expect sheet.ink() == [UninkedReach { doll: 1, why: :clashes(:crossing, 0) }]
   expect sheet.board.drawn() == [box(0, 0, 3, 3)]
 }

@@ -1,25 +1,25 @@
 // The sentences that the page says about a board.
-import ./board { Board, Refusal }
+import ./board { Board, BrokenRule }
 import ./dolls { name }
 import ./grid { Cell }
 import ./hints { Hint }
 import ./nesting
 import ./puzzle { Puzzle }
 import ./rings { Rings }
-import ./sheet { Misfit, Objection, Sheet }
+import ./sheet { Refusal, Sheet, UninkedReach }
 import ./unfinished { Count }
 
-pub fn refusal(objection: Objection) -> Text {
-  match objection {
-    :outline(why) => broken_rule(why)
+pub fn refusal(why: Refusal) -> Text {
+  match why {
+    :outline(rule) => broken_rule(rule)
     :not_a_face => "The pencil is on, and a reach has to start at a sleeping face."
     :already_drawn(doll) => "{name(doll)} is already drawn. Switch the pencil off to change her."
-    :not_inked(first, 1) => "One reach wasn't inked. {misfit(first)}"
-    :not_inked(first, reaches) => "{reaches} reaches weren't inked. {misfit(first)}"
+    :not_inked(first, 1) => "One reach wasn't inked. {uninked_reach(first)}"
+    :not_inked(first, reaches) => "{reaches} reaches weren't inked. {uninked_reach(first)}"
   }
 }
 
-fn misfit(it: Misfit) -> Text {
+fn uninked_reach(it: UninkedReach) -> Text {
   fault = match it.why {
     :two_faces => "has another face in a corner"
     :clashes(:crossing, doll) => "would cross {name(doll)}'s outline"
@@ -30,8 +30,8 @@ fn misfit(it: Misfit) -> Text {
   "{name(it.doll)}'s {fault}."
 }
 
-fn broken_rule(why: Refusal) -> Text {
-  match why {
+fn broken_rule(rule: BrokenRule) -> Text {
+  match rule {
     :off_the_board => "A doll has to fit on the board."
     :no_face => "A doll needs a face in one of her corners."
     :two_faces => "A doll has just one face, and that outline has more in its corners."
