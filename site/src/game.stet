@@ -74,10 +74,10 @@ pub helper game(id: PuzzleId, puzzle: Puzzle, on.move, on.solve) {
     advice = @hint else return
     match advice {
       :mistake(doll) => erase(doll)
-      :wrong_mark(note) => {
+      :wrong_mark(placed) => {
         // Another tab may have put a different mark in its place.
         catch_up()
-        if @sheet.visible().has(note) { pencil(note.cell, :rub_out) }
+        if @sheet.visible().has(placed) { pencil(placed.cell, :rub_out) }
       }
       :forced(_, outline, _) => draw(outline)
     }

@@ -1,7 +1,7 @@
 import ./board { Board }
 import ./grid { Cell, Coordinate, Outline }
 import ./puzzle { Puzzle }
-import ./sheet { Note }
+import ./sheet { PlacedMark }
 import ./solver
 
 pub fn at(column: Coordinate, row: Coordinate) -> Cell { Cell { column, row } }
@@ -10,9 +10,9 @@ pub fn box(left: Coordinate, top: Coordinate, right: Coordinate, bottom: Coordin
   Outline { left, top, right, bottom }
 }
 
-pub fn reach(face: Cell, end: Cell) -> Note { Note { cell: face, mark: :reach(end) } }
+pub fn reach(face: Cell, end: Cell) -> PlacedMark { PlacedMark { cell: face, mark: :reach(end) } }
 
-pub fn depth(cell: Cell, dolls: Int) -> Note { Note { cell, mark: :depth(dolls) } }
+pub fn depth(cell: Cell, dolls: Int) -> PlacedMark { PlacedMark { cell, mark: :depth(dolls) } }
 
 pub fn answer_to(clues: Puzzle) -> Board { solver.solve(clues) else panic("it can be solved") }
 

@@ -3,14 +3,14 @@ import ./board { Board }
 import ./grid { Outline, encloses }
 import ./nesting
 import ./puzzle { Puzzle }
-import ./sheet { Note, Sheet }
+import ./sheet { PlacedMark, Sheet }
 import ./solver { Options, Reason, allow, are_among, excludes, is_answer, is_spent }
 
 part proofs/hints
 
 pub type Hint =
   | mistake(doll: Int)
-  | wrong_mark(Note)
+  | wrong_mark(PlacedMark)
   | forced(doll: Int, outline: Outline, reasons: List<Reason>)
 
 // A wrong outline comes first, since nothing can be worked out from it, and then a wrong mark.
@@ -41,7 +41,7 @@ pub fn hint(sheet: Sheet) -> Hint? {
     if drawn is not none and drawn != answer.outlines[doll] { return :mistake(doll) }
   }
 
-  if first_wrong_mark(sheet, answer) is some(note) { return :wrong_mark(note) }
+  if first_wrong_mark(sheet, answer) is some(placed) { return :wrong_mark(placed) }
   proof rings_are_enough(board)
   next_step(board)
 }
@@ -54,7 +54,7 @@ spec fn is_sound(advice: Hint, sheet: Sheet, answer: Board) -> Bool {
   match advice {
     :mistake(doll) =>
       board.outlines.get(doll) is some(some(hers)) and answer.outlines.get(doll) != some(some(hers))
-    :wrong_mark(note) => completes(answer, board) and is_first_wrong(note, sheet, answer)
+    :wrong_mark(placed) => completes(answer, board) and is_first_wrong(placed, sheet, answer)
     :forced(doll, outline, _) => completes(answer, board)
       and shows_nothing_wrong(sheet, answer)
       and board.outlines.get(doll) is some(none)
@@ -67,29 +67,29 @@ spec fn completes(answer: Board, board: Board) -> Bool {
   every doll, drawn in board.outlines { drawn is none or answer.outlines.get(doll) == some(drawn) }
 }
 
-fn first_wrong_mark(sheet: Sheet, answer: Board) -> Note? {
+fn first_wrong_mark(sheet: Sheet, answer: Board) -> PlacedMark? {
   claim (result is none) == shows_nothing_wrong(sheet, answer)
-  claim if result is some(note) { is_first_wrong(note, sheet, answer) }
+  claim if result is some(placed) { is_first_wrong(placed, sheet, answer) }
 
-  wrong = sheet.visible().filter(note => is_wrong(note, answer))
-  wrong.min_by(note => (note.mark is :depth(_), note.cell.row, note.cell.column))
+  wrong = sheet.visible().filter(placed => is_wrong(placed, answer))
+  wrong.min_by(placed => (placed.mark is :depth(_), placed.cell.row, placed.cell.column))
 }
 
-fn is_wrong(note: Note, answer: Board) -> Bool {
-  claim result == contradicts(answer, note)
+fn is_wrong(placed: PlacedMark, answer: Board) -> Bool {
+  claim result == contradicts(answer, placed)
 
-  match note.mark {
-    :reach(end) => answer.puzzle.doll_at(note.cell) is some(doll)
+  match placed.mark {
+    :reach(end) => answer.puzzle.doll_at(placed.cell) is some(doll)
       and answer.outlines[doll] is some(hers)
-      and not hers.contains(Outline.between(note.cell, end))
-    :depth(dolls) => nesting.depth_at(answer, note.cell) != dolls
+      and not hers.contains(Outline.between(placed.cell, end))
+    :depth(dolls) => nesting.depth_at(answer, placed.cell) != dolls
   }
 }
 
 // A reach is wrong if it has a cell that her outline lacks, and a depth if it's the wrong count.
-spec fn contradicts(answer: Board, note: Note) -> Bool {
-  spec cell = note.cell
-  match note.mark {
+spec fn contradicts(answer: Board, placed: PlacedMark) -> Bool {
+  spec cell = placed.cell
+  match placed.mark {
     :reach(end) => answer.puzzle.doll_at(cell) is some(doll)
       and answer.outlines.get(doll) is some(some(hers))
       and any x: Int, y: Int {
@@ -102,17 +102,17 @@ spec fn contradicts(answer: Board, note: Note) -> Bool {
 }
 
 spec fn shows_nothing_wrong(sheet: Sheet, answer: Board) -> Bool {
-  every note: Note { not (sheet.shows(note) and contradicts(answer, note)) }
+  every placed: PlacedMark { not (sheet.shows(placed) and contradicts(answer, placed)) }
 }
 
-spec fn is_first_wrong(note: Note, sheet: Sheet, answer: Board) -> Bool {
-  sheet.shows(note) and contradicts(answer, note) and every other: Note {
-    if sheet.shows(other) and contradicts(answer, other) { not comes_before(other, note) }
+spec fn is_first_wrong(placed: PlacedMark, sheet: Sheet, answer: Board) -> Bool {
+  sheet.shows(placed) and contradicts(answer, placed) and every other: PlacedMark {
+    if sheet.shows(other) and contradicts(answer, other) { not comes_before(other, placed) }
   }
 }
 
 // Reaches come before depths, and each kind is in reading order.
-spec fn comes_before(a: Note, b: Note) -> Bool {
+spec fn comes_before(a: PlacedMark, b: PlacedMark) -> Bool {
   if (a.mark is :reach(_)) != (b.mark is :reach(_)) { return a.mark is :reach(_) }
   a.cell.row < b.cell.row or (a.cell.row == b.cell.row and a.cell.column < b.cell.column)
 }

@@ -165,9 +165,9 @@ test "wrong reaches come before wrong depths, each in reading order, and hidden 
   spared = [reach(at(1, 1), at(6, 6)), reach(at(2, 2), at(2, 3)), depth(at(1, 0), 1)]
   board = Board.of(sample(), [box(1, 1, 3, 4)])
   var sheet = Sheet.of(board, spared + wrong.reversed())
-  for note in wrong {
-    expect hint(sheet) == :wrong_mark(note)
-    sheet.pencil(note.cell, :rub_out)
+  for placed in wrong {
+    expect hint(sheet) == :wrong_mark(placed)
+    sheet.pencil(placed.cell, :rub_out)
   }
 
   expect hint(sheet) == hint(Sheet(board))

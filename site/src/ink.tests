@@ -142,8 +142,8 @@ test "a tab that missed another's moves inks the newest board, and Undo gives th
   tab = open_with_pencil("2")
   drag(tab, (4, 1), (4, 2))
   drag(tab, (2, 3), (1, 2))
-  notes = [reach(at(4, 1), at(4, 3)), reach(at(2, 3), at(1, 2))]
-  player.store(tab, "2", [box(1, 1, 2, 3)], marks: notes, is_heard: false)
+  marks = [reach(at(4, 1), at(4, 3)), reach(at(2, 3), at(1, 2))]
+  player.store(tab, "2", [box(1, 1, 2, 3)], marks: marks, is_heard: false)
   tab.click(link)
   expect outline(tab, "olga") == (4, 1, 4, 3) and outline(tab, "vera") == (1, 1, 2, 3)
   tab.click("Undo")
@@ -197,8 +197,8 @@ test "the largest family is inked in one move, under a mark in every cell that t
   })
 
   // Katya is a doll of one cell, which no reach can be.
-  notes = reaches + puzzle.cells(13).map(cell => depth(cell, 7))
-  player.store(tab, "24", [box(8, 7, 8, 7)], marks: notes)
+  marks = reaches + puzzle.cells(13).map(cell => depth(cell, 7))
+  player.store(tab, "24", [box(8, 7, 8, 7)], marks: marks)
   before = tab.count(css(".penciled"))
   tab.click(link)
   expect status(tab) == "Solved! Every doll is in her place."

@@ -16,9 +16,9 @@ pub view Reach(doll: Int, outline: Outline) {
 }
 
 pub view Depths(sheet: Sheet) {
-  for note in sheet.visible() key (note.cell.column, note.cell.row) {
-    :depth(count) = note.mark else continue
-    <AtCell class="penciled" cell={note.cell}>
+  for placed in sheet.visible() key (placed.cell.column, placed.cell.row) {
+    :depth(count) = placed.mark else continue
+    <AtCell class="penciled" cell={placed.cell}>
       <rect x="-27" y="-27" width="54" height="54"/>
       <text>"{count}"</text>
     </AtCell>

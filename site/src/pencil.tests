@@ -189,13 +189,13 @@ test "a screen reader hears whether the pencil is on, and only of the marks that
   tab.focus(css("#board"))
   press_keys(tab, "p")
   expect tab.name_of(css("#board")).starts_with("The board, with the pencil on.")
-  notes = [at(5, 5), at(2, 3), at(4, 1)].map(face => reach(face, at(0, 0))) + [depth(at(0, 0), 0)]
-  player.store(tab, "2", [box(1, 1, 2, 3)], marks: notes)
+  marks = [at(5, 5), at(2, 3), at(4, 1)].map(face => reach(face, at(0, 0))) + [depth(at(0, 0), 0)]
+  player.store(tab, "2", [box(1, 1, 2, 3)], marks: marks)
   expect cursor_words(tab).ends_with("0 dolls. Penciled depth 0. In Olga's reach. In Nina's reach.")
   press_keys(tab, "down down")
   expect cursor_words(tab).ends_with("0 dolls. In Nina's reach.")
   press_keys(tab, "up up")
-  player.store(tab, "2", [box(1, 1, 2, 3), box(4, 1, 4, 3), box(0, 0, 5, 5)], marks: notes)
+  player.store(tab, "2", [box(1, 1, 2, 3), box(4, 1, 4, 3), box(0, 0, 5, 5)], marks: marks)
   expect cursor_words(tab) == "Row 1, column 1: empty. Inside 1 doll."
 }
 

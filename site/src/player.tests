@@ -2,7 +2,7 @@
 import json
 import test_tabs { BoundingBox, BrowserTab, css, open_blank_tab, open_tab }
 import ./grid { Outline }
-import ./sheet { Note }
+import ./sheet { PlacedMark }
 
 // A place is a cell's column and row, and a pixel is a point in the window.
 pub type Place = (Int, Int)
@@ -114,7 +114,7 @@ pub fn store(
   tab: BrowserTab,
   code: Str,
   outlines: List<Outline>,
-  marks: List<Note> = [],
+  marks: List<PlacedMark> = [],
   is_heard: Bool = true,
 ) {
   text = "\{\"outlines\":{json.encode(outlines)},\"notes\":{json.encode(marks)}}"

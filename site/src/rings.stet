@@ -29,7 +29,7 @@ pub fn for_hint(puzzle: Puzzle, hint: Hint) -> Rings {
 
   match hint {
     :mistake(doll) => Rings { subject: puzzle.faces[doll].cell }
-    :wrong_mark(note) => Rings { subject: note.cell }
+    :wrong_mark(placed) => Rings { subject: placed.cell }
     :forced(doll, _, reasons) => Rings {
       subject: puzzle.faces[doll].cell,
       clues: reasons.map(it => clue(puzzle, it)).sorted_by(it => (it.cell.row, it.cell.column)),

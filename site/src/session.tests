@@ -248,16 +248,16 @@ fn save_elsewhere(tab: BrowserTab, edit model: Model, paper: Paper, is_heard: Bo
   if paper == model.newest() { return }  // A browser doesn't report a save that changes nothing.
   if model.unheard is none { model.last_heard = tab.stored(:local, "sketch-3") }
   outlines = paper.family.filter_map(shape => shape.map(it => box(it.0, it.1, it.2, it.3)))
-  var notes = paper.depths.map((place, count) => helpers.depth(at(place.0, place.1), count))
+  var marks = paper.depths.map((place, count) => helpers.depth(at(place.0, place.1), count))
   for doll, (x, y) in faces {
-    if paper.reaches[doll] is some(end) { notes.push(helpers.reach(at(x, y), at(end.0, end.1))) }
+    if paper.reaches[doll] is some(end) { marks.push(helpers.reach(at(x, y), at(end.0, end.1))) }
   }
 
   // A move that's taken back before it's heard of leaves the text as it was.
   if paper == model.paper {
     tab.store(:local, "sketch-3", model.last_heard, is_heard: is_heard)
   } else {
-    player.store(tab, "3", outlines, marks: notes, is_heard: is_heard)
+    player.store(tab, "3", outlines, marks: marks, is_heard: is_heard)
   }
 
   model.unheard = paper

@@ -10,8 +10,9 @@ import ./puzzle { Puzzle }
 pub type Mark = reach(end: Cell) | depth(dolls: Int)
 Mark is Json
 
-pub data Note { cell: Cell, mark: Mark }
-Note is Json
+// A mark, with the cell that it's kept at.
+pub data PlacedMark { cell: Cell, mark: Mark }
+PlacedMark is Json
 
 // What the pencil can do at a cell.
 pub type Stroke = reach_to(end: Cell) | write(depth: Int) | count_on | rub_out
@@ -56,26 +57,29 @@ fn fits(puzzle: Puzzle, cell: Cell, mark: Mark) -> Bool {
 pub fn Sheet.new(board: Board) -> Sheet { Sheet { board, marks: Map() } }
 
 // Makes the marks that the pencil could have made, and leaves out any others.
-pub fn Sheet.of(board: Board, notes: [Note]) -> Sheet {
+pub fn Sheet.of(board: Board, placed_marks: [PlacedMark]) -> Sheet {
   claim result.board == board
-  claim every cell, mark in result.marks { notes.has(Note { cell, mark }) }
-  claim every note in notes {
-    if belongs(board.puzzle, note.cell, note.mark) { result.marks.has(note.cell) }
+  claim every cell, mark in result.marks { placed_marks.has(PlacedMark { cell, mark }) }
+  claim every placed in placed_marks {
+    if belongs(board.puzzle, placed.cell, placed.mark) { result.marks.has(placed.cell) }
   }
 
   var marks = Map<Cell, Mark>()
-  for note in notes {
-    if fits(board.puzzle, note.cell, note.mark) { marks[note.cell] = note.mark }
+  for placed in placed_marks {
+    if fits(board.puzzle, placed.cell, placed.mark) { marks[placed.cell] = placed.mark }
   }
 
   Sheet { board, marks }
 }
 
-pub fn Sheet.notes(self) -> List<Note> {
-  claim every note: Note { result.has(note) == (@marks.get(note.cell) == note.mark) }
-  claim result.all_distinct(note => note.cell)
+pub fn Sheet.placed_marks(self) -> List<PlacedMark> {
+  claim every placed: PlacedMark {
+    result.has(placed) == (@marks.get(placed.cell) == placed.mark)
+  }
 
-  @marks.map((cell, mark) => Note { cell, mark })
+  claim result.all_distinct(placed => placed.cell)
+
+  @marks.map((cell, mark) => PlacedMark { cell, mark })
 }
 
 pub fn Sheet.is_blank(self) -> Bool { @board.drawn().is_empty() and @marks.is_empty() }
@@ -91,25 +95,25 @@ spec fn is_drawn_face(board: Board, cell: Cell) -> Bool {
 }
 
 // A solved board hides all its marks, and a drawn doll hides her reach.
-pub spec fn Sheet.shows(self, note: Note) -> Bool {
-  @marks.get(note.cell) == note.mark
+pub spec fn Sheet.shows(self, placed: PlacedMark) -> Bool {
+  @marks.get(placed.cell) == placed.mark
     and not meets_the_clues(@board)
-    and not (note.mark is :reach(_) and is_drawn_face(@board, note.cell))
+    and not (placed.mark is :reach(_) and is_drawn_face(@board, placed.cell))
 }
 
-pub fn Sheet.visible(self) -> List<Note> {
-  claim every note: Note { result.has(note) == @shows(note) }
-  claim result.all_distinct(note => note.cell)
+pub fn Sheet.visible(self) -> List<PlacedMark> {
+  claim every placed: PlacedMark { result.has(placed) == @shows(placed) }
+  claim result.all_distinct(placed => placed.cell)
 
   if nesting.is_solved(@board) { return [] }
-  @notes().filter(note => drawn_at(@board, note.cell) is none)
+  @placed_marks().filter(placed => drawn_at(@board, placed.cell) is none)
 }
 
 spec fn Sheet.shows_reach(self, doll: Int, reach: Outline) -> Bool {
   face = @board.puzzle.faces.get(doll) else return false
   some(:reach(end)) = @marks.get(face.cell) else return false
   @board.puzzle.doll_at(face.cell) == doll
-    and @shows(Note { cell: face.cell, mark: :reach(end) })
+    and @shows(PlacedMark { cell: face.cell, mark: :reach(end) })
     and reach == Outline.between(face.cell, end)
 }
 
@@ -118,9 +122,9 @@ pub fn Sheet.visible_reaches(self) -> List<(Int, Outline)> {
   claim every doll: Int, reach: Outline { result.has((doll, reach)) == @shows_reach(doll, reach) }
   claim result.all_distinct(it => it.0)
 
-  @visible().filter_map(note => {
-    :reach(end) = note.mark else return none
-    (try @board.puzzle.doll_at(note.cell), Outline.between(note.cell, end))
+  @visible().filter_map(placed => {
+    :reach(end) = placed.mark else return none
+    (try @board.puzzle.doll_at(placed.cell), Outline.between(placed.cell, end))
   })
 }
 
@@ -196,7 +200,7 @@ pub fn Sheet.pencil(edit self, cell: Cell, stroke: Stroke) {
     other == cell or @marks.get(other) == (old @marks).get(other)
   }
 
-  claim if was is some(mark) and not (old self).shows(Note { cell, mark }) {
+  claim if was is some(mark) and not (old self).shows(PlacedMark { cell, mark }) {
     @marks.get(cell) == mark
   }
 

@@ -43,7 +43,7 @@ test "a drawn doll's reach is hidden, and is kept from the pencil until she's ru
 test "a solved board hides its marks, and ignores the pencil" {
   var sheet = Sheet.of(Board.of(sample(), sample_answer()), [depth(at(1, 0), 4)])
   sheet.pencil(at(1, 0), each(Stroke.rub_out, :count_on, :write(1), :reach_to(at(0, 0))))
-  expect sheet.visible().is_empty() and sheet.notes() == [depth(at(1, 0), 4)]
+  expect sheet.visible().is_empty() and sheet.placed_marks() == [depth(at(1, 0), 4)]
 }
 
 test "marks that the pencil couldn't have made are left out" {
@@ -54,16 +54,16 @@ test "marks that the pencil couldn't have made are left out" {
   expect Sheet.of(Board(sample()), strays).is_blank()
 }
 
-const sample_reaches: List<Note> = [
+const sample_reaches: List<PlacedMark> = [
   reach(at(0, 0), at(6, 5)), reach(at(1, 1), at(3, 4)),
   reach(at(2, 2), at(2, 3)), reach(at(5, 3), at(5, 2)),
 ]
 
 test "inking draws every reach, and keeps the marks" {
-  notes = sample_reaches + [depth(at(1, 0), 4)]
-  var sheet = Sheet.of(Board(sample()), notes)
+  marks = sample_reaches + [depth(at(1, 0), 4)]
+  var sheet = Sheet.of(Board(sample()), marks)
   expect sheet.ink().is_empty()
-  expect sheet.board.drawn() == sample_answer() and sheet.notes() == notes
+  expect sheet.board.drawn() == sample_answer() and sheet.placed_marks() == marks
 }
 
 test "inking leaves a drawn doll as she is, whatever her hidden reach" {
@@ -85,8 +85,8 @@ test "a reach that would break a rule stays in pencil, and those after it are st
 }
 
 test "of two reaches that clash, the first face's is inked, whichever was penciled first" {
-  notes = [reach(at(0, 0), at(3, 3)), reach(at(1, 1), at(4, 4))]
-  var sheet = Sheet.of(Board(sample()), each(notes, notes.reversed()))
+  marks = [reach(at(0, 0), at(3, 3)), reach(at(1, 1), at(4, 4))]
+  var sheet = Sheet.of(Board(sample()), each(marks, marks.reversed()))
   expect sheet.ink() == [UninkedReach { doll: 1, why: :clashes(:crossing, 0) }]
   expect sheet.board.drawn() == [box(0, 0, 3, 3)]
 }

@@ -4,11 +4,17 @@ import ./board { Board }
 import ./catalog { PuzzleId }
 import ./grid { Outline }
 import ./puzzle { Puzzle }
-import ./sheet { Note, Sheet }
+import ./sheet { PlacedMark, Sheet }
 import ./unfinished
 
-pub data Sketch { outlines: List<Outline> = [], notes: List<Note> = [], listing: Listing? = none }
-Sketch is Json
+pub data Sketch {
+  outlines: List<Outline> = [],
+  marks: List<PlacedMark> = [],
+  listing: Listing? = none,
+}
+
+// Players' saves have the marks under this name.
+Sketch is Json { marks as "notes" }
 
 // What Puzzles needs in order to list an unfinished daily or new family, whose clues would take too
 // long to make again. It's saved in one piece with the outlines, so neither is ever out of date.
@@ -21,9 +27,9 @@ pub const prefix = "sketch-"
 pub fn key_for(id: PuzzleId) -> Text { prefix + id.code() }
 
 pub fn Sketch.of(id: PuzzleId, sheet: Sheet, changed_at: Int) -> Sketch {
-  (outlines, notes) = (sheet.board.drawn(), sheet.notes())
-  if id is :on_shelf(_) or unfinished.count(sheet) is none { return Sketch { outlines, notes } }
-  Sketch { outlines, notes, listing: Listing { clues: sheet.board.puzzle, changed_at } }
+  (outlines, marks) = (sheet.board.drawn(), sheet.placed_marks())
+  if id is :on_shelf(_) or unfinished.count(sheet) is none { return Sketch { outlines, marks } }
+  Sketch { outlines, marks, listing: Listing { clues: sheet.board.puzzle, changed_at } }
 }
 
 // What's saved is drawn again under the rules, so it needn't be trusted.
@@ -31,7 +37,7 @@ pub fn Sketch.on(self, puzzle: Puzzle) -> Sheet {
   // Whatever the marks are, they make no difference to the outlines.
   claim result.board == Board.of(puzzle, @outlines)
 
-  Sheet.of(Board.of(puzzle, @outlines), @notes)
+  Sheet.of(Board.of(puzzle, @outlines), @marks)
 }
 
 // The outlines and marks that a move makes are those that the player sees next, and after a reload.

@@ -44,13 +44,13 @@ fn broken_rule(rule: BrokenRule) -> Text {
 pub fn hint(puzzle: Puzzle, advice: Hint) -> Text {
   match advice {
     :mistake(doll) => "{name(doll)}'s outline isn't the right one."
-    :wrong_mark(note) => match note.mark {
+    :wrong_mark(placed) => match placed.mark {
       :reach(_) => {
-        doll = puzzle.doll_at(note.cell) else panic("a reach starts at a face")
+        doll = puzzle.doll_at(placed.cell) else panic("a reach starts at a face")
         "{name(doll)} doesn't cover all of her penciled reach."
       }
       :depth(count) => {
-        (row, column) = (note.cell.row + 1, note.cell.column + 1)
+        (row, column) = (placed.cell.row + 1, placed.cell.column + 1)
         "The penciled {count} in row {row}, column {column} isn't right."
       }
     }
