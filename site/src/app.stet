@@ -5,10 +5,10 @@ import ./double_press
 import ./help { HelpDialog }
 import ./play { Play }
 import ./progress
-import ./shelf { ShelfDialog }
+import ./puzzles_dialog { PuzzlesDialog }
 import ./sound
 
-type Popup = shelf | help
+type Popup = puzzles | help
 
 var popup: Popup? = none
 
@@ -19,9 +19,9 @@ fn close_popup() {
 
 view Page() {
   <Play key={progress.current.code()} id={progress.current} is_covered={@popup is not none}>
-    view masthead(session) {
+    view masthead(game) {
       <Masthead/>
-      if @popup == :shelf { <ShelfDialog game={session} on.close={close_popup()}/> }
+      if @popup == :puzzles { <PuzzlesDialog game={game} on.close={close_popup()}/> }
       if @popup == :help { <HelpDialog on.close={close_popup()}/> }
     }
   </Play>
@@ -42,7 +42,7 @@ view Masthead() {
     <button aria-label="How to play" on.click={@popup = :help}>
       <Icon name={icons.book_open}/><span class="wide-only">"How to play"</span>
     </button>
-    <button aria-label="Puzzles" on.click={@popup = :shelf}>
+    <button aria-label="Puzzles" on.click={@popup = :puzzles}>
       <Icon name={icons.layout_grid}/><span class="wide-only">"Puzzles"</span>
     </button>
   </header>

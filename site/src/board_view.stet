@@ -7,7 +7,7 @@ import ./grid { Cell, Coordinate, Outline }
 import ./lids { Lids }
 import ./marks_art
 import ./opening { opening }
-import ./pen { Spot, pen }
+import ./pen { Position, pen }
 import ./puzzle { Side }
 import ./rings { Rings }
 import ./words
@@ -51,8 +51,8 @@ pub view BoardView(game: game, pen: pen, opening: opening, is_first_lesson: Bool
       }
       on.keydown={press_key(event)}
       on.blur={pen.lift()}
-      on.pointerdown={if event.button == 0 { pen.press_down(event.id, spot_under(event, @side)) }}
-      on.pointermove={pen.move_to(event.id, spot_under(event, @side))}
+      on.pointerdown={if event.button == 0 { pen.press_down(event.id, position_of(event, @side)) }}
+      on.pointermove={pen.move_to(event.id, position_of(event, @side))}
       on.pointerup={pen.release(event.id)}
       on.pointercancel={pen.lift()}
     >
@@ -82,9 +82,9 @@ pub view BoardView(game: game, pen: pen, opening: opening, is_first_lesson: Bool
 }
 
 // A drag that leaves the board stays on its edge.
-fn spot_under(event: PointerEvent, side: Side) -> Spot {
+fn position_of(event: PointerEvent, side: Side) -> Position {
   (column, row) = (line_at(event.x, event.width, side), line_at(event.y, event.height, side))
-  Spot { cell: Cell { column, row }, x: event.x, y: event.y }
+  Position { cell: Cell { column, row }, x: event.x, y: event.y }
 }
 
 fn line_at(offset: F64, extent: F64, side: Side) -> Coordinate {

@@ -1,5 +1,5 @@
 svg { display: block; width: 100%; height: 100%; overflow: visible; user-select: none }
-.shelf { fill: light-dark(#c9995c, #7a5532) }
+.plank { fill: light-dark(#c9995c, #7a5532) }
 .invitation { fill: var(--faint); font: italic 19px var(--font-heading); text-anchor: middle }
 
 .member { transition: translate .6s cubic-bezier(.3, 1.25, .5, 1) }

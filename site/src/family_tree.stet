@@ -4,7 +4,7 @@ import ./board { Board }
 import ./dolls { Mood }
 import ./nesting
 import ./opening { hiding_place, opening }
-import ./tree_layout { Layout, Spot, doll_height, height, shelf_top, width }
+import ./tree_layout { Layout, Spot, doll_height, height, plank_top, width }
 import ./words
 
 // On these screens play.css puts the tree under the buttons, where only its top is in sight.
@@ -28,7 +28,7 @@ pub view FamilyTree(board: Board, opening: opening) {
     role="list"
     aria-label="The family tree"
   >
-    <Shelf/>
+    <Plank/>
     if @layout.nodes.is_empty() {
       y = if @is_compact { 70 } else { 150 }
       <text class="invitation" x={width / 2.0} y={y}>"Everyone is still asleep."</text>
@@ -43,10 +43,10 @@ pub view FamilyTree(board: Board, opening: opening) {
   </svg>
 }
 
-view Shelf() {
-  <g class="shelf">
-    <rect y={shelf_top} width={width} height="10" rx="4"/>
-    <path d="M40 {shelf_top + 10.0}h26l-26 14ZM{width - 40.0} {shelf_top + 10.0}h-26l26 14Z"/>
+view Plank() {
+  <g class="plank">
+    <rect y={plank_top} width={width} height="10" rx="4"/>
+    <path d="M40 {plank_top + 10.0}h26l-26 14ZM{width - 40.0} {plank_top + 10.0}h-26l26 14Z"/>
   </g>
 }
 

@@ -108,7 +108,7 @@ test "a sleeping doll shows her name" {
   expect tab.texts(css(".member.vera .name")) == ["Vera"]
 }
 
-test "however crowded the shelf is, no name runs into another or into a doll" {
+test "however crowded the plank is, no name runs into another or into a doll" {
   set_time_limit(120s)
   code = each("24", "large-10")
   level = (catalog.from_code(code) else panic("it's a puzzle")).level()

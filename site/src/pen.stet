@@ -9,17 +9,17 @@ import ./nesting
 const slip_pixels = 8.0
 
 // Where a pointer is, both as a cell and in pixels from the board's corner.
-pub data Spot { cell: Cell, x: F64, y: F64 }
+pub data Position { cell: Cell, x: F64, y: F64 }
 
-data Press { pointer: Int, start: Spot, has_strayed: Bool = false, has_left_cell: Bool = false }
+data Press { pointer: Int, start: Position, has_strayed: Bool = false, has_left_cell: Bool = false }
 
 fn Press.is_drag(self) -> Bool { @has_strayed and @has_left_cell }
 
-fn Press.moved_to(self, spot: Spot) -> Press {
+fn Press.moved_to(self, position: Position) -> Press {
   Press {
     ..self,
-    has_strayed: @has_strayed or (spot.x - @start.x).hypot(spot.y - @start.y) > slip_pixels,
-    has_left_cell: @has_left_cell or spot.cell != @start.cell,
+    has_strayed: @has_strayed or (position.x - @start.x).hypot(position.y - @start.y) > slip_pixels,
+    has_left_cell: @has_left_cell or position.cell != @start.cell,
   }
 }
 
@@ -55,24 +55,24 @@ pub helper pen(game: game) {
     })
   }
 
-  pub fn press_down(pointer: Int, spot: Spot) {
+  pub fn press_down(pointer: Int, position: Position) {
     // A finger and a mouse at once are more likely to be a slip than two corners.
     if @press is some(held) and held.pointer != pointer { return lift() }
     if game.is_solved { return }
-    @press = Press { pointer, start: spot }
-    @cursor = spot.cell
+    @press = Press { pointer, start: position }
+    @cursor = position.cell
   }
 
-  pub fn move_to(pointer: Int, spot: Spot) {
+  pub fn move_to(pointer: Int, position: Position) {
     if @press is some(held) {
       if held.pointer != pointer { return }
-      moved = held.moved_to(spot)
+      moved = held.moved_to(position)
       @press = moved
       if not moved.is_drag() { return }
       if not held.is_drag() { begin_at(held.start.cell) }
     }
 
-    @cursor = spot.cell
+    @cursor = position.cell
   }
 
   pub fn release(pointer: Int) {

@@ -4,20 +4,20 @@ import widgets/shortcuts
 import ./board_view { BoardView }
 import ./catalog { PuzzleId }
 import ./family_tree { FamilyTree }
-import ./game { game }
-import ./opening { opening }
-import ./pen { pen }
+import ./game
+import ./opening
+import ./pen
 import ./progress
 import ./status { Status }
 import ./toolbar { Order, Toolbar }
 
 // The masthead is passed in, because only the outermost element hears every shortcut.
-pub view Play(id: PuzzleId, is_covered: Bool, masthead: view(game)) {
+pub view Play(id: PuzzleId, is_covered: Bool, masthead: view(game.game)) {
   live level = id.level()
-  live session =
-    game(id, @level.puzzle, on.move: progress.forget_wrong_address(), on.solve: celebrate())
-  live drawing = pen(@session)
-  live finale = opening(@session.board)
+  live game =
+    game.game(id, @level.puzzle, on.move: progress.forget_wrong_address(), on.solve: celebrate())
+  live pen = pen.pen(@game)
+  live opening = opening.opening(@game.board)
   var listener = shortcuts.Listener()
 
   // Giving <main> the focus scrolls the masthead away, so this waits for that and scrolls back.
@@ -29,25 +29,25 @@ pub view Play(id: PuzzleId, is_covered: Bool, masthead: view(game)) {
   task lift_if_covered {
     run while is_covered
 
-    @drawing.lift()
+    @pen.lift()
   }
 
   fn celebrate() {
     progress.mark_solved(id)
-    @finale.start()
+    @opening.start()
   }
 
   fn carry_out(order: Order) {
-    if order == :ink and not @session.can_ink { return }
-    @drawing.lift()
+    if order == :ink and not @game.can_ink { return }
+    @pen.lift()
     match order {
-      :undo => @session.step_back()
-      :redo => @session.step_forward()
-      :start_over => @session.start_over()
-      :pencil => @drawing.switch_pencil()
-      :ink => @session.ink()
-      :hint => @session.ask_for_hint()
-      :open_again => @finale.start()
+      :undo => @game.step_back()
+      :redo => @game.step_forward()
+      :start_over => @game.start_over()
+      :pencil => @pen.switch_pencil()
+      :ink => @game.ink()
+      :hint => @game.ask_for_hint()
+      :open_again => @opening.start()
       :next_puzzle => progress.open(id.next(progress.new_seed()))
     }
   }
@@ -60,30 +60,30 @@ pub view Play(id: PuzzleId, is_covered: Bool, masthead: view(game)) {
   }
 
   <div class="page" on.keydown={press_key(event)}>
-    masthead(@session)
+    masthead(@game)
     <main tabindex="-1" autofocus>
       <section class="play" aria-label="The puzzle">
         <Heading id={id} title={@level.title} on.skip={carry_out(:next_puzzle)}/>
         <div class="board-room">
           <BoardView
-            game={@session}
-            pen={@drawing}
-            opening={@finale}
+            game={@game}
+            pen={@pen}
+            opening={@opening}
             is_first_lesson={id == :on_shelf(1)}
           />
         </div>
         <Status
-          game={@session}
-          pen={@drawing}
-          opening={@finale}
+          game={@game}
+          pen={@pen}
+          opening={@opening}
           tip={@level.tip}
           on.ink={carry_out(:ink)}
         />
-        <Toolbar game={@session} is_pencil_on={@drawing.is_pencil} on.order={carry_out(value)}/>
+        <Toolbar game={@game} is_pencil_on={@pen.is_pencil} on.order={carry_out(value)}/>
       </section>
       <section class="family" aria-labelledby="family-title">
         <h2 id="family-title">"The family tree"</h2>
-        <div class="portrait"><FamilyTree board={@session.board} opening={@finale}/></div>
+        <div class="portrait"><FamilyTree board={@game.board} opening={@opening}/></div>
       </section>
     </main>
   </div>

@@ -1,5 +1,5 @@
 // Where each doll stands in the family tree's picture. Drawn dolls stand in rows by generation,
-// each above her children, and the rest sleep on a shelf underneath.
+// each above her children, and the rest sleep on a plank underneath.
 import ./board { Board }
 import ./nesting { holds, is_smallest_holder }
 
@@ -7,7 +7,7 @@ part proofs/tree_layout
 
 pub const width = 480.0
 pub const height = 560.0
-pub const shelf_top = 536.0
+pub const plank_top = 536.0
 
 // A doll at full size is this wide and tall, and her name needs this much room below her.
 pub const doll_width = 100.0
@@ -163,7 +163,7 @@ fn Layout.column_width(self) -> F64 { min(width / F64(max(@columns, 1)), 150.0) 
 pub fn Layout.caption_size(self) -> F64 { min(@column_width() / 4.6, 14.0) }
 
 pub fn Layout.spot(self, node: Node) -> Spot {
-  room = if @sleepers.is_empty() { shelf_top } else { shelf_top - sleepers_height }
+  room = if @sleepers.is_empty() { plank_top } else { plank_top - sleepers_height }
   row_height = min(room / F64(@generations), if @is_compact { compact_row_height } else { 250.0 })
   top = if @is_compact { 0.0 } else { (room - row_height * F64(@generations)) / 2.0 }
   branch_height = max(0.2 * row_height - 12.0, 8.0)
@@ -183,7 +183,7 @@ pub fn Layout.spot_of(self, doll: Int) -> Spot {
   place = @sleepers.find(doll) else panic("a doll who isn't in the tree is asleep")
   gap = @sleepers_gap()
   x = width / 2.0 + (F64(place) - F64(@sleepers.size - 1) / 2.0) * gap
-  Spot { x, y: shelf_top, scale: 0.9 * gap / doll_width }
+  Spot { x, y: plank_top, scale: 0.9 * gap / doll_width }
 }
 
 // Until there's a tree, the sleepers have the picture to themselves.
@@ -191,7 +191,7 @@ fn Layout.sleepers_gap(self) -> F64 {
   min((width - 24.0) / F64(@sleepers.size), if @nodes.is_empty() { 170.0 } else { 50.0 })
 }
 
-// Returns how far above the shelf a sleeper's name is. On a crowded one, every other name is
+// Returns how far above the plank a sleeper's name is. On a crowded one, every other name is
 // higher.
 pub fn Layout.name_rise(self, doll: Int) -> F64 {
   place = @sleepers.find(doll) else panic("only a sleeper has her name over her head")

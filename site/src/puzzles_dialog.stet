@@ -12,7 +12,7 @@ import ./sketchbook { sketchbook }
 import ./unfinished { Entry }
 import ./words
 
-pub view ShelfDialog(game: game, on.close) {
+pub view PuzzlesDialog(game: game, on.close) {
   live book = sketchbook(game)
   live families = unfinished.families(@book.sketches)
 
@@ -21,7 +21,7 @@ pub view ShelfDialog(game: game, on.close) {
     progress.open(id)
   }
 
-  <dialog.Dialog class="shelf" aria-label="Puzzles" on.close={on.close()}>
+  <dialog.Dialog class="puzzles" aria-label="Puzzles" on.close={on.close()}>
     <header>
       <h2>"Puzzles"</h2>
       <button class="ghost icon" aria-label="Close" on.click={on.close()}>

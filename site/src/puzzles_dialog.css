@@ -1,4 +1,4 @@
-.shelf { width: min(860px, 100vw - 20px); max-width: none }
+.puzzles { width: min(860px, 100vw - 20px); max-width: none }
 h3 { margin: 18px 0 6px; color: var(--faint); font: italic 1.05rem var(--font-heading) }
 .workshop { display: grid; grid-template-columns: repeat(auto-fit, minmax(140px, 1fr)); gap: 8px }
 .workshop button:not(.primary) { box-shadow: inset 0 0 0 1px var(--faint) }
