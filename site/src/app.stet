@@ -28,7 +28,7 @@ view Page() {
 }
 
 view Masthead() {
-  <header>
+  <header class="masthead">
     <Emblem/>
     <h1>"Dolls Inside Dolls"</h1>
     <button

@@ -4,23 +4,13 @@ import ./board { Board }
 import ./dolls { Mood }
 import ./nesting
 import ./opening { hiding_place, opening }
+import ./page_layout
 import ./tree_layout { Layout, Spot, doll_height, height, plank_top, width }
 import ./words
 
-// On these screens play.css puts the tree under the buttons, where only its top is in sight.
-const small_screens = "(width < 760px), (height < 500px)"
-
-var is_compact = Window.matches_media(small_screens)
-
-task follow_screen {
-  loop {
-    await Window.wait_for(["resize"])
-    @is_compact = Window.matches_media(small_screens)
-  }
-}
-
 pub view FamilyTree(board: Board, opening: opening) {
-  live layout = Layout { ..Layout(board), is_compact: @is_compact }
+  // Under the buttons, only the top of the tree is in sight.
+  live layout = Layout { ..Layout(board), is_compact: not page_layout.is_wide }
 
   <svg
     viewBox="0 0 {width} {height}"
@@ -30,7 +20,7 @@ pub view FamilyTree(board: Board, opening: opening) {
   >
     <Plank/>
     if @layout.nodes.is_empty() {
-      y = if @is_compact { 70 } else { 150 }
+      y = if @layout.is_compact { 70 } else { 150 }
       <text class="invitation" x={width / 2.0} y={y}>"Everyone is still asleep."</text>
       <text class="invitation" x={width / 2.0} y={y + 28}>
         "Draw a doll, and she'll join the tree."
