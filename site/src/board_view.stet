@@ -42,13 +42,7 @@ pub view BoardView(game: game, pen: pen, opening: opening, is_first_lesson: Bool
       viewBox="0 0 {@side * cell_size} {@side * cell_size}"
       tabindex="0"
       role="application"
-      aria-label={
-        if pen.is_pencil {
-          "The board, with the pencil on. Arrows move, Space or a digit marks, and Delete rubs out."
-        } else {
-          "The board. Arrows move, Space picks a corner, and Delete rubs out a doll."
-        }
-      }
+      aria-label={words.board_label(pen.is_pencil)}
       on.keydown={press_key(event)}
       on.blur={pen.lift()}
       on.pointerdown={if event.button == 0 { pen.press_down(event.id, position_of(event, @side)) }}

@@ -4,7 +4,7 @@ import extra/undo
 import ./board { Board }
 import ./catalog { PuzzleId }
 import ./grid { Cell, Outline }
-import ./hints
+import ./hints { Hint }
 import ./nesting
 import ./puzzle { Puzzle }
 import ./rings { Rings }
@@ -26,6 +26,9 @@ fn time_of_change() -> Int {
 fn pitch(board: Board, doll: Int) -> Int {
   2 * nesting.depth_at(board, board.puzzle.faces[doll].cell) - 2
 }
+
+// What the game has to say about the board, in the message and by its rings.
+pub type Remark = refusal(Refusal) | hint(Hint)
 
 pub helper game(id: PuzzleId, puzzle: Puzzle, on.move, on.solve) {
   var history = undo.History<Sheet>.new()
@@ -50,19 +53,24 @@ pub helper game(id: PuzzleId, puzzle: Puzzle, on.move, on.solve) {
   pub live can_redo = @history.can_redo()
 
   // Why the latest outline or mark was refused. It's forgotten when the next one is begun.
-  pub var refusal: Refusal? = none
+  var refusal: Refusal? = none
 
   pub fn forget_refusal() { @refusal = none }
 
   var wants_hint = false
-  pub live hint = if @wants_hint { hints.hint(@sheet) } else { none }
+  live hint = if @wants_hint { hints.hint(@sheet) } else { none }
 
-  pub live ringed = if @refusal is some(why) {
-    rings.for_refusal(puzzle, why)
-  } else if @hint is some(advice) {
-    rings.for_hint(puzzle, advice)
+  // A refusal comes before a hint.
+  pub live remark: Remark? = if @refusal is some(why) {
+    :refusal(why)
   } else {
-    Rings {}
+    @hint.map(advice => Remark.hint(advice))
+  }
+
+  pub live ringed = match @remark {
+    some(:refusal(why)) => rings.for_refusal(puzzle, why)
+    some(:hint(advice)) => rings.for_hint(puzzle, advice)
+    none => Rings {}
   }
 
   pub fn ask_for_hint() {

@@ -1,53 +1,37 @@
-// The line under the board, which says whatever matters most just now.
-import ./dolls
+// Shows the message under the board, and tells a screen reader of it.
 import ./game { game }
+import ./message { Topic }
 import ./opening { opening }
 import ./pen { pen }
-import ./progress
 import ./words
 
 pub view Status(game: game, pen: pen, opening: opening, tip: Str, on.ink) {
   <div role="status">
-    <Message game={game} pen={pen} opening={opening} tip={tip} on.ink={on.ink()}/>
+    <p id="status" class.solved={game.is_solved}>
+      for index, topic in message.topics(game, pen, opening, not tip.is_empty()) key index {
+        <Sentence topic={topic} game={game} tip={tip} on.ink={on.ink()}/>
+      }
+    </p>
     <p class="sr-only">{words.ringed_clues(game.board.puzzle, game.ringed)}</p>
   </div>
 }
 
-view Message(game: game, pen: pen, opening: opening, tip: Str, on.ink) {
-  <p id="status" class.solved={game.is_solved}>
-    if progress.was_address_wrong {
-      <span class="wrong-address">
-        "The address given names no puzzle, so this one has opened instead. "
-      </span>
+// Each link is a button of its own, so a double click on one can't press another in its place.
+view Sentence(topic: Topic, game: game, tip: Str, on.ink) {
+  match topic {
+    :wrong_address => <span class="wrong-address">"{words.wrong_address} "</span>
+    :opened(doll) => "{words.opened(game.board, doll)}"
+    :picked(corner, is_pencil) => "{words.next_pick(game.board.puzzle, corner, is_pencil)}"
+    :remark(:refusal(why)) => <span class="refusal">{words.refusal(why)}</span>
+    :remark(:hint(advice)) => {
+      "{words.hint(game.board.puzzle, advice)} "
+      <button class="link" on.click={game.follow_hint()}>{words.hint_link(advice)}</button>
     }
-    if opening.latest is some(doll) {
-      {words.opened(game.board, doll)}
-    } else if pen.anchor is some(corner) and not pen.is_dragging {
-      if game.board.puzzle.doll_at(corner) is some(doll) {
-        if pen.is_pencil {
-          "Now pick a cell that {dolls.name(doll)} reaches."
-        } else {
-          "Now pick {dolls.name(doll)}'s far corner, or her face for a doll of one cell."
-        }
-      } else {
-        "Now pick the opposite corner."
-      }
-    } else if game.refusal is some(why) {
-      <span class="refusal">{words.refusal(why)}</span>
-    } else if game.hint is some(hint) {
-      "{words.hint(game.board.puzzle, hint)} "
-      <button class="link" on.click={game.follow_hint()}>
-        if hint is :forced(_, _, _) { "Draw it for me" } else { "Rub it out" }
-      </button>
-    } else if not progress.was_address_wrong {
-      if game.can_ink {
-        "{words.progress(game.board)} "
-        <button class="link" on.click={on.ink()}>"Ink my reaches"</button>
-      } else if not tip.is_empty() and game.board.drawn().size < game.board.outlines.size {
-        {tip}
-      } else {
-        {words.progress(game.board)}
-      }
+    :offer_to_ink => {
+      "{words.progress(game.board)} "
+      <button class="link" on.click={on.ink()}>{words.ink_link}</button>
     }
-  </p>
+    :tip => "{tip}"
+    :progress => "{words.progress(game.board)}"
+  }
 }

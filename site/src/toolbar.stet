@@ -3,6 +3,7 @@ import icons { Icon }
 import widgets/shortcuts
 import ./double_press
 import ./game { game }
+import ./words
 
 pub type Order = undo | redo | start_over | pencil | ink | hint | open_again | next_puzzle
 
@@ -10,7 +11,7 @@ pub const commands: List<shortcuts.Command<Order>> = [
   shortcuts.Command { id: Order.undo, label: "Undo", keys: "mod+z" },
   shortcuts.Command { id: Order.redo, label: "Redo", keys: "mod+shift+z" },
   shortcuts.Command { id: Order.pencil, label: "Pencil", keys: "p" },
-  shortcuts.Command { id: Order.ink, label: "Ink my reaches", keys: "i" },
+  shortcuts.Command { id: Order.ink, label: words.ink_link, keys: "i" },
   shortcuts.Command { id: Order.hint, label: "Hint", keys: "h" },
 ]
 

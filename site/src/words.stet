@@ -1,4 +1,5 @@
-// The sentences that the page says about a board.
+// The wording of the message, and of what a screen reader is told about a board. message.stet
+// decides which sentence shows, and a lesson's tip is with its puzzle.
 import ./board { Board, BrokenRule }
 import ./dolls { name }
 import ./grid { Cell }
@@ -8,6 +9,16 @@ import ./puzzle { Puzzle }
 import ./rings { Rings }
 import ./sheet { Refusal, Sheet, UninkedReach }
 import ./unfinished { Count }
+
+pub const wrong_address = "The address given names no puzzle, so this one has opened instead."
+pub const ink_link = "Ink my reaches"
+
+// Says what to do once the first corner of an outline or a reach has been picked.
+pub fn next_pick(puzzle: Puzzle, corner: Cell, is_pencil: Bool) -> Text {
+  doll = puzzle.doll_at(corner) else return "Now pick the opposite corner."
+  if is_pencil { return "Now pick a cell that {name(doll)} reaches." }
+  "Now pick {name(doll)}'s far corner, or her face for a doll of one cell."
+}
 
 pub fn refusal(why: Refusal) -> Text {
   match why {
@@ -49,10 +60,7 @@ pub fn hint(puzzle: Puzzle, advice: Hint) -> Text {
         doll = puzzle.doll_at(placed.cell) else panic("a reach starts at a face")
         "{name(doll)} doesn't cover all of her penciled reach."
       }
-      :depth(count) => {
-        (row, column) = (placed.cell.row + 1, placed.cell.column + 1)
-        "The penciled {count} in row {row}, column {column} isn't right."
-      }
+      :depth(count) => "The penciled {count} in {row_and_column(placed.cell)} isn't right."
     }
     :forced(doll, _, []) => "Only one outline suits {name(doll)}. The faces alone will show it."
     :forced(doll, _, reasons) => {
@@ -60,6 +68,15 @@ pub fn hint(puzzle: Puzzle, advice: Hint) -> Text {
       "Only one outline suits {name(doll)}. Start from her count and the ringed {clues}."
     }
   }
+}
+
+pub fn hint_link(advice: Hint) -> Text {
+  if advice is :forced(_, _, _) { "Draw it for me" } else { "Rub it out" }
+}
+
+// A player counts rows and columns from 1.
+fn row_and_column(place: Cell, begins_sentence: Bool = false) -> Text {
+  "{if begins_sentence { "Row" } else { "row" }} {place.row + 1}, column {place.column + 1}"
 }
 
 // Says which clues a hint rings, for someone who can't see the board.
@@ -70,12 +87,21 @@ pub fn ringed_clues(puzzle: Puzzle, ringed: Rings) -> Text {
       :doll(doll) => "{name(doll)}'s face"
     }
 
-    "{what} in row {clue.cell.row + 1}, column {clue.cell.column + 1}"
+    "{what} in {row_and_column(clue.cell)}"
   })
 
   last = clues.pop() else return ""
   if clues.is_empty() { return "The ringed clue is {last}." }
   "The ringed clues are {clues.join("; ")}; and {last}."
+}
+
+// Names the board and its keys, for someone who can't see it.
+pub fn board_label(is_pencil: Bool) -> Text {
+  if is_pencil {
+    "The board, with the pencil on. Arrows move, Space or a digit marks, and Delete rubs out."
+  } else {
+    "The board. Arrows move, Space picks a corner, and Delete rubs out a doll."
+  }
 }
 
 // Describes a cell for someone who can't see the board.
@@ -91,8 +117,8 @@ pub fn cell(sheet: Sheet, ringed: Rings, place: Cell) -> Text {
 
   around = nesting.depth_at(board, place).with_noun("doll", "dolls")
   ring = if ringed.has(place) { " Ringed." } else { "" }
-  (row, column) = (place.row + 1, place.column + 1)
-  "Row {row}, column {column}: {clue}.{ring} Inside {around}.{marks(sheet, place)}"
+  position = row_and_column(place, begins_sentence: true)
+  "{position}: {clue}.{ring} Inside {around}.{marks(sheet, place)}"
 }
 
 fn marks(sheet: Sheet, place: Cell) -> Text {
