@@ -86,6 +86,17 @@ pub fn Board.far_corner(self, doll: Int) -> Cell? {
   (try @outlines[doll]).opposite_corner(@puzzle.faces[doll].cell)
 }
 
+// Returns the doll whose face is in this cell, if she's drawn.
+pub fn Board.drawn_at(self, cell: Cell) -> Int? {
+  doll = try @puzzle.doll_at(cell)
+  if @outlines[doll] is none { none } else { doll }
+}
+
+// Returns the doll whose face is in this cell, if she's asleep.
+pub fn Board.sleeper_at(self, cell: Cell) -> Int? {
+  if @drawn_at(cell) is none { @puzzle.doll_at(cell) } else { none }
+}
+
 pub fn Board.drawn(self) -> List<Outline> {
   claim every outline: Outline { result.has(outline) == @outlines.has(outline) }
 

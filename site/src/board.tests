@@ -1,4 +1,4 @@
-import ./helpers { box, sample, sample_answer }
+import ./helpers { at, box, sample, sample_answer }
 
 test "an outline goes to the face in its corner, and replaces the one she had" {
   var board = Board(sample())
@@ -22,4 +22,11 @@ test "a refusal says why, and whose outline is in the way" {
 test "a board comes back from its outlines in any order, without those that break a rule" {
   expect Board.of(sample(), sample_answer().reversed()).drawn() == sample_answer()
   expect Board.of(sample(), [box(1, 1, 3, 4), box(2, 2, 4, 2)]).drawn() == [box(1, 1, 3, 4)]
+}
+
+test "a face is either a drawn doll's or a sleeping one's, and any other cell is neither" {
+  board = Board.of(sample(), [box(1, 1, 3, 4)])
+  cells = [at(1, 1), at(2, 2), at(3, 4)]
+  expect cells.map(cell => board.drawn_at(cell)) == [some(1), none, none]
+  expect cells.map(cell => board.sleeper_at(cell)) == [none, some(2), none]
 }

@@ -111,7 +111,7 @@ view Draft(board: Board, outline: Outline) {
 }
 
 view DraftReach(board: Board, start: Cell, outline: Outline) {
-  if board.puzzle.doll_at(start) is some(doll) and board.outlines[doll] is none {
+  if board.sleeper_at(start) is some(doll) {
     <g class="draft"><marks_art.Reach doll={doll} outline={outline}/></g>
   } else {
     <Frame class="draft refused" outline={outline} inset={4}/>

@@ -89,7 +89,7 @@ fn with_faces(side: Side, outlines: [Outline], edit rng: Rng) -> Board {
     faces.push(Face { cell: Cell { column, row }, children: 0 })
   }
 
-  faces.sort_by(face => (face.cell.row, face.cell.column))
+  faces.sort_by(face => face.cell.reading_order())
   Board.of(Puzzle { side, faces, numbers: [] }, outlines)
 }
 
@@ -128,6 +128,6 @@ fn thin_out(take puzzle: Puzzle, spare_numbers: Int, edit rng: Rng) -> Puzzle {
 
   unneeded.truncate(max(spare_numbers, 0))
   puzzle.numbers.append(unneeded)
-  puzzle.numbers.sort_by(number => (number.cell.row, number.cell.column))
+  puzzle.numbers.sort_by(number => number.cell.reading_order())
   puzzle
 }

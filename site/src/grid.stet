@@ -9,6 +9,9 @@ pub type Coordinate = Int where 0 <= it < max_side
 pub data Cell { column: Coordinate, row: Coordinate }
 Cell is Json
 
+// Sorting cells by this puts them row by row, and each row from left to right.
+pub fn Cell.reading_order(self) -> (Int, Int) { (@row, @column) }
+
 // An outline, given by the outermost columns and rows that it encloses.
 pub data Outline { left: Coordinate, top: Coordinate, right: Coordinate, bottom: Coordinate }
   where left <= right and top <= bottom

@@ -72,7 +72,7 @@ fn first_wrong_mark(sheet: Sheet, answer: Board) -> PlacedMark? {
   claim if result is some(placed) { is_first_wrong(placed, sheet, answer) }
 
   wrong = sheet.visible().filter(placed => is_wrong(placed, answer))
-  wrong.min_by(placed => (placed.mark is :depth(_), placed.cell.row, placed.cell.column))
+  wrong.min_by(placed => (placed.mark is :depth(_), placed.cell.reading_order()))
 }
 
 fn is_wrong(placed: PlacedMark, answer: Board) -> Bool {

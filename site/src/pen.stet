@@ -120,16 +120,12 @@ pub helper pen(game: game) {
     if game.is_solved { return }
     if @anchor is not none { return finish() }
     if @is_pencil { return tap_with_pencil() }
-    if game.board.puzzle.doll_at(@cursor) is some(doll) and game.board.outlines[doll] is not none {
-      game.erase(doll)
-    } else {
-      begin_at(@cursor)
-    }
+    if game.board.drawn_at(@cursor) is some(doll) { game.erase(doll) } else { begin_at(@cursor) }
   }
 
   fn tap_with_pencil() {
-    doll = game.board.puzzle.doll_at(@cursor) else return game.pencil(@cursor, :count_on)
-    if game.board.outlines[doll] is none and not game.sheet.marks.has(@cursor) {
+    if game.board.puzzle.doll_at(@cursor) is none { return game.pencil(@cursor, :count_on) }
+    if game.board.sleeper_at(@cursor) is not none and not game.sheet.marks.has(@cursor) {
       begin_at(@cursor)
     } else {
       game.pencil(@cursor, :rub_out)

@@ -32,7 +32,7 @@ pub fn for_hint(puzzle: Puzzle, hint: Hint) -> Rings {
     :wrong_mark(placed) => Rings { subject: placed.cell }
     :forced(doll, _, reasons) => Rings {
       subject: puzzle.faces[doll].cell,
-      clues: reasons.map(it => clue(puzzle, it)).sorted_by(it => (it.cell.row, it.cell.column)),
+      clues: reasons.map(it => clue(puzzle, it)).sorted_by(it => it.cell.reading_order()),
     }
   }
 }

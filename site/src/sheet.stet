@@ -84,12 +84,6 @@ pub fn Sheet.placed_marks(self) -> List<PlacedMark> {
 
 pub fn Sheet.is_blank(self) -> Bool { @board.drawn().is_empty() and @marks.is_empty() }
 
-// Returns the doll whose face is in this cell, if she's drawn.
-fn drawn_at(board: Board, cell: Cell) -> Int? {
-  doll = try board.puzzle.doll_at(cell)
-  if board.outlines[doll] is none { none } else { doll }
-}
-
 spec fn is_drawn_face(board: Board, cell: Cell) -> Bool {
   board.puzzle.doll_at(cell) is some(doll) and board.outlines.get(doll) is some(some(_))
 }
@@ -106,7 +100,7 @@ pub fn Sheet.visible(self) -> List<PlacedMark> {
   claim result.all_distinct(placed => placed.cell)
 
   if nesting.is_solved(@board) { return [] }
-  @placed_marks().filter(placed => drawn_at(@board, placed.cell) is none)
+  @placed_marks().filter(placed => @board.drawn_at(placed.cell) is none)
 }
 
 spec fn Sheet.shows_reach(self, doll: Int, reach: Outline) -> Bool {
@@ -212,7 +206,7 @@ pub fn Sheet.pencil(edit self, cell: Cell, stroke: Stroke) {
   }
 
   if nesting.is_solved(@board) { return }
-  if stroke is :reach_to(_) | :rub_out and drawn_at(@board, cell) is some(doll) {
+  if stroke is :reach_to(_) | :rub_out and @board.drawn_at(cell) is some(doll) {
     fail Refusal.already_drawn(doll)
   }
 
