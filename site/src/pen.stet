@@ -3,7 +3,7 @@
 import browser
 import ./game { game }
 import ./grid { Cell, Outline }
-import ./nesting
+import ./tools { Gesture }
 
 // A press can stray this many pixels from where it began, and still be a tap there.
 const slip_pixels = 8.0
@@ -69,7 +69,7 @@ pub helper pen(game: game) {
       moved = held.moved_to(position)
       @press = moved
       if not moved.is_drag() { return }
-      if not held.is_drag() { begin_at(held.start.cell) }
+      if not held.is_drag() { make(:begin_drag(held.start.cell)) }
     }
 
     @cursor = position.cell
@@ -104,53 +104,40 @@ pub helper pen(game: game) {
     }
   }
 
-  // Rubs out the innermost doll around the cursor, or with the pencil, the cursor's mark.
-  pub fn rub_out() {
-    lift()
-    if game.is_solved { return }
-    if @is_pencil { return game.pencil(@cursor, :rub_out) }
-    drawn = nesting.outermost_first(game.board)
-    (doll, _) = drawn.last_where(((_, outline)) => outline.covers(@cursor)) else return
-    game.erase(doll)
-  }
-
-  pub fn write(depth: Int) { game.pencil(@cursor, :write(depth)) }
-
   pub fn tap() {
     if game.is_solved { return }
-    if @anchor is not none { return finish() }
-    if @is_pencil { return tap_with_pencil() }
-    if game.board.drawn_at(@cursor) is some(doll) { game.erase(doll) } else { begin_at(@cursor) }
+    if @anchor is none { make(:tap(@cursor)) } else { finish() }
   }
 
-  fn tap_with_pencil() {
-    if game.board.puzzle.doll_at(@cursor) is none { return game.pencil(@cursor, :count_on) }
-    if game.board.sleeper_at(@cursor) is not none and not game.sheet.marks.has(@cursor) {
-      begin_at(@cursor)
-    } else {
-      game.pencil(@cursor, :rub_out)
-    }
+  pub fn rub_out() {
+    lift()
+    if not game.is_solved { make(:rub_out(@cursor)) }
   }
 
-  // Taking hold of a doll's far corner resizes her, so the outline starts from her face.
-  fn begin_at(cell: Cell) {
-    game.forget_refusal()
-    held = game.board.dolls().first_where(doll => game.board.far_corner(doll) == cell)
-    @anchor = if held is some(doll) and not @is_pencil {
-      game.board.puzzle.faces[doll].cell
-    } else {
-      cell
-    }
-  }
+  pub fn write(digit: Int) { make(:digit(@cursor, digit)) }
 
   fn finish() {
     start = @anchor else return
     lift()
-    if @is_pencil { return game.pencil(start, :reach_to(@cursor)) }
-    outline = Outline.between(start, @cursor)
+    make(:span(start, @cursor))
+  }
 
-    // Ending where it began, on a cell with no face, is a change of mind and not a mistake.
-    if outline.area() == 1 and game.board.puzzle.doll_at(@cursor) is none { return }
-    game.draw(outline)
+  fn make(gesture: Gesture) {
+    effect = if @is_pencil {
+      tools.pencil(game.sheet, gesture)
+    } else {
+      tools.outliner(game.board, gesture)
+    }
+
+    match effect {
+      :nothing => {}
+      :pick(corner) => {
+        game.forget_refusal()
+        @anchor = corner
+      }
+      :draw(outline) => game.draw(outline)
+      :erase(doll) => game.erase(doll)
+      :pencil(cell, stroke) => game.pencil(cell, stroke)
+    }
   }
 }
