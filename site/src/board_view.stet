@@ -7,7 +7,8 @@ import ./grid { Cell, Coordinate, Outline }
 import ./lids { Lids }
 import ./marks_art
 import ./opening { opening }
-import ./pen { Position, pen }
+import ./pen { pen }
+import ./pointer { Position }
 import ./puzzle { Side }
 import ./rings { Rings }
 import ./words
@@ -45,9 +46,11 @@ pub view BoardView(game: game, pen: pen, opening: opening, is_first_lesson: Bool
       aria-label={words.board_label(pen.is_pencil)}
       on.keydown={press_key(event)}
       on.blur={pen.lift()}
-      on.pointerdown={if event.button == 0 { pen.press_down(event.id, position_of(event, @side)) }}
-      on.pointermove={pen.move_to(event.id, position_of(event, @side))}
-      on.pointerup={pen.release(event.id)}
+      on.pointerdown={
+        if event.button == 0 { pen.pointer.press_down(event.id, position_of(event, @side)) }
+      }
+      on.pointermove={pen.pointer.move_to(event.id, position_of(event, @side))}
+      on.pointerup={pen.pointer.release(event.id)}
       on.pointercancel={pen.lift()}
     >
       <board_art.Outlines board={game.board}/>

@@ -24,7 +24,10 @@ pub fn topics(game: game, pen: pen, opening: opening, has_tip: Bool) -> List<Top
 // Returns the most pressing of the things that have just happened.
 fn news(game: game, pen: pen, opening: opening) -> Topic? {
   if opening.latest is some(doll) { return :opened(doll) }
-  if pen.anchor is some(corner) and not pen.is_dragging { return :picked(corner, pen.is_pencil) }
+  if pen.anchor is some(corner) and not pen.pointer.is_dragging {
+    return :picked(corner, pen.is_pencil)
+  }
+
   :remark(try game.remark)
 }
 
