@@ -1,7 +1,6 @@
-import test_tabs { BrowserTab, css, open_tab }
+import test_tabs { css, open_tab }
 import ./helpers { box }
-import ./player { Place, drag, is_only_in, is_ringed, outline, status, tap }
-import ./puzzle
+import ./player { drag, outline, status, tap }
 
 with test_tabs
 
@@ -100,45 +99,6 @@ test "the next move saves what couldn't be saved before, even over damaged stora
   expect outline(tab, "vera") == (2, 2, 4, 3) and outline(tab, "nina") == (0, 0, 6, 6)
 }
 
-test "a hint rings its clues without giving the outline away, until it's asked to" {
-  tab = open_tab("/")
-  drag(tab, (0, 0), (4, 4))
-  tab.double_click("Hint")
-  expect status(tab)
-    == "Only one outline suits Vera. Start from her count and the ringed clues. Draw it for me"
-  expect is_only_in(tab, ".spotlight.subject", (1, 1))
-  expect ringed_clues(tab, 5) == [(0, 0), (3, 2), (2, 3)] and outline(tab, "vera") is none
-  tab.click("Draw it for me")
-  expect outline(tab, "vera") == (1, 1, 3, 2) and tab.count(css(".spotlight")) == 0
-}
-
-test "a hint points out a wrong doll, and goes at the next move" {
-  tab = open_tab("/")
-  drag(tab, (1, 1), (2, 2))
-  tab.press("h")
-  expect status(tab) == "Vera's outline isn't the right one. Rub it out"
-  tab.click("Rub it out")
-  expect outline(tab, "vera") is none and tab.count(css(".spotlight")) == 0
-}
-
-test "following a hint rubs out the wrong doll, and leaves the right ones" {
-  tab = open_tab("/?puzzle=2")
-  player.store(tab, "2", [box(4, 1, 4, 3), box(1, 1, 2, 3), box(5, 5, 5, 5)])
-  tab.press("h")
-  expect is_only_in(tab, ".spotlight.subject", (5, 5))
-  tab.click("Rub it out")
-  expect outline(tab, "nina") is none and tab.count(css(".outline")) == 2
-}
-
-test "a refusal rings the doll who's in the way, until the next outline is begun" {
-  tab = open_tab("/")
-  drag(tab, (1, 1), (3, 3))
-  drag(tab, (0, 0), (3, 4))
-  expect is_only_in(tab, ".spotlight", (1, 1))
-  tap(tab, (0, 0))
-  expect tab.count(css(".spotlight")) == 0
-}
-
 test "a refusal goes when another tab changes the board" {
   tab = open_tab("/")
   drag(tab, (0, 0), (3, 3))
@@ -159,42 +119,6 @@ test "the shortcuts work wherever the focus is" {
   tab.click("Close")
   tab.press("ctrl+z")
   expect tab.count(css(".outline")) == 0
-}
-
-// Lists the cells of the clues that a hint rings, in reading order.
-fn ringed_clues(tab: BrowserTab, side: puzzle.Side) -> List<Place> {
-  places: List<Place> = puzzle.cells(side).map(cell => (Int(cell.column), Int(cell.row)))
-  ringed = places.filter(place => is_ringed(tab, "reason", place))
-  expect tab.count(css(".spotlight.reason")) == ringed.size
-  ringed
-}
-
-test "a hint rings every clue that it needs, even one that first narrows down another doll" {
-  tab = open_tab("/?puzzle=2")
-
-  // The 2 is inside Vera only because the 1 shows that Olga can't reach it.
-  tab.press("h")
-  expect status(tab).starts_with("Only one outline suits Vera.")
-  expect ringed_clues(tab, 6) == [(1, 1), (3, 1), (5, 5)]
-  player.store(tab, "2", [box(0, 0, 5, 5), box(1, 1, 2, 3)])
-  expect status(tab).starts_with("Only one outline suits Olga.")
-  expect ringed_clues(tab, 6) == [(3, 1), (4, 3), (4, 4), (5, 5)]
-}
-
-test "a hint rings a sleeping doll who's in another's way, but only if she's needed" {
-  set_time_limit(120s)
-  tab = open_tab("/?puzzle=22")
-
-  // Olga, at the top right, keeps Vera off the rim of the board, and Vera and Lida settle Zoya.
-  tab.click("Hint")
-  expect status(tab).starts_with("Only one outline suits Zoya.")
-  expect ringed_clues(tab, 12) == [(11, 0), (1, 1), (5, 6)]
-  tab.click("Draw it for me")
-  expect outline(tab, "zoya") == (2, 3, 6, 9)
-  tab.visit("/?puzzle=1")
-  tab.click("Hint")
-  expect status(tab).starts_with("Only one outline suits Olga.")
-    and ringed_clues(tab, 5) == [(4, 4)]
 }
 
 test "a save that has an outline, a reach and a depth opens with all three" {

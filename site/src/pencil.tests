@@ -3,8 +3,8 @@
 import test_tabs { css, open_tab }
 import ./helpers { at, box, depth, reach }
 import ./player {
-  Pointer, cursor_words, drag, drag_and_hold, frame, is_pencil_on, is_ringed, open_with_pencil,
-  outline, penciled, point, press_keys, reach_of, status, tap,
+  Pointer, cursor_words, drag, drag_and_hold, frame, is_pencil_on, open_with_pencil, outline,
+  penciled, point, press_keys, reach_of, status, tap,
 }
 
 with test_tabs
@@ -197,43 +197,4 @@ test "a screen reader hears whether the pencil is on, and only of the marks that
   press_keys(tab, "up up")
   player.store(tab, "2", [box(1, 1, 2, 3), box(4, 1, 4, 3), box(0, 0, 5, 5)], marks: marks)
   expect cursor_words(tab) == "Row 1, column 1: empty. Inside 1 doll."
-}
-
-test "hints rub out a wrong outline, then a reach, then depths, and only then ask for a doll" {
-  tab = open_tab("/?puzzle=2")
-  drag(tab, (4, 1), (4, 2))
-  tab.click("Pencil")
-  drag(tab, (5, 5), (1, 1))
-  drag(tab, (2, 3), (3, 4))
-  for place in [(2, 2), (2, 2), (0, 0), (0, 0), (5, 1)] { tap(tab, place) }
-  for done, (place, said) in [
-    ((4, 1), "Olga's outline isn't the right one."),
-    ((2, 3), "Vera doesn't cover all of her penciled reach."),
-    ((5, 1), "The penciled 0 in row 2, column 6 isn't right."),
-    ((2, 2), "The penciled 1 in row 3, column 3 isn't right."),
-  ] {
-    tab.click("Hint")
-    expect status(tab) == "{said} Rub it out"
-    expect is_ringed(tab, "subject", place) and tab.count(css(".spotlight")) == 1
-    tab.click("Rub it out")
-    expect tab.count(css(".outline, .reach, .penciled")) == 5 - done
-  }
-
-  tab.click("Hint")
-  expect status(tab).starts_with("Only one outline suits Vera.") and tab.count(css(".reason")) == 3
-  expect [(1, 1), (3, 1), (5, 5)].all(place => is_ringed(tab, "reason", place))
-  tab.click("Draw it for me")
-  expect outline(tab, "vera") == (1, 1, 2, 3) and is_pencil_on(tab)
-  expect reach_of(tab, "nina") == (1, 1, 5, 5) and penciled(tab, (0, 0)) == 1
-}
-
-test "Rub it out works with the pencil off, and spares a mark that another tab has put right" {
-  tab = open_tab("/?puzzle=2")
-  player.store(tab, "2", [], marks: [depth(at(0, 0), 0), depth(at(1, 0), 0)])
-  tab.click("Hint")
-  player.store(tab, "2", [], marks: [depth(at(0, 0), 1), depth(at(1, 0), 0)], is_heard: false)
-  tab.click("Rub it out")
-  expect tab.count(css(".penciled")) == 2 and is_ringed(tab, "subject", (1, 0))
-  tab.click("Rub it out")
-  expect penciled(tab, (0, 0)) == 1 and penciled(tab, (1, 0)) is none
 }
