@@ -121,6 +121,8 @@ pub fn store(
   tab.store(:local, "sketch-{code}", text, is_heard: is_heard)
 }
 
+pub fn title(tab: BrowserTab) -> Text { tab.texts(css("#title")).join("") }
+
 pub fn status(tab: BrowserTab) -> Text { tab.texts(css("#status")).join("") }
 
 // Returns what a screen reader is told of the cell that the board's cursor is in.

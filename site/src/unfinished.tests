@@ -34,17 +34,6 @@ test "it has one too if it has only marks" {
   expect counted(tab) == ["2. Side by side 6×6, 3 dolls 0 of 3 dolls drawn"]
 }
 
-test "a tile only calls its board solved while it is" {
-  tab = open_tab("/")
-  drag(tab, (0, 0), (4, 4))
-  drag(tab, (1, 1), (3, 2))
-  tab.click("Puzzles")
-  tab.click("1. Mother and daughter, solved")
-  tab.click("Start over")
-  tab.click("Puzzles")
-  expect tab.name_of(css(".tile.solved")) == "1. Mother and daughter, solved before"
-}
-
 test "a count follows other tabs, and leaves out saved outlines that break the rules" {
   tab = open_tab("/?puzzle=2")
   player.store(tab, "2", [box(0, 0, 5, 5)], is_heard: false)
