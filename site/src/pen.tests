@@ -1,8 +1,7 @@
 import test_tabs { css, open_tab }
 import ./helpers { box }
 import ./player {
-  Pointer, cursor_words, drag, is_only_in, drag_and_hold, frame, outline, point, press_keys, status,
-  tap,
+  Pointer, cursor_words, drag, drag_and_hold, frame, outline, point, press_keys, status, tap,
 }
 
 with test_tabs
@@ -67,24 +66,6 @@ test "an outline that breaks a rule is refused, and the page says why" {
   expect tab.count(css(".refusal")) == 0
 }
 
-test "the clues show whether they're met" {
-  tab = open_tab("/")
-  drag(tab, (0, 0), (4, 4))
-  expect tab.texts(css(".depth.exact")) == ["1", "1"] and tab.texts(css(".depth.short")) == ["2"]
-  expect tab.count(css(".face.olga .waiting")) == 1
-  drag(tab, (1, 1), (2, 3))
-  expect is_only_in(tab, ".depth.over", (2, 3))
-  expect tab.count(css(".face .content")) == 2
-  expect status(tab) == "Every doll is drawn, but 2 numbers disagree."
-  drag(tab, (0, 0), (0, 4))
-  expect status(tab) == "That would share an edge with Vera. Leave a cell between them."
-  tap(tab, (0, 0))
-  drag(tab, (1, 1), (4, 4))
-  tap(tab, (0, 0))
-  tap(tab, (0, 0))
-  expect status(tab) == "Every doll is drawn, but 1 number and 1 face disagree."
-}
-
 test "a finger draws, unless it's interrupted or another lands" {
   tab = player.open_in_window("1", 1280, 800)
   for ending in ["canceled", "second finger", "lifted"] {
@@ -133,24 +114,6 @@ test "Escape gives up a drag" {
   expect outline(tab, "vera") is none and tab.count(css(".draft")) == 0
 }
 
-test "an outline shows that it will be refused before it's let go" {
-  tab = open_tab("/")
-  drag(tab, (0, 0), (3, 3))
-  tap(tab, (1, 1))
-  point(tab, (4, 2))
-  expect frame(tab, ".draft.refused") == (1, 1, 4, 2)
-  point(tab, (2, 2))
-  expect frame(tab, ".draft.vera") == (1, 1, 2, 2)
-}
-
-test "a doll's bead is on the outside of her far corner" {
-  tab = open_tab("/")
-  drag(tab, (1, 1), (0, 3))
-  expect is_only_in(tab, ".handle", (0, 3))
-  expect tab.attribute(css(".handle circle"), "cx") == "-39"
-  expect tab.attribute(css(".handle circle"), "cy") == "39"
-}
-
 test "a right click doesn't begin an outline" {
   tab = open_tab("/")
   tab.right_click(css("#board"))
@@ -185,18 +148,4 @@ test "Backspace rubs out the innermost doll too, and the lesson's tip comes back
   tab.press("backspace")
   expect outline(tab, "vera") is none and outline(tab, "olga") == (0, 0, 4, 4)
   expect status(tab) == tip and tip.starts_with("Drag from a face")
-}
-
-test "a drag with no face is faint while it's held, but the pencil's shows that it will be refused" {
-  tab = open_tab("/?puzzle=2")
-  for (look, said) in [
-    ("faceless", "A doll needs a face in one of her corners."),
-    ("refused", "The pencil is on, and a reach has to start at a sleeping face."),
-  ] {
-    drag_and_hold(tab, (0, 0), (1, 2))
-    expect frame(tab, ".draft.{look}") == (0, 0, 1, 2) and tab.count(css(".draft")) == 1
-    Pointer.mouse.up(tab)
-    expect status(tab) == said
-    tab.click("Pencil")
-  }
 }

@@ -1,5 +1,5 @@
 // What's in sight without scrolling, on screens of different shapes.
-import test_tabs { BrowserTab, css, wait }
+import test_tabs { BrowserTab, css, open_tab, wait }
 import ./catalog
 import ./dolls
 import ./helpers { answer_to }
@@ -276,4 +276,29 @@ fn is_left_of(tab: BrowserTab, one: Str, other: Str) -> Bool {
 fn is_above(tab: BrowserTab, one: Str, other: Str) -> Bool {
   box = tab.bounding_box(css(one))
   box.y + box.height <= tab.bounding_box(css(other)).y
+}
+
+test "the page fits a small phone" {
+  tab = open_tab("/?puzzle=23")
+  tab.resize(340, 700)
+  expect not tab.overflows_horizontally(css("html"))
+  for dialog in ["Puzzles", "How to play"] {
+    tab.click(dialog)
+    expect not tab.overflows_horizontally(css("dialog"))
+    tab.click("Close")
+  }
+}
+
+// A finger on the board can't scroll, so the board has to fit. The layout changes at 760 across.
+test "in a window of any shape the board is square, fits, and isn't needlessly small" {
+  set_time_limit(120s)
+  tab = open_tab("/?puzzle=24")
+  for width in [320, 390, 568, 667, 759, 760, 844, 1280] {
+    for height in [280, 375, 600, 900] {
+      tab.resize(width, height)
+      board = tab.bounding_box(css("#board"))
+      room = F64(min(width, height))
+      expect (board.width - board.height).abs() < 1.0 and 0.45 * room <= board.height <= room
+    }
+  }
 }
