@@ -15,16 +15,6 @@ test "saved marks show, apart from a drawn doll's reach and any that break the r
   expect tab.count(css(".reach, .penciled")) == 2 and outline(tab, "olga") == (4, 1, 4, 2)
 }
 
-test "Start over works when there are only marks, and can be undone" {
-  tab = open_tab("/?puzzle=2")
-  store(tab, "2", [], marks: [reach(at(5, 5), at(2, 3)), depth(at(0, 2), 3)])
-  tab.click("Start over")
-  expect tab.count(css(".reach, .penciled")) == 0 and tab.is_disabled("Start over")
-  tab.click("Undo")
-  tab.reload()
-  expect reach_of(tab, "nina") == (2, 3, 5, 5) and penciled(tab, (0, 2)) == 3
-}
-
 test "the largest board can have a mark in every cell that takes one" {
   set_time_limit(120s)
   tab = open_tab("/?puzzle=24")

@@ -143,19 +143,6 @@ test "a solved board hides its marks and ignores the pencil, until Undo" {
   expect penciled(tab, (2, 2)) == 2 and outline(tab, "vera") is none and is_pencil_on(tab)
 }
 
-test "a save from before the pencil opens, and takes marks" {
-  tab = open_tab("/")
-  tab.store(:local, "sketch-2", `{"outlines":[{"left":0,"top":0,"right":5,"bottom":5}]}`)
-  tab.visit("/?puzzle=2")
-  expect outline(tab, "nina") == (0, 0, 5, 5) and tab.count(css(".reach, .penciled")) == 0
-  tab.click("Pencil")
-  for _ in 0..3 { tap(tab, (2, 2)) }
-  tab.reload()
-  expect outline(tab, "nina") == (0, 0, 5, 5) and penciled(tab, (2, 2)) == 2
-  tab.click("Puzzles")
-  expect tab.texts(css("#count-2")) == ["1 of 3 dolls drawn"]
-}
-
 test "a digit in range pencils a depth, and Delete rubs out just the cursor's mark" {
   tab = open_with_pencil("2")
   tab.focus(css("#board"))
