@@ -315,6 +315,11 @@ fn use_pencil(tab: BrowserTab, edit cursor: Place, edit model: Model, stroke: St
     :digit(x, y, count) => {
       walk(tab, edit cursor, (x, y))
       tab.press("{count}")
+
+      // A digit goes by the newest saved board, even if the one that's showing is solved. That has
+      // no Pencil button, but its label says whether the pencil is on.
+      label = tab.attribute(css("#board"), "aria-label") else panic("the board has a label")
+      if label.contains("with the pencil on") { model.catch_up() }
       model.set_depth(cursor, count)
     }
     :delete_first => if model.paper.depths.keys().first() is some(place) {
@@ -451,6 +456,11 @@ test "and so it does when they begin on a solved board" (moves: Moves) {
   set_time_limit(120s)
   solution: List<Move> = [:draw_right(1), :draw_right(2), :draw_right(0)]
   play(solution + moves)
+}
+
+test "a digit marks a board that still looks solved, if another tab has rubbed a doll out" {
+  solve = List.filled(3, Move.pencil(:follow_hint))
+  play(solve + [:draw_elsewhere(0, 0, 0, false), :pencil(:digit(0, 0, 0))])
 }
 
 type Rounds = List<(Stroke, Stroke, Move)> where 2 <= it.size <= 4
