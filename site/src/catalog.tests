@@ -19,7 +19,7 @@ test "each puzzle on the shelf has just one answer, which takes no guessing" {
   expect_fair(shelf[each(0..24)])
 }
 
-test "so does a new family of each size" {
+test "a new family of each size has just one answer, which takes no guessing" {
   set_time_limit(120s)
   expect_fair(PuzzleId.fresh(Span.all[each(0..3)], each(0..3)).level())
 }

@@ -27,7 +27,7 @@ test "a double click on a puzzle's tile spares the doll whose face comes under i
   expect outline(tab, "olga") is none
 }
 
-test "and so does a double tap" {
+test "a double tap on a puzzle's tile spares the doll whose face comes under it" {
   tab = open_on_phone("4")
   drag(tab, (5, 5), (3, 5))
   tab.visit("/?puzzle=3")
@@ -147,7 +147,7 @@ test "no corner stays picked behind a dialog, even if the board never had the fo
   expect tab.count(css("dialog, .draft")) == 0
 }
 
-test "only a press that's both soon and near is dropped, and none after a key" {
+test "a second press is dropped only if it's both soon and near, and never after a key" {
   tab = open_tab("/?puzzle=2")
   for (gap, across) in [(510ms, 0.0), (0ms, 25.0)] {
     tab.click("Puzzles")

@@ -105,7 +105,10 @@ test "a player needs no number that isn't ringed, and no unringed sleeping doll 
 
 type Seed = Int where 0 <= it < 1_000_000
 
-test "nor in a new family, whichever dolls are already right" (seed: Seed, is_drawn: [Bool; 9]) {
+test "a new family's rings are enough for a player, whichever dolls are already right" (
+  seed: Seed,
+  is_drawn: [Bool; 9],
+) {
   set_time_limit(120s)
   span = if seed % 2 == 0 { Span.small } else { Span.medium }
   var board = answer_to(PuzzleId.fresh(span, seed).level().puzzle)

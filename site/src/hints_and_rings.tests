@@ -146,7 +146,7 @@ test "a screen reader is told which clue a hint rings, and its cell is read as r
   expect announced(tab) == status(tab)
 }
 
-test "several clues are told in reading order, and the message doesn't show them" {
+test "a screen reader is told several ringed clues in reading order, out of sight" {
   tab = open_tab("/?puzzle=2")
   tab.press("h")
   message = "Only one outline suits Vera. Start from her count and the ringed clues. Draw it for me"

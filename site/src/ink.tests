@@ -13,7 +13,7 @@ with test_tabs
 
 const link = "Ink my reaches"
 
-test "the link takes the place of a tip while a reach is showing, and inks it" {
+test "Ink my reaches takes the place of a tip while a reach is showing, and inks it" {
   tab = open_with_pencil("1")
   tip = status(tab)
   expect tip.starts_with("Drag from a face")
@@ -114,7 +114,7 @@ test "with no reach showing, I spares a hint, a refusal and what's half drawn" {
   expect outline(tab, "vera") == (1, 1, 2, 3)
 }
 
-test "a hint comes before the link, and I drops it and lets go of what's half drawn" {
+test "a hint comes before Ink my reaches, and I drops it and lets go of what's half drawn" {
   tab = open_with_pencil("2")
   drag(tab, (5, 5), (0, 0))
   tab.click("Hint")
@@ -127,7 +127,7 @@ test "a hint comes before the link, and I drops it and lets go of what's half dr
   expect status(tab).starts_with("A face can be in any corner")
 }
 
-test "a refusal and a wrong address come before the link too, and I still inks" {
+test "a refusal and a wrong address come before Ink my reaches, and I still inks" {
   tab = open_with_pencil("2")
   drag(tab, (5, 5), (0, 0))
   drag(tab, (0, 0), (1, 1))

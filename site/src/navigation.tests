@@ -12,7 +12,7 @@ test "the page reopens at the last puzzle, even if the address is nonsense" {
   expect title(open_tab("/?puzzle=99")) == "2. Side by side"
 }
 
-test "it reopens at a new or a daily family too" {
+test "the page reopens at a new or a daily family, if that was the last puzzle" {
   _ = open_tab("/?puzzle=small-7")
   expect title(open_tab("/")) == "A small family"
   _ = open_tab("/?puzzle=2027-01-10")
@@ -82,7 +82,7 @@ test "an address either opens the puzzle that it names, or says that it names no
   }
 }
 
-test "it goes on saying so until a move of the player's own, or another puzzle" {
+test "a wrong address is pointed out until a move of the player's own, or another puzzle" {
   tab = open_tab("/?puzzle=99")
   player.store(tab, "1", [box(0, 0, 4, 4), box(1, 1, 3, 2)])
   expect status(tab) == no_such_puzzle

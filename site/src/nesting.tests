@@ -30,7 +30,7 @@ test "the answer solves the puzzle, but not with a doll missing or a number wron
   expect not is_solved(board)
 }
 
-test "the faces have to agree too, even if all the numbers do" {
+test "a board isn't solved while a face disagrees, even if all the numbers agree" {
   childless = puzzle.parse("(0) . .\n. (0) .\n. . 1") else panic("it's a puzzle")
   expect not is_solved(Board.of(childless, [box(0, 0, 2, 2), box(1, 1, 1, 1)]))
 }

@@ -139,7 +139,7 @@ test "a corner that's been picked is let go when another tab solves the puzzle" 
   expect status(tab) == "Solved! Every doll is in her place." and tab.count(css(".draft")) == 0
 }
 
-test "Backspace rubs out the innermost doll too, and the lesson's tip comes back" {
+test "Backspace rubs out the innermost doll, and the lesson's tip comes back" {
   tab = open_tab("/?puzzle=1")
   tip = status(tab)
   drag(tab, (0, 0), (4, 4))

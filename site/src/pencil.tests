@@ -25,7 +25,7 @@ test "the button and P switch the pencil, and it's off whenever a puzzle opens" 
   expect not is_pencil_on(tab)
 }
 
-test "switching lets go of what's half drawn, and isn't a move" {
+test "switching the pencil lets go of what's half drawn, and isn't a move" {
   tab = open_tab("/?puzzle=2")
   tab.click("Hint")
   tap(tab, (2, 3))

@@ -4,7 +4,7 @@ import ./player { drag, title }
 
 with test_tabs
 
-test "a puzzle is chosen from the shelf, and Back returns to the one before" {
+test "a puzzle is chosen in Puzzles, and Back returns to the one before" {
   tab = open_tab("/")
   expect tab.is_disabled("Previous puzzle")
   tab.click("Puzzles")
@@ -31,7 +31,7 @@ test "today's family goes by the player's own date" {
   }
 }
 
-test "a solved puzzle is painted on the shelf" {
+test "a solved puzzle's tile is painted" {
   tab = open_tab("/")
   drag(tab, (0, 0), (4, 4))
   drag(tab, (1, 1), (3, 2))

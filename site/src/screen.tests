@@ -142,7 +142,7 @@ test "on an upright phone, the board is as wide as the screen allows" {
   }
 }
 
-test "and as any of the shelf's families is drawn, its first two generations are in sight" {
+test "an upright phone shows two generations of any of the shelf's families as it's drawn" {
   set_time_limit(240s)
   phone = Screen("1", 390, 740)
   phone.tab.set_reduced_motion(true)

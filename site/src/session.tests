@@ -452,7 +452,7 @@ test "after any moves, the page shows what the rules say" (moves: Moves) {
   play(moves)
 }
 
-test "and so it does when they begin on a solved board" (moves: Moves) {
+test "after moves that begin on a solved board, the page shows what the rules say" (moves: Moves) {
   set_time_limit(120s)
   solution: List<Move> = [:draw_right(1), :draw_right(2), :draw_right(0)]
   play(solution + moves)
@@ -465,7 +465,9 @@ test "a digit marks a board that still looks solved, if another tab has rubbed a
 
 type Rounds = List<(Stroke, Stroke, Move)> where 2 <= it.size <= 4
 
-test "and when most of them are the pencil's, and then hints are followed" (rounds: Rounds) {
+test "after mostly pencil moves and then hints, the page shows what the rules say" (
+  rounds: Rounds,
+) {
   set_time_limit(120s)
   moves = rounds.flat_map(((one, other, move)) => [Move.pencil(one), :pencil(other), move])
   play(moves + List.filled(3, Move.pencil(:follow_hint)))
@@ -474,7 +476,7 @@ test "and when most of them are the pencil's, and then hints are followed" (roun
 // Reaches that are picked at random mostly clash, so some are the answer's.
 type Ends = List<(Line, Line)?> where it.size == 3
 
-test "and when every doll has a reach, which is inked, undone and redone" (
+test "as reaches are inked, undone and redone, the page shows what the rules say" (
   ends: Ends,
   before: Move,
   after: Move,

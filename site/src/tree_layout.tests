@@ -48,7 +48,7 @@ test "while a large family is drawn, nobody overlaps or leaves the picture" {
   expect_tidy_while_drawing(answer.puzzle, answer.drawn())
 }
 
-test "nor on the shelf, whether it's drawn from the inside out or all wrong" {
+test "nobody overlaps or leaves the picture as a shelf puzzle is drawn inside out or all wrong" {
   puzzle = catalog.shelf[each(0..24)].puzzle
   answer = answer_to(puzzle)
   expect_tidy_while_drawing(puzzle, answer.drawn().sorted_by(it => it.area()))

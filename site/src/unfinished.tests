@@ -28,7 +28,7 @@ test "a puzzle on the shelf has a count while it's part drawn, even if it was on
   expect counted(tab) == ["1. Mother and daughter 5×5, 2 dolls 1 of 2 dolls drawn"]
 }
 
-test "it has one too if it has only marks" {
+test "a puzzle on the shelf has a count if it has only marks" {
   tab = open_tab("/")
   player.store(tab, "2", [], marks: [depth(at(0, 0), 1)])
   expect counted(tab) == ["2. Side by side 6×6, 3 dolls 0 of 3 dolls drawn"]
@@ -118,7 +118,7 @@ test "Unfinished lists the families that are part drawn, with the latest change 
   expect tab.address() == "/?puzzle=2027-01-07" and status(tab) == "1 of 7 dolls drawn."
 }
 
-test "it shows eight, and an older one moves up when there's room" {
+test "Unfinished shows eight families, and an older one moves up when there's room" {
   set_time_limit(120s)
   tab = open_tab("/")
   for seed in 1..=9 { change(tab, seed) }
@@ -130,7 +130,7 @@ test "it shows eight, and an older one moves up when there's room" {
   expect tab.address() == "/?puzzle=small-1" and tab.count(css("#board .outline")) == 1
 }
 
-test "other tabs' moves count, even while Puzzles is open" {
+test "Unfinished follows other tabs' moves, even while Puzzles is open" {
   set_time_limit(120s)
   (tab, one, other) = (open_tab("/?puzzle=small-1"), open_tab("/"), open_tab("/"))
   tab.click("Puzzles")
@@ -192,7 +192,7 @@ test "a family's count is of what choosing it gives, after a failed save or dama
   expect status(tab) == "1 of 5 dolls drawn."
 }
 
-test "the order holds after the clock is set back, or the time of the last change is damaged" {
+test "Unfinished keeps its order if the clock is set back, or the last change's time is damaged" {
   set_time_limit(120s)
   tab = open_tab("/")
   tab.store(:local, "latest-change", each("9000000000000", "9223372036854775807", "nonsense"))
