@@ -1,5 +1,5 @@
 import test_tabs { css, open_tab, wait }
-import ./player { status }
+import ./player { drag, status }
 
 with test_tabs
 
@@ -9,6 +9,16 @@ test "the sound stays off once it's been turned off" {
   tab.click("Sound")
   tab.reload()
   expect tab.attribute("Sound", "aria-pressed") == "false"
+}
+
+test "the first lesson is solved as README.md shows" {
+  tab = open_tab("/?puzzle=1")
+  drag(tab, (0, 0), (4, 4))
+  expect tab.texts(css(".depth.exact")) == ["1", "1"] and tab.texts(css(".caption")) == ["Olga 0/1"]
+  drag(tab, (1, 1), (3, 2))
+  expect status(tab) == "Solved! Every doll is in her place."
+  wait(2500ms)
+  expect status(tab) == "Olga opens, and out comes Vera."
 }
 
 test "the largest puzzle can be played to its end" {
