@@ -1,4 +1,4 @@
-/* Whatever depends on the window's size is set here. There are three layouts.
+/* The page has three layouts, and only this sheet says which window gets which.
 
    Layout    Window, in pixels                     Board             Family tree
    Wide      760 or more across, 500 or more high  Over the message  Beside the board

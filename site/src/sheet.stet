@@ -133,12 +133,12 @@ pub fn Sheet.ink(edit self) -> List<UninkedReach> {
   // Every reach that was showing is inked or reported.
   claim every doll: Int, reach: Outline {
     if before.shows_reach(doll, reach) {
-      @board.outlines[doll] == reach or result.any(left => left.doll == doll)
+      @board.outlines[doll] == reach or result.any(left_out => left_out.doll == doll)
     }
   }
 
   // One that's reported is still in pencil, and does break that rule on the board as it's left.
-  claim every left in result { is_left_out(left, before, @board) }
+  claim every left_out in result { is_left_out(left_out, before, @board) }
 
   var uninked = List<UninkedReach>()
   reaches = @visible_reaches().sorted_by(it => it.0)
@@ -147,11 +147,11 @@ pub fn Sheet.ink(edit self) -> List<UninkedReach> {
     // Each doll comes up once, so those still to come are asleep and haven't been reported.
     invariant every later in at..reaches.size {
       @board.outlines[reaches[later].0] is none
-        and every left in uninked { left.doll != reaches[later].0 }
+        and every left_out in uninked { left_out.doll != reaches[later].0 }
     }
 
     invariant every (her, hers) in reaches[..at] {
-      @board.outlines[her] == hers or uninked.any(left => left.doll == her)
+      @board.outlines[her] == hers or uninked.any(left_out => left_out.doll == her)
     }
 
     // Her own face is in a corner of her reach, so the board can't give it to another doll.
@@ -171,9 +171,9 @@ spec fn adds_only_reaches(before: Sheet, after: Board) -> Bool {
   }
 }
 
-spec fn is_left_out(left: UninkedReach, before: Sheet, after: Board) -> Bool {
-  after.outlines.get(left.doll) is some(none) and any reach: Outline {
-    before.shows_reach(left.doll, reach) and is_true_of(after, reach, left.why)
+spec fn is_left_out(left_out: UninkedReach, before: Sheet, after: Board) -> Bool {
+  after.outlines.get(left_out.doll) is some(none) and any reach: Outline {
+    before.shows_reach(left_out.doll, reach) and is_true_of(after, reach, left_out.why)
   }
 }
 
